@@ -1,0 +1,25 @@
+// The book that most tests use.
+import ./book { Book, Edition, Start }
+
+pub const paperback = 0
+pub const large_print = 1
+pub const audio = 2
+
+// In large print, chapter 3 starts partway down page 50.
+pub fn sample_book() -> Book {
+  Book {
+    chapters: ["1", "2", "3", "Epilogue"],
+    editions: [
+      Edition { name: "paperback", unit: :pages, starts: tops([1, 11, 31, 61]), last: 70 },
+      Edition {
+        name: "large print",
+        unit: :pages,
+        starts: tops([5, 21]) + [Start { place: 50, is_partway: true }] + tops([101]),
+        last: 120,
+      },
+      Edition { name: "audio", unit: :seconds, starts: tops([30, 1200, 3600, 7200]), last: 8400 },
+    ],
+  }
+}
+
+fn tops(places: [book.Place]) -> List<Start> { places.map(place => Start { place }) }
