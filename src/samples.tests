@@ -23,3 +23,12 @@ pub fn sample_book() -> Book {
 }
 
 fn tops(places: [book.Place]) -> List<Start> { places.map(place => Start { place }) }
+
+pub const sample_table = """
+  chapter,paperback,large print,audio
+  1,1,5,0:00:30
+  2,11,21,0:20:00
+  3,31,50+,1:00:00
+  Epilogue,61,101,2:00:00
+  end,70,120,2:20:00
+  """
