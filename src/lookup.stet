@@ -1,0 +1,89 @@
+// Finds the edition, chapter or place in a book that a reader or a librarian has named.
+import unicode
+import ./book { Book, Edition, Place, Point, Position, Reader, is_point, is_reader }
+import ./notation
+
+pub table Problem | message: Str {
+  unknown_edition | "the table has no such edition"
+  unknown_chapter | "the table has no such chapter"
+  not_a_point     | "expected a point such as: ch 3, paperback 57 or audio 1:02:03"
+  not_a_page      | "expected a page number, such as 57"
+  not_a_time      | "expected a time as H:MM:SS, such as 1:02:03"
+  before_start    | "that's before the first chapter of the edition"
+  after_end       | "that's past the end of the edition"
+}
+
+// Reads a position such as "57", "1:02:03", "ch 3" or "end".
+pub fn reader(book: Book, edition_name: Str, position_text: Str) -> Reader {
+  claim if succeeds { is_reader(book, result) }
+
+  edition = find_edition(book, edition_name)
+  position: Position = if notation.key(position_text) == "end" {
+    :end
+  } else if notation.chapter_label(position_text) is some(label) {
+    :chapter(find_chapter(book, label))
+  } else {
+    (before, place) = split_place(position_text)
+    if not before.is_empty() { fail not_a_place(book.editions[edition]) }
+    :place(find_place(book.editions[edition], place))
+  }
+
+  Reader { edition, position }
+}
+
+// Reads a point such as "ch 3", "large print p. 57", "audio 1:02:03" or "end".
+pub fn point(book: Book, text: Str) -> Point {
+  claim if succeeds { is_point(book, result) }
+
+  if notation.key(text) == "end" { return :chapter(book.chapters.size - 1) }
+  if notation.chapter_label(text) is some(label) { return :chapter(find_chapter(book, label)) }
+
+  (edition_name, place) = split_place(text)
+  if edition_name.is_empty() { fail Problem.not_a_point }
+  edition = find_edition(book, edition_name)
+  :place(edition, find_place_in_story(book.editions[edition], place))
+}
+
+// Splits "large print p. 57" into "large print" and "57".
+fn split_place(text: Str) -> (Text, Text) {
+  var words = unicode.words(text)
+  place = words.pop() else ""
+  if words.last() is some(word)
+      and notation.key(word) is "p" | "p." | "pp" | "pp." | "page" | "pages" {
+    _ = words.pop()
+  }
+
+  (words.join(" "), place.trim_prefix("pp.").trim_prefix("p."))
+}
+
+fn find_edition(book: Book, name: Str) -> Size {
+  wanted = notation.key(name)
+  book.editions.find_where(edition => notation.key(edition.name) == wanted)
+    else fail Problem.unknown_edition
+}
+
+fn find_chapter(book: Book, label: Str) -> Size {
+  wanted = notation.key(label)
+  book.chapters.find_where(chapter => notation.key(chapter) == wanted)
+    else fail Problem.unknown_chapter
+}
+
+// A place past the end is refused and not taken as the end, since a typo would spoil the book.
+fn find_place(edition: Edition, text: Str) -> Place {
+  place = notation.read_place(edition.unit, text) else fail not_a_place(edition)
+  if place > edition.last { fail Problem.after_end }
+  place
+}
+
+fn find_place_in_story(edition: Edition, text: Str) -> Place {
+  place = find_place(edition, text)
+  if place < edition.starts[0].place { fail Problem.before_start }
+  place
+}
+
+fn not_a_place(edition: Edition) -> Problem {
+  match edition.unit {
+    :pages => :not_a_page
+    :seconds => :not_a_time
+  }
+}

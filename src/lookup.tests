@@ -1,0 +1,39 @@
+import ./samples { audio, large_print, paperback, sample_book }
+
+fn position(edition: Str, text: Str) -> Position { reader(sample_book(), edition, text).position }
+
+test "a reader's position" {
+  expect reader(sample_book(), "Large-Print", each("57", "p. 57", "p.57", "page 57"))
+    == Reader { edition: large_print, position: :place(57) }
+  expect position("audio", "1:02:03") == :place(3723)
+  expect position("audio", "chapter epilogue") == :chapter(3)
+  expect position("audio", "End") == :end
+}
+
+test "a reader can be in the front matter, but not past the end" {
+  expect position("large print", "0") == :place(0)
+  expect position("paperback", "70") == :place(70)
+  expect position("paperback", "71") fails :after_end
+}
+
+test "a position that doesn't fit the edition is refused" {
+  expect position("hardback", "5") fails :unknown_edition
+  expect position("paperback", "ch 9") fails :unknown_chapter
+  expect position("paperback", each("", "0:00:05", "audio 5", "5 6")) fails :not_a_page
+  expect position("audio", each("57", "1:02")) fails :not_a_time
+}
+
+test "a librarian's point" {
+  expect point(sample_book(), "ch. 2") == :chapter(1)
+  expect point(sample_book(), "end") == :chapter(3)
+  expect point(sample_book(), "paperback 57") == :place(paperback, 57)
+  expect point(sample_book(), "large print p. 57") == :place(large_print, 57)
+  expect point(sample_book(), "audio 0:20:00") == :place(audio, 1200)
+}
+
+test "a point has to be in the story, and say which edition it counts in" {
+  expect point(sample_book(), each("", "57", "p. 57")) fails :not_a_point
+  expect point(sample_book(), "hardback 57") fails :unknown_edition
+  expect point(sample_book(), "large print 4") fails :before_start
+  expect point(sample_book(), "large print 121") fails :after_end
+}
