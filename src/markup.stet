@@ -1,0 +1,130 @@
+// Splits a guide into the pieces that may be printed and the spoiler marks that lie between them.
+import unicode
+import ./book { Book, Point }
+import ./lookup
+import ./notation
+
+pub type Part =
+  | blank  // an empty line
+  | indent(Text)
+  | text(Text)
+  | filler(Text)    // a bullet, a list number or punctuation, printed only if its line has words
+  | ornament(Text)  // part of a line that never has words, such as a rule
+
+pub data Piece { line: Int, part: Part }
+
+// Each mark lies just before the piece whose index is `at`.
+pub type Mark = open(Opening) | close(line: Int, at: Size)
+pub data Opening { line: Int, at: Size, point: Point }
+
+pub data Markup { pieces: List<Piece>, marks: List<Mark> }
+
+// A reader sees these messages, so they never quote the guide.
+pub table Problem  | message: Str {
+  broken_brackets  | "a mark needs [[ before it and ]] after it, on one line"
+  unknown_mark     | "this isn't one of the marks that a guide can have"
+  nothing_to_close | "no spoiler mark is open here"
+}
+
+pub type Cause = markup(Problem) | point(lookup.Problem)
+pub data Mistake { line: Int, cause: Cause }
+
+pub fn Mistake.message(self) -> Str {
+  match @cause {
+    :markup(problem) => problem.message
+    :point(problem) => problem.message
+  }
+}
+
+type Token = part(Part) | open(Point) | close
+
+pub fn read(book: Book, text: Str) -> Markup {
+  var pieces = List<Piece>(), marks = List<Mark>()
+  for index, source in text.trim_prefix("\u{feff}").lines() {
+    line = index + 1
+    tokens = read_line(book, source) catch e {
+      fail match e {
+        Problem(problem) => Mistake { line, cause: :markup(problem) }
+        lookup.Problem(problem) => Mistake { line, cause: :point(problem) }
+      }
+    }
+
+    for token in tokens {
+      match token {
+        :part(part) => pieces.push(Piece { line, part })
+        :open(point) => marks.push(:open(Opening { line, at: pieces.size, point }))
+        :close => marks.push(:close(line, pieces.size))
+      }
+    }
+  }
+
+  Markup { pieces, marks }
+}
+
+fn read_line(book: Book, source: Str) -> List<Token> {
+  if unicode.trim(source).is_empty() { return [:part(:blank)] }
+
+  var tokens = List<Token>(), rest = source.trim_start()
+  if rest.size < source.size {
+    tokens.push(:part(:indent(source[..source.size - rest.size])))
+  }
+
+  while not rest.is_empty() {
+    (text, after_brackets) = rest.cut_text("[[")
+    if has_broken_mark(text) { fail Problem.broken_brackets }
+    if not text.is_empty() {
+      tokens.push(:part(if has_words(text) { :text(text) } else { :filler(text) }))
+    }
+
+    marked = after_brackets else break
+    (mark, some(after_mark)) = marked.cut_text("]]") else fail Problem.broken_brackets
+    tokens.push(read_mark(book, mark))
+    rest = after_mark
+  }
+
+  if not tokens.any(token => token is :part(:text(_))) { keep_as_ornament(edit tokens) }
+  tokens
+}
+
+// A mark that lost a bracket would otherwise be printed, along with what it was meant to hide.
+fn has_broken_mark(text: Str) -> Bool {
+  plain = text.lower_ascii().replace("\\[", "").replace(" ", "")
+  plain.contains("[spoiler") or plain.contains("[/spoiler") or text.contains("]]")
+}
+
+// The number of a list item doesn't count as a word.
+fn has_words(text: Str) -> Bool {
+  bare = text.trim_chars(quote_marks)
+  if (bare.strip_suffix(".") else bare.strip_suffix(")")) is some(number)
+      and number.parse_digits(10) is not none {
+    return false
+  }
+
+  text.chars.any(c => unicode.is_letter(c) or unicode.is_digit(c))
+}
+
+const quote_marks = ascii_set("> ")
+
+// In "3. [[spoiler ch 9]]", the number belongs to the passage that follows, so it moves inside.
+fn keep_as_ornament(edit tokens: List<Token>) {
+  for at in 0..tokens.size {
+    :part(:filler(text)) = tokens[at] else continue
+    if unicode.trim(text).is_empty() { continue }
+    tokens[at] = :part(:ornament(text))
+  }
+
+  for at in 1..tokens.size {
+    if tokens[at] is :open(_) and tokens[at - 1] is :part(_) { tokens.swap(at - 1, at) }
+  }
+}
+
+fn read_mark(book: Book, mark: Str) -> Token {
+  words = unicode.words(mark)
+  keyword = words.first() else fail Problem.unknown_mark
+  argument = words[1..].join(" ")
+  match notation.key(keyword) {
+    "spoiler" => :open(lookup.point(book, argument))
+    "/spoiler" if argument.is_empty() => :close
+    else => fail Problem.unknown_mark
+  }
+}
