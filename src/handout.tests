@@ -1,0 +1,34 @@
+import ./markup
+import ./lookup
+import ./samples { sample_book }
+
+fn handout_at(position: Str, source: Str, edition: Str = "paperback") -> Text {
+  novel = sample_book()
+  write(novel, lookup.reader(novel, edition, position), guide.read(novel, source))
+}
+
+test "a passage appears once its point is passed" {
+  source = "a\n\n[[spoiler paperback 12]]\nb\n\nc\n[[/spoiler]]\n\nd\n"
+  expect handout_at("12", source) == "a\n\nd\n"
+  expect handout_at("13", source) == "a\n\nb\n\nc\n\nd\n"
+  expect handout_at("0:59:59", source, "audio") == "a\n\nd\n"
+  expect handout_at("1:00:00", source, "audio") == "a\n\nb\n\nc\n\nd\n"
+}
+
+test "a passage inside another waits for both points" {
+  source =
+    "[[spoiler ch 2]]a [[spoiler ch 1]]b[[/spoiler]] [[spoiler ch 3]]c[[/spoiler]] d[[/spoiler]]"
+  expect handout_at("ch 2", source) == ""
+  expect handout_at("ch 3", source) == "a b d\n"
+  expect handout_at("end", source) == "a b c d\n"
+}
+
+test "hidden words leave no gap in their line" {
+  secret = "[[spoiler end]]secret[[/spoiler]]"
+  expect handout_at("1", "{secret} a {secret} b {secret}, c {secret}") == "a b, c\n"
+  expect handout_at("1", "- a\n- {secret}?\n  2. {secret}\n  - b  ") == "- a\n  - b  \n"
+}
+
+test "a mark can't be closed unless it's open" {
+  expect handout_at("1", "a\n[[/spoiler]]") fails markup.Mistake { line: 2, .. }
+}

@@ -1,0 +1,64 @@
+// Joins the pieces of a trimmed guide into lines, and closes the gaps that hidden pieces left.
+import ./markup { Piece }
+
+pub type Kind = blank | ornament | prose
+pub data Line { kind: Kind, text: Text = "" }
+
+// Leaves out each line that has nothing left but its bullet or punctuation.
+pub fn join(pieces: [Piece]) -> List<Line> {
+  var lines = List<Line>()
+  for line_pieces in pieces.chunks_by(piece => piece.line) {
+    if join_line(line_pieces) is some(line) { lines.push(line) }
+  }
+
+  lines
+}
+
+fn join_line(pieces: [Piece]) -> Line? {
+  var kind: Kind? = none, indent = "", text = ""
+  for piece in pieces {
+    match piece.part {
+      :blank => return Line { kind: :blank }
+      :indent(spaces) => indent = spaces
+      :filler(more) => add_after_mark(edit text, more)
+      :ornament(more) => {
+        add_after_mark(edit text, more)
+        kind = :ornament
+      }
+      :text(more) => {
+        add_after_mark(edit text, more)
+        kind = :prose
+      }
+    }
+  }
+
+  // Two spaces at the end are Markdown's line break.
+  Line { kind: try kind, text: indent + if text.ends_with("  ") { text } else { text.trim_end() } }
+}
+
+// Without this, "a [[spoiler ch 9]]b[[/spoiler]], c" would be trimmed to "a , c".
+fn add_after_mark(edit text: Text, more: Str) {
+  if more.starts_with(" ") or begins_with_stop(more) { text.truncate(text.trim_end().size) }
+  text.add(if text.is_empty() { more.trim_start() } else { more })
+}
+
+fn begins_with_stop(text: Str) -> Bool {
+  text.get(0) is some('.' | ',' | ';' | ':' | '!' | '?' | ')') and text.get(1) is none | some(' ')
+}
+
+// Prints no blank line at either end or after another, so that no gap shows where text is hidden.
+pub fn to_text(lines: [Line]) -> Text {
+  var text = "", needs_gap = false
+  for line in lines {
+    if line.kind is :blank {
+      needs_gap = not text.is_empty()
+      continue
+    }
+
+    if needs_gap { text.add("\n") }
+    text.add("{line.text}\n")
+    needs_gap = false
+  }
+
+  text
+}
