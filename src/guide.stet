@@ -1,6 +1,7 @@
 // A guide, and the one way to get text out of it, which is to trim it for a reader.
 import ./book { Book, Point, Reader }
-import ./markup { Markup, Mistake, Piece }
+import ./markup { Markup, Mistake, Opening, Piece }
+import ./sections
 
 // Hides the pieces in from..to until the reader has passed the point.
 pub data Spoiler { point: Point, from: Size, to: Size }
@@ -14,23 +15,46 @@ pub fn read(book: Book, text: Str) -> Guide {
   Guide { pieces: marked.pieces, spoilers }
 }
 
-// A closing mark closes the latest mark that's still open.
+// Each spoiler starts out hiding the rest of its section, and a closing mark shortens the latest
+// one that's still open. A mark can't be closed outside its section. If it could, one forgotten
+// closing mark might pair the others up wrongly, and show the sections between them.
 fn pair_marks(marked: Markup) -> List<Spoiler> {
+  section_ends = sections.ends(marked.pieces)
   var spoilers = List<Spoiler>(), open = List<Size>()
   for mark in marked.marks {
     match mark {
       :open(opening) => {
         open.push(spoilers.size)
-        spoilers.push(Spoiler { point: opening.point, from: opening.at, to: marked.pieces.size })
+        to = end_if_unclosed(marked.pieces, section_ends, opening)
+        spoilers.push(Spoiler { point: opening.point, from: opening.at, to })
       }
       :close(line, at) => {
+        while open.last() is some(latest) and spoilers[latest].to < at { _ = open.pop() }
         latest = open.pop() else fail Mistake { line, cause: :markup(:nothing_to_close) }
-        spoilers[latest].to = at
+        spoilers[latest].to = end_if_closed(marked.pieces, section_ends, spoilers[latest].from, at)
       }
     }
   }
 
   spoilers
+}
+
+// A mark just above a heading covers that heading's section as well as the rest of its own.
+fn end_if_unclosed(pieces: [Piece], section_ends: [Size], opening: Opening) -> Size {
+  own_end = if opening.is_on_heading or opening.at == 0 { 0 } else { section_ends[opening.at - 1] }
+  skipped =
+    pieces[opening.at..].find_where(piece => piece.part is not :blank) else return pieces.size
+  max(own_end, section_ends[opening.at + skipped])
+}
+
+// A hidden heading takes its whole section with it.
+fn end_if_closed(pieces: [Piece], section_ends: [Size], from: Size, closed_at: Size) -> Size {
+  var end = closed_at
+  for at in from..closed_at {
+    if pieces[at].part is :heading(_) { end = max(end, section_ends[at]) }
+  }
+
+  end
 }
 
 // Returns the pieces that are safe for this reader, in order.

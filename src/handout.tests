@@ -32,3 +32,8 @@ test "hidden words leave no gap in their line" {
 test "a mark can't be closed unless it's open" {
   expect handout_at("1", "a\n[[/spoiler]]") fails markup.Mistake { line: 2, .. }
 }
+
+test "headings are set off alike, whatever was hidden around them" {
+  expect handout_at("1", "a\n## A\nb [[spoiler end]] c\n\n##  B \n\n\nd")
+    == "a\n\n## A\n\nb\n\n## B\n\nd\n"
+}

@@ -1,7 +1,9 @@
 // Joins the pieces of a trimmed guide into lines, and closes the gaps that hidden pieces left.
-import ./markup { Piece }
+import ./markup { Level, Piece }
 
-pub type Kind = blank | ornament | prose
+pub type Kind = blank | heading(Level) | ornament | prose
+
+// A heading's text is just its title.
 pub data Line { kind: Kind, text: Text = "" }
 
 // Leaves out each line that has nothing left but its bullet or punctuation.
@@ -19,6 +21,7 @@ fn join_line(pieces: [Piece]) -> Line? {
   for piece in pieces {
     match piece.part {
       :blank => return Line { kind: :blank }
+      :heading(_) => {}
       :indent(spaces) => indent = spaces
       :filler(more) => add_after_mark(edit text, more)
       :ornament(more) => {
@@ -31,6 +34,8 @@ fn join_line(pieces: [Piece]) -> Line? {
       }
     }
   }
+
+  if pieces[0].part is :heading(level) { return Line { kind: :heading(level), text: text.trim() } }
 
   // Two spaces at the end are Markdown's line break.
   Line { kind: try kind, text: indent + if text.ends_with("  ") { text } else { text.trim_end() } }
@@ -46,18 +51,20 @@ fn begins_with_stop(text: Str) -> Bool {
   text.get(0) is some('.' | ',' | ';' | ':' | '!' | '?' | ')') and text.get(1) is none | some(' ')
 }
 
-// Prints no blank line at either end or after another, so that no gap shows where text is hidden.
+// Puts one blank line around each heading and between paragraphs, however many the pieces had, so
+// that no gap shows where text is hidden.
 pub fn to_text(lines: [Line]) -> Text {
   var text = "", needs_gap = false
   for line in lines {
     if line.kind is :blank {
-      needs_gap = not text.is_empty()
+      needs_gap = true
       continue
     }
 
-    if needs_gap { text.add("\n") }
+    if not text.is_empty() and (needs_gap or line.kind is :heading(_)) { text.add("\n") }
+    if line.kind is :heading(level) { text.add("#".repeat(level) + " ") }
     text.add("{line.text}\n")
-    needs_gap = false
+    needs_gap = line.kind is :heading(_)
   }
 
   text

@@ -4,8 +4,12 @@ import ./book { Book, Point }
 import ./lookup
 import ./notation
 
+pub const deepest_level = 6
+pub type Level = Int where 1 <= it <= deepest_level
+
 pub type Part =
-  | blank  // an empty line
+  | blank           // an empty line
+  | heading(Level)  // always the first piece of its line, with the title in the others
   | indent(Text)
   | text(Text)
   | filler(Text)    // a bullet, a list number or punctuation, printed only if its line has words
@@ -15,7 +19,9 @@ pub data Piece { line: Int, part: Part }
 
 // Each mark lies just before the piece whose index is `at`.
 pub type Mark = open(Opening) | close(line: Int, at: Size)
-pub data Opening { line: Int, at: Size, point: Point }
+
+// A mark anywhere on a heading's line lies before the heading, since half a title gives a hint.
+pub data Opening { line: Int, at: Size, point: Point, is_on_heading: Bool = false }
 
 pub data Markup { pieces: List<Piece>, marks: List<Mark> }
 
@@ -23,7 +29,7 @@ pub data Markup { pieces: List<Piece>, marks: List<Mark> }
 pub table Problem  | message: Str {
   broken_brackets  | "a mark needs [[ before it and ]] after it, on one line"
   unknown_mark     | "this isn't one of the marks that a guide can have"
-  nothing_to_close | "no spoiler mark is open here"
+  nothing_to_close | "no spoiler mark is open in this section (to hide several sections, mark each one)"
 }
 
 pub type Cause = markup(Problem) | point(lookup.Problem)
@@ -39,20 +45,25 @@ pub fn Mistake.message(self) -> Str {
 type Token = part(Part) | open(Point) | close
 
 pub fn read(book: Book, text: Str) -> Markup {
-  var pieces = List<Piece>(), marks = List<Mark>()
+  var pieces = List<Piece>(), marks = List<Mark>(), fence: Text? = none
   for index, source in text.trim_prefix("\u{feff}").lines() {
     line = index + 1
-    tokens = read_line(book, source) catch e {
+    tokens = read_line(book, source, edit fence) catch e {
       fail match e {
         Problem(problem) => Mistake { line, cause: :markup(problem) }
         lookup.Problem(problem) => Mistake { line, cause: :point(problem) }
       }
     }
 
+    line_start = pieces.size
+    is_on_heading = tokens.any(token => token is :part(:heading(_)))
     for token in tokens {
       match token {
         :part(part) => pieces.push(Piece { line, part })
-        :open(point) => marks.push(:open(Opening { line, at: pieces.size, point }))
+        :open(point) => {
+          at = if is_on_heading { line_start } else { pieces.size }
+          marks.push(:open(Opening { line, at, point, is_on_heading }))
+        }
         :close => marks.push(:close(line, pieces.size))
       }
     }
@@ -61,19 +72,19 @@ pub fn read(book: Book, text: Str) -> Markup {
   Markup { pieces, marks }
 }
 
-fn read_line(book: Book, source: Str) -> List<Token> {
+fn read_line(book: Book, source: Str, edit fence: Text?) -> List<Token> {
   if unicode.trim(source).is_empty() { return [:part(:blank)] }
 
-  var tokens = List<Token>(), rest = source.trim_start()
-  if rest.size < source.size {
-    tokens.push(:part(:indent(source[..source.size - rest.size])))
-  }
-
+  var tokens = List<Token>(), rest = source.trim_start(), has_begun = false
+  indent = source[..source.size - rest.size]
   while not rest.is_empty() {
     (text, after_brackets) = rest.cut_text("[[")
     if has_broken_mark(text) { fail Problem.broken_brackets }
-    if not text.is_empty() {
-      tokens.push(:part(if has_words(text) { :text(text) } else { :filler(text) }))
+    if has_begun {
+      add_text(edit tokens, text)
+    } else if not text.is_blank() {
+      begin_line(edit tokens, indent, text.trim_start(), edit fence)
+      has_begun = true
     }
 
     marked = after_brackets else break
@@ -85,6 +96,46 @@ fn read_line(book: Book, source: Str) -> List<Token> {
   if not tokens.any(token => token is :part(:text(_))) { keep_as_ornament(edit tokens) }
   tokens
 }
+
+// Adds a line's first text, which only marks may come before.
+fn begin_line(edit tokens: List<Token>, indent: Str, text: Str, edit fence: Text?) {
+  can_be_heading = fence is none and indent.size < 4 and not indent.has('\t')
+  if can_be_heading and read_heading(text) is some((level, title)) {
+    tokens.push(:part(:heading(level)))
+    add_text(edit tokens, title)
+  } else {
+    follow_fence(edit fence, text)
+    if not indent.is_empty() { tokens.push(:part(:indent(indent))) }
+    add_text(edit tokens, text)
+  }
+}
+
+fn add_text(edit tokens: List<Token>, text: Str) {
+  if text.is_empty() { return }
+  tokens.push(:part(if has_words(text) { :text(text) } else { :filler(text) }))
+}
+
+// Returns the level and the title of a heading such as "## Chapter 1".
+fn read_heading(text: Str) -> (Level, Str)? {
+  title = text.trim_start_chars("#")
+  if title.get(0) is none | some(' ' | '\t') {
+    (try Level.of(text.size - title.size), title)
+  } else {
+    none
+  }
+}
+
+// Opens or closes a block of verbatim text, in which a line that begins with # isn't a heading.
+fn follow_fence(edit fence: Text?, text: Str) {
+  if fence is some(opening) {
+    if text.starts_with(opening) and text.trim_chars(fence_marks).is_blank() { fence = none }
+  } else if text.starts_with("```") or text.starts_with("~~~") {
+    label = text.trim_start_chars(fence_marks)
+    if not label.has('`') { fence = text[..text.size - label.size] }
+  }
+}
+
+const fence_marks = ascii_set("`~")
 
 // A mark that lost a bracket would otherwise be printed, along with what it was meant to hide.
 fn has_broken_mark(text: Str) -> Bool {
