@@ -10,7 +10,8 @@ pub data Spoiler { point: Point, from: Size, to: Size }
 pub type Guide { pieces: List<Piece>, pub readonly spoilers: List<Spoiler> }
 
 pub fn read(book: Book, text: Str) -> Guide {
-  marked = markup.read(book, text)
+  var marked = markup.read(book, text)
+  sections.assign_roles(edit marked.pieces)
   spoilers = pair_marks(marked)
   Guide { pieces: marked.pieces, spoilers }
 }

@@ -35,5 +35,55 @@ test "a mark can't be closed unless it's open" {
 
 test "headings are set off alike, whatever was hidden around them" {
   expect handout_at("1", "a\n## A\nb [[spoiler end]] c\n\n##  B \n\n\nd")
-    == "a\n\n## A\n\nb\n\n## B\n\nd\n"
+    == "a\n\n## Contents\n\n- A\n- B\n\n## A\n\nb\n\n## B\n\nd\n"
+}
+
+const sectioned = """
+  # Title
+  Welcome.
+  ## Early
+  ### The bell
+  Who rang it?
+  ### The funeral
+  [[spoiler ch 2]]Who wept?[[/spoiler]]
+
+  ---
+  ## Late
+  ### The trial [[spoiler ch 3]]
+  Was it fair?
+  ## Did you like it?
+  """
+
+test "neither a hidden heading nor an emptied section is in the contents" {
+  expect handout_at("1", sectioned) == """
+    # Title
+
+    Welcome.
+
+    ## Contents
+
+    - Early
+      - The bell
+    - Did you like it?
+
+    ## Early
+
+    ### The bell
+
+    Who rang it?
+
+    ## Did you like it?
+
+    """
+}
+
+test "sections join the contents as they get something to read" {
+  expect handout_at("ch 3", sectioned).contains("  - The bell\n  - The funeral\n- Did you")
+  expect handout_at("ch 3", sectioned).contains("Who wept?\n\n---\n")
+  expect handout_at("end", sectioned).contains("  - The funeral\n- Late\n  - The trial\n- Did you")
+}
+
+test "the title stays when all else is hidden" {
+  expect handout_at("1", "\n# Title\n[[spoiler ch 1]]\n## A\na") == "# Title\n"
+  expect handout_at("1", "") == ""
 }

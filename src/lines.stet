@@ -1,7 +1,7 @@
 // Joins the pieces of a trimmed guide into lines, and closes the gaps that hidden pieces left.
-import ./markup { Level, Piece }
+import ./markup { Heading, Piece }
 
-pub type Kind = blank | heading(Level) | ornament | prose
+pub type Kind = blank | heading(Heading) | ornament | prose
 
 // A heading's text is just its title.
 pub data Line { kind: Kind, text: Text = "" }
@@ -35,7 +35,9 @@ fn join_line(pieces: [Piece]) -> Line? {
     }
   }
 
-  if pieces[0].part is :heading(level) { return Line { kind: :heading(level), text: text.trim() } }
+  if pieces[0].part is :heading(heading) {
+    return Line { kind: :heading(heading), text: text.trim() }
+  }
 
   // Two spaces at the end are Markdown's line break.
   Line { kind: try kind, text: indent + if text.ends_with("  ") { text } else { text.trim_end() } }
@@ -62,7 +64,7 @@ pub fn to_text(lines: [Line]) -> Text {
     }
 
     if not text.is_empty() and (needs_gap or line.kind is :heading(_)) { text.add("\n") }
-    if line.kind is :heading(level) { text.add("#".repeat(level) + " ") }
+    if line.kind is :heading(heading) { text.add("#".repeat(heading.level) + " ") }
     text.add("{line.text}\n")
     needs_gap = line.kind is :heading(_)
   }

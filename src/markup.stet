@@ -7,13 +7,27 @@ import ./notation
 pub const deepest_level = 6
 pub type Level = Int where 1 <= it <= deepest_level
 
+pub data Heading { level: Level, role: Role = :label }
+
+pub type Role =
+  | title  // a level 1 heading on the guide's first line
+  | label  // only printed if there's something under it
+  | alone  // written with nothing under it, as a question may be
+
 pub type Part =
-  | blank           // an empty line
-  | heading(Level)  // always the first piece of its line, with the title in the others
+  | blank             // an empty line
+  | heading(Heading)  // always the first piece of its line, with the title in the others
   | indent(Text)
   | text(Text)
   | filler(Text)    // a bullet, a list number or punctuation, printed only if its line has words
   | ornament(Text)  // part of a line that never has words, such as a rule
+
+pub fn Part.is_content(self) -> Bool {
+  match self {
+    :heading(_) | :text(_) => true
+    :blank | :indent(_) | :filler(_) | :ornament(_) => false
+  }
+}
 
 pub data Piece { line: Int, part: Part }
 
@@ -101,7 +115,7 @@ fn read_line(book: Book, source: Str, edit fence: Text?) -> List<Token> {
 fn begin_line(edit tokens: List<Token>, indent: Str, text: Str, edit fence: Text?) {
   can_be_heading = fence is none and indent.size < 4 and not indent.has('\t')
   if can_be_heading and read_heading(text) is some((level, title)) {
-    tokens.push(:part(:heading(level)))
+    tokens.push(:part(:heading(Heading { level })))
     add_text(edit tokens, title)
   } else {
     follow_fence(edit fence, text)

@@ -1,12 +1,12 @@
 // Where a guide's sections end. A section runs from its heading to the next heading of the same or
 // a higher rank, so it includes its subsections. Text before the first heading is a section too.
-import ./markup { Level, Piece, deepest_level }
+import ./markup { Heading, Level, Piece, Role, deepest_level }
 
 // Returns, for each piece, the index at which the innermost section that holds it ends.
 pub fn ends(pieces: [Piece]) -> List<Size> {
   var found = List<Size>(), end = next_heading(pieces, 0, deepest_level)
   for at, piece in pieces {
-    if piece.part is :heading(level) { end = next_heading(pieces, at + 1, level) }
+    if piece.part is :heading(heading) { end = next_heading(pieces, at + 1, heading.level) }
     found.push(end)
   }
 
@@ -16,8 +16,23 @@ pub fn ends(pieces: [Piece]) -> List<Size> {
 // Returns the index of the first heading of this level or a higher rank, or else the guide's end.
 fn next_heading(pieces: [Piece], from: Size, level: Level) -> Size {
   for at in from..pieces.size {
-    if pieces[at].part is :heading(other) and other <= level { return at }
+    if pieces[at].part is :heading(other) and other.level <= level { return at }
   }
 
   pieces.size
+}
+
+pub fn assign_roles(edit pieces: List<Piece>) {
+  for at in 0..pieces.size {
+    :heading(Heading { level, .. }) = pieces[at].part else continue
+    pieces[at].part = :heading(Heading { level, role: role_of(pieces, at, level) })
+  }
+}
+
+fn role_of(pieces: [Piece], at: Size, level: Level) -> Role {
+  if level == 1 and pieces[..at].all(piece => piece.part is :blank) { return :title }
+
+  section = pieces[at..next_heading(pieces, at + 1, level)]
+  has_body = section.any(piece => piece.line > pieces[at].line and piece.part.is_content())
+  if has_body { :label } else { :alone }
 }
