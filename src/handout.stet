@@ -1,13 +1,14 @@
 // Lays out what a reader is given.
 import ./book { Book, Reader }
 import ./guide { Guide }
-import ./lines { Line }
+import ./lines { Line, Wording }
 import ./markup { Heading, Level }
 import ./outline
 
 // The contents go after the title and the introduction, ahead of the first section.
 pub fn write(book: Book, reader: Reader, whole: Guide) -> Text {
-  body = outline.drop_emptied_sections(lines.join(whole.trim(book, reader)))
+  wording = Wording { book, edition: reader.edition }
+  body = outline.drop_emptied_sections(lines.join(whole.trim(book, reader), wording))
   (at, level) = first_section(body) else (body.size, 2)
   lines.to_text(body[..at] + section("Contents", level, outline.contents(body)) + body[at..])
 }

@@ -87,3 +87,9 @@ test "the title stays when all else is hidden" {
   expect handout_at("1", "\n# Title\n[[spoiler ch 1]]\n## A\na") == "# Title\n"
   expect handout_at("1", "") == ""
 }
+
+test "references are given in the reader's edition" {
+  source = "  [[ref paperback 21]] and [[ref ch 3]]."
+  expect handout_at("1", source) == "  p. 21 and chapter 3 (p. 31).\n"
+  expect handout_at("0:00:00", source, "audio") == "  about 0:40:00 and chapter 3 (1:00:00).\n"
+}

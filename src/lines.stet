@@ -1,22 +1,27 @@
 // Joins the pieces of a trimmed guide into lines, and closes the gaps that hidden pieces left.
+import ./book { Book }
 import ./markup { Heading, Piece }
+import ./references
 
 pub type Kind = blank | heading(Heading) | ornament | prose
 
 // A heading's text is just its title.
 pub data Line { kind: Kind, text: Text = "" }
 
+// What the marks in a line stand for, for one reader.
+pub data Wording { book: read Book, edition: Size }
+
 // Leaves out each line that has nothing left but its bullet or punctuation.
-pub fn join(pieces: [Piece]) -> List<Line> {
+pub fn join(pieces: [Piece], wording: Wording) -> List<Line> {
   var lines = List<Line>()
   for line_pieces in pieces.chunks_by(piece => piece.line) {
-    if join_line(line_pieces) is some(line) { lines.push(line) }
+    if join_line(line_pieces, wording) is some(line) { lines.push(line) }
   }
 
   lines
 }
 
-fn join_line(pieces: [Piece]) -> Line? {
+fn join_line(pieces: [Piece], wording: Wording) -> Line? {
   var kind: Kind? = none, indent = "", text = ""
   for piece in pieces {
     match piece.part {
@@ -30,6 +35,10 @@ fn join_line(pieces: [Piece]) -> Line? {
       }
       :text(more) => {
         add_after_mark(edit text, more)
+        kind = :prose
+      }
+      :reference(reference) => {
+        text.add(references.describe(wording.book, reference, wording.edition))
         kind = :prose
       }
     }

@@ -2,6 +2,7 @@
 import unicode
 import ./book { Book, Edition, Place, Point, Position, Reader, is_point, is_reader }
 import ./notation
+import ./references { Reference }
 
 pub table Problem | message: Str {
   unknown_edition | "the table has no such edition"
@@ -11,6 +12,7 @@ pub table Problem | message: Str {
   not_a_time      | "expected a time as H:MM:SS, such as 1:02:03"
   before_start    | "that's before the first chapter of the edition"
   after_end       | "that's past the end of the edition"
+  backward_range  | "a range has to end after it starts"
 }
 
 // Reads a position such as "57", "1:02:03", "ch 3" or "end".
@@ -38,10 +40,27 @@ pub fn point(book: Book, text: Str) -> Point {
   if notation.key(text) == "end" { return :chapter(book.chapters.size - 1) }
   if notation.chapter_label(text) is some(label) { return :chapter(find_chapter(book, label)) }
 
+  (edition, place) = split_edition(book, text)
+  :place(edition, find_place_in_story(book.editions[edition], place))
+}
+
+// Reads a chapter, a place or a range of places, such as "paperback 57-59".
+pub fn reference(book: Book, text: Str) -> Reference {
+  if notation.chapter_label(text) is some(label) { return :chapter(find_chapter(book, label)) }
+
+  (edition, range) = split_edition(book, text)
+  dashed = range.replace("–", "-")
+  (first_text, last_text) = dashed.cut('-')
+  first = find_place_in_story(book.editions[edition], first_text)
+  last = find_place_in_story(book.editions[edition], last_text else first_text)
+  if last < first { fail Problem.backward_range }
+  :places(edition, first, last)
+}
+
+fn split_edition(book: Book, text: Str) -> (Size, Text) {
   (edition_name, place) = split_place(text)
   if edition_name.is_empty() { fail Problem.not_a_point }
-  edition = find_edition(book, edition_name)
-  :place(edition, find_place_in_story(book.editions[edition], place))
+  (find_edition(book, edition_name), place)
 }
 
 // Splits "large print p. 57" into "large print" and "57".

@@ -37,3 +37,12 @@ test "a point has to be in the story, and say which edition it counts in" {
   expect point(sample_book(), "large print 4") fails :before_start
   expect point(sample_book(), "large print 121") fails :after_end
 }
+
+test "a reference can be a range" {
+  expect reference(sample_book(), each("paperback 5-7", "paperback pp. 5–7"))
+    == :places(paperback, 5, 7)
+  expect reference(sample_book(), "audio 0:01:00") == :places(audio, 60, 60)
+  expect reference(sample_book(), "paperback 17-9") fails :backward_range
+  expect reference(sample_book(), "paperback 5-71") fails :after_end
+  expect reference(sample_book(), "paperback 5-") fails :not_a_page
+}

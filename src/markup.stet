@@ -3,6 +3,7 @@ import unicode
 import ./book { Book, Point }
 import ./lookup
 import ./notation
+import ./references { Reference }
 
 pub const deepest_level = 6
 pub type Level = Int where 1 <= it <= deepest_level
@@ -19,12 +20,13 @@ pub type Part =
   | heading(Heading)  // always the first piece of its line, with the title in the others
   | indent(Text)
   | text(Text)
+  | reference(Reference)
   | filler(Text)    // a bullet, a list number or punctuation, printed only if its line has words
   | ornament(Text)  // part of a line that never has words, such as a rule
 
 pub fn Part.is_content(self) -> Bool {
   match self {
-    :heading(_) | :text(_) => true
+    :heading(_) | :text(_) | :reference(_) => true
     :blank | :indent(_) | :filler(_) | :ornament(_) => false
   }
 }
@@ -103,15 +105,24 @@ fn read_line(book: Book, source: Str, edit fence: Text?) -> List<Token> {
 
     marked = after_brackets else break
     (mark, some(after_mark)) = marked.cut_text("]]") else fail Problem.broken_brackets
-    tokens.push(read_mark(book, mark))
+    token = read_mark(book, mark)
+    if token is :part(_) and not has_begun {
+      begin_line(edit tokens, indent, "", edit fence)
+      has_begun = true
+    }
+
+    tokens.push(token)
     rest = after_mark
   }
 
-  if not tokens.any(token => token is :part(:text(_))) { keep_as_ornament(edit tokens) }
+  if not tokens.any(token => token is :part(part) and part.is_content()) {
+    keep_as_ornament(edit tokens)
+  }
+
   tokens
 }
 
-// Adds a line's first text, which only marks may come before.
+// Adds a line's first text, which only spoiler marks may come before.
 fn begin_line(edit tokens: List<Token>, indent: Str, text: Str, edit fence: Text?) {
   can_be_heading = fence is none and indent.size < 4 and not indent.has('\t')
   if can_be_heading and read_heading(text) is some((level, title)) {
@@ -189,6 +200,7 @@ fn read_mark(book: Book, mark: Str) -> Token {
   argument = words[1..].join(" ")
   match notation.key(keyword) {
     "spoiler" => :open(lookup.point(book, argument))
+    "ref" => :part(:reference(lookup.reference(book, argument)))
     "/spoiler" if argument.is_empty() => :close
     else => fail Problem.unknown_mark
   }

@@ -35,3 +35,23 @@ pub fn chapter_label(text: Str) -> Text? {
   words = unicode.words(text)
   if key(try words.first()) is "ch" | "ch." | "chapter" { words[1..].join(" ") } else { none }
 }
+
+pub fn place_text(unit: Unit, place: Place) -> Text {
+  match unit {
+    :pages => "p. {place}"
+    :seconds => "{place / 3600}:{(place / 60 % 60).zero_pad(2)}:{(place % 60).zero_pad(2)}"
+  }
+}
+
+pub fn range_text(unit: Unit, first: Place, last: Place) -> Text {
+  if first == last { return place_text(unit, first) }
+  match unit {
+    :pages => "pp. {first}–{last}"
+    :seconds => "{place_text(unit, first)}–{place_text(unit, last)}"
+  }
+}
+
+// A label that isn't a number, such as Prologue, is a name already.
+pub fn chapter_text(label: Str) -> Text {
+  if label.get(0) is some('0'..='9') { "chapter {label}" } else { label }
+}

@@ -16,3 +16,7 @@ test "what isn't a time" {
 expect key(" Large-Print ") == key("large  print")
 expect chapter_label("Ch.  Part Two") == "Part Two"
 expect chapter_label("paperback 3") is none
+
+test "a time that's printed reads back the same" (place: Place) {
+  expect read_place(:seconds, place_text(:seconds, place)) == place
+}
