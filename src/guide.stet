@@ -12,7 +12,8 @@ pub type Guide { pieces: List<Piece>, pub readonly spoilers: List<Spoiler> }
 pub fn read(book: Book, text: Str) -> Guide {
   var marked = markup.read(book, text)
   sections.assign_roles(edit marked.pieces)
-  spoilers = pair_marks(marked)
+  spoilers = pair_marks(marked) + character_spoilers(marked.pieces)
+  date_characters(edit marked.pieces, book, spoilers)
   Guide { pieces: marked.pieces, spoilers }
 }
 
@@ -48,14 +49,44 @@ fn end_if_unclosed(pieces: [Piece], section_ends: [Size], opening: Opening) -> S
   max(own_end, section_ends[opening.at + skipped])
 }
 
-// A hidden heading takes its whole section with it.
+// A hidden heading takes its whole section with it, and a hidden character their description.
 fn end_if_closed(pieces: [Piece], section_ends: [Size], from: Size, closed_at: Size) -> Size {
   var end = closed_at
   for at in from..closed_at {
     if pieces[at].part is :heading(_) { end = max(end, section_ends[at]) }
+    if pieces[at].part is :character(_) { end = max(end, line_end(pieces, at)) }
   }
 
   end
+}
+
+fn line_end(pieces: [Piece], at: Size) -> Size {
+  at + (pieces[at..].find_where(piece => piece.line != pieces[at].line) else pieces.size - at)
+}
+
+fn character_spoilers(pieces: [Piece]) -> List<Spoiler> {
+  var spoilers = List<Spoiler>()
+  for at, piece in pieces {
+    if piece.part is :character(character) and character.from is some(point) {
+      spoilers.push(Spoiler { point, from: at, to: line_end(pieces, at) })
+    }
+  }
+
+  spoilers
+}
+
+// Notes how late each name comes out, since a librarian may write them in any order.
+fn date_characters(edit pieces: List<Piece>, book: Book, spoilers: [Spoiler]) {
+  for at in 0..pieces.size {
+    if edit pieces[at].part is :character(character) {
+      for spoiler in spoilers {
+        if spoiler.from <= at < spoiler.to {
+          character.chapters_needed =
+            max(character.chapters_needed, book.chapter_of(spoiler.point) + 1)
+        }
+      }
+    }
+  }
 }
 
 // Returns the pieces that are safe for this reader, in order.

@@ -1,16 +1,30 @@
 // Lays out what a reader is given.
 import ./book { Book, Reader }
+import ./cast
 import ./guide { Guide }
 import ./lines { Line, Wording }
-import ./markup { Heading, Level }
+import ./markup { Character, Heading, Level }
 import ./outline
 
-// The contents go after the title and the introduction, ahead of the first section.
+// The contents and the characters go after the title and the introduction, ahead of the first
+// section.
 pub fn write(book: Book, reader: Reader, whole: Guide) -> Text {
-  wording = Wording { book, edition: reader.edition }
-  body = outline.drop_emptied_sections(lines.join(whole.trim(book, reader), wording))
+  safe = whole.trim(book, reader)
+  known = cast.gather(safe)
+  var text_lines = List<Line>(), described = List<(Character, Text)>()
+  for line in lines.join(safe, Wording { book, edition: reader.edition, cast: known }) {
+    if line.kind is :character(character) {
+      described.push((character, line.text))
+    } else {
+      text_lines.push(line)
+    }
+  }
+
+  body = outline.drop_emptied_sections(text_lines)
   (at, level) = first_section(body) else (body.size, 2)
-  lines.to_text(body[..at] + section("Contents", level, outline.contents(body)) + body[at..])
+  front = section("Contents", level, outline.contents(body))
+    + section("Characters", level, known.list(described))
+  lines.to_text(body[..at] + front + body[at..])
 }
 
 fn first_section(body: [Line]) -> (Size, Level)? {
@@ -21,7 +35,8 @@ fn first_section(body: [Line]) -> (Size, Level)? {
   none
 }
 
-fn section(title: Str, level: Level, entries: [Line]) -> List<Line> {
+fn section(title: Str, level: Level, entries: [Text]) -> List<Line> {
   if entries.is_empty() { return [] }
-  [Line { kind: :heading(Heading { level }), text: title }] + entries
+  [Line { kind: :heading(Heading { level }), text: title }]
+    + entries.map(text => Line { kind: :prose, text })
 }

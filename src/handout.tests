@@ -93,3 +93,56 @@ test "references are given in the reader's edition" {
   expect handout_at("1", source) == "  p. 21 and chapter 3 (p. 31).\n"
   expect handout_at("0:00:00", source, "audio") == "  about 0:40:00 and chapter 3 (1:00:00).\n"
 }
+
+const masked = """
+  [[character ringer from ch 3: Edda Voss]] She rang it as a warning.
+  - [[character edda: Edda Voss]] The harbor pilot.
+  [[character ringer from paperback 5: the bell ringer]] Heard on [[ref paperback 11]].
+  [[character tom from audio 2:10:00: Tom]]
+
+  [[Name ringer]] wakes [[name edda]].
+  """
+
+test "a character's name changes as their identity comes out" {
+  expect handout_at("6", masked) == """
+    The bell ringer wakes Edda Voss.
+
+    ## Characters
+
+    - **Edda Voss**: The harbor pilot.
+    - **the bell ringer**: Heard on p. 11.
+
+    """
+  expect handout_at("end", masked, "large print") == """
+    Edda Voss wakes Edda Voss.
+
+    ## Characters
+
+    - **Edda Voss** (earlier: the bell ringer): The harbor pilot. Heard on p. 21. She rang it as a warning.
+    - **Tom**
+
+    """
+}
+
+test "a character who hasn't been met isn't named or listed" {
+  expect handout_at("5", masked)
+    == "Someone wakes Edda Voss.\n\n## Characters\n\n- **Edda Voss**: The harbor pilot.\n"
+}
+
+test "spoiler marks hide characters, and order their names" {
+  source = """
+    ## Cast
+    [[spoiler ch 2]][[character a: Late]][[/spoiler]] Guilty.
+    [[character a from ch 1: Early]] Kind. [[spoiler ch 3]]Dead.
+    [[character b: Hidden by the unclosed mark]]
+    """
+  expect handout_at("ch 1", source) == ""
+  expect handout_at("ch 2", source) == "## Characters\n\n- **Early**: Kind.\n"
+  expect handout_at("ch 3", source)
+    == "## Characters\n\n- **Late** (earlier: Early): Kind. Guilty.\n"
+}
+
+test "two strangers aren't taken for one person" {
+  expect handout_at("1", "[[character a: a stranger]] Tall.\n[[character b: a stranger]] Short.")
+    == "## Characters\n\n- **a stranger**: Tall.\n- **a stranger**: Short.\n"
+}

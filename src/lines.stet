@@ -1,15 +1,16 @@
 // Joins the pieces of a trimmed guide into lines, and closes the gaps that hidden pieces left.
 import ./book { Book }
-import ./markup { Heading, Piece }
+import ./cast { Cast }
+import ./markup { Character, Heading, Piece }
 import ./references
 
-pub type Kind = blank | heading(Heading) | ornament | prose
+pub type Kind = blank | heading(Heading) | character(Character) | ornament | prose
 
-// A heading's text is just its title.
+// A heading's text is just its title, and a character's is just the description.
 pub data Line { kind: Kind, text: Text = "" }
 
 // What the marks in a line stand for, for one reader.
-pub data Wording { book: read Book, edition: Size }
+pub data Wording { book: read Book, edition: Size, cast: read Cast }
 
 // Leaves out each line that has nothing left but its bullet or punctuation.
 pub fn join(pieces: [Piece], wording: Wording) -> List<Line> {
@@ -22,7 +23,7 @@ pub fn join(pieces: [Piece], wording: Wording) -> List<Line> {
 }
 
 fn join_line(pieces: [Piece], wording: Wording) -> Line? {
-  var kind: Kind? = none, indent = "", text = ""
+  var kind: Kind? = none, described: Character? = none, indent = "", text = ""
   for piece in pieces {
     match piece.part {
       :blank => return Line { kind: :blank }
@@ -41,11 +42,23 @@ fn join_line(pieces: [Piece], wording: Wording) -> Line? {
         text.add(references.describe(wording.book, reference, wording.edition))
         kind = :prose
       }
+      :name(id, is_capitalized) => {
+        text.add(wording.cast.name_of(id, is_capitalized))
+        kind = :prose
+      }
+      :character(character) => {
+        described = character
+        text.clear()  // A bullet may have come before it.
+      }
     }
   }
 
   if pieces[0].part is :heading(heading) {
     return Line { kind: :heading(heading), text: text.trim() }
+  }
+
+  if described is some(character) {
+    return Line { kind: :character(character), text: text.trim() }
   }
 
   // Two spaces at the end are Markdown's line break.

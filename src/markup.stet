@@ -15,18 +15,28 @@ pub type Role =
   | label  // only printed if there's something under it
   | alone  // written with nothing under it, as a question may be
 
+// One name of a character, and the point from which it's known.
+pub data Character {
+  id: Text,
+  name: Text,
+  from: Point?,
+  chapters_needed: Size = 0,  // how far into the book the marks around it reach, to order the names
+}
+
 pub type Part =
   | blank             // an empty line
   | heading(Heading)  // always the first piece of its line, with the title in the others
   | indent(Text)
   | text(Text)
   | reference(Reference)
+  | character(Character)  // the rest of its line describes the character
+  | name(id: Text, is_capitalized: Bool)
   | filler(Text)    // a bullet, a list number or punctuation, printed only if its line has words
   | ornament(Text)  // part of a line that never has words, such as a rule
 
 pub fn Part.is_content(self) -> Bool {
   match self {
-    :heading(_) | :text(_) | :reference(_) => true
+    :heading(_) | :text(_) | :reference(_) | :character(_) | :name(_, _) => true
     :blank | :indent(_) | :filler(_) | :ornament(_) => false
   }
 }
@@ -42,10 +52,14 @@ pub data Opening { line: Int, at: Size, point: Point, is_on_heading: Bool = fals
 pub data Markup { pieces: List<Piece>, marks: List<Mark> }
 
 // A reader sees these messages, so they never quote the guide.
-pub table Problem  | message: Str {
-  broken_brackets  | "a mark needs [[ before it and ]] after it, on one line"
-  unknown_mark     | "this isn't one of the marks that a guide can have"
-  nothing_to_close | "no spoiler mark is open in this section (to hide several sections, mark each one)"
+pub table Problem       | message: Str {
+  broken_brackets       | "a mark needs [[ before it and ]] after it, on one line"
+  unknown_mark          | "this isn't one of the marks that a guide can have"
+  nothing_to_close      | "no spoiler mark is open in this section (to hide several sections, mark each one)"
+  bad_character         | "expected [[character ID: NAME]] or [[character ID from POINT: NAME]]"
+  character_shares_line | "a character's mark has to begin its line"
+  description_runs_on   | "a character's description has to fit on one line, with a blank line before other text"
+  unknown_character     | "no character has this ID"
 }
 
 pub type Cause = markup(Problem) | point(lookup.Problem)
@@ -85,7 +99,38 @@ pub fn read(book: Book, text: Str) -> Markup {
     }
   }
 
+  check_characters(pieces)
   Markup { pieces, marks }
+}
+
+fn check_characters(pieces: [Piece]) {
+  var ids = Set<Text>()
+  for piece in pieces {
+    if piece.part is :character(character) { ids.add(character.id) }
+  }
+
+  var character_line: Int? = none, content_line: Int? = none
+  for Piece { line, part } in pieces {
+    if not part.is_content() { continue }
+    if part is :name(id, _) and not ids.has(id) {
+      fail Mistake { line, cause: :markup(:unknown_character) }
+    }
+
+    if part is :character(_) {
+      if content_line == line {
+        fail Mistake { line, cause: :markup(:character_shares_line) }
+      }
+
+      character_line = line
+    }
+
+    // The second line of a wrapped description would be outside the character's `from`.
+    if character_line == line - 1 and content_line != line and part is not :heading(_) {
+      fail Mistake { line, cause: :markup(:description_runs_on) }
+    }
+
+    content_line = line
+  }
 }
 
 fn read_line(book: Book, source: Str, edit fence: Text?) -> List<Token> {
@@ -195,13 +240,29 @@ fn keep_as_ornament(edit tokens: List<Token>) {
 }
 
 fn read_mark(book: Book, mark: Str) -> Token {
+  if has_broken_mark(mark) { fail Problem.broken_brackets }
   words = unicode.words(mark)
   keyword = words.first() else fail Problem.unknown_mark
   argument = words[1..].join(" ")
   match notation.key(keyword) {
     "spoiler" => :open(lookup.point(book, argument))
     "ref" => :part(:reference(lookup.reference(book, argument)))
+    "character" => :part(:character(read_character(book, argument)))
+    "name" => :part(:name(notation.key(argument), is_capitalized: keyword.starts_with("N")))
     "/spoiler" if argument.is_empty() => :close
     else => fail Problem.unknown_mark
   }
+}
+
+fn read_character(book: Book, text: Str) -> Character {
+  (head, some(name)) = text.cut_text(": ") else fail Problem.bad_character
+  (id, after_id) = head.cut(' ')
+  if id.is_empty() { fail Problem.bad_character }
+
+  var from: Point? = none
+  if after_id is some(clause) {
+    from = lookup.point(book, clause.strip_prefix("from ") else fail Problem.bad_character)
+  }
+
+  Character { id: notation.key(id), name, from }
 }

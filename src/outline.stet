@@ -26,7 +26,7 @@ fn find_content(all_lines: [Line]) -> List<Bool> {
     is_content = match line.kind {
       :heading(heading) => heading.role is not :label
       :prose => true
-      :blank | :ornament => false
+      :blank | :character(_) | :ornament => false
     }
 
     if is_content {
@@ -38,12 +38,12 @@ fn find_content(all_lines: [Line]) -> List<Bool> {
 }
 
 // Returns a nested list of the headings, apart from the guide's title.
-pub fn contents(kept: [Line]) -> List<Line> {
-  var entries = List<Line>(), path = List<Level>()
+pub fn contents(kept: [Line]) -> List<Text> {
+  var entries = List<Text>(), path = List<Level>()
   for line in kept {
     if line.kind is :heading(heading) and heading.role is not :title {
       path.retain(level => level < heading.level)
-      entries.push(Line { kind: :prose, text: "  ".repeat(path.size) + "- {line.text}" })
+      entries.push("  ".repeat(path.size) + "- {line.text}")
       path.push(heading.level)
     }
   }
