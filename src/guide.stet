@@ -4,7 +4,7 @@ import ./markup { Markup, Mistake, Opening, Piece }
 import ./sections
 
 // Hides the pieces in from..to until the reader has passed the point.
-pub data Spoiler { point: Point, from: Size, to: Size }
+pub data Spoiler { point: Point, from: Size, to: Size, unclosed_on_line: Int? = none }
 
 // The pieces are private, so the code that prints a guide never has the hidden ones.
 pub type Guide { pieces: List<Piece>, pub readonly spoilers: List<Spoiler> }
@@ -28,12 +28,19 @@ fn pair_marks(marked: Markup) -> List<Spoiler> {
       :open(opening) => {
         open.push(spoilers.size)
         to = end_if_unclosed(marked.pieces, section_ends, opening)
-        spoilers.push(Spoiler { point: opening.point, from: opening.at, to })
+        spoilers.push(Spoiler {
+          point: opening.point,
+          from: opening.at,
+          to,
+          unclosed_on_line: opening.line,
+        })
       }
       :close(line, at) => {
         while open.last() is some(latest) and spoilers[latest].to < at { _ = open.pop() }
         latest = open.pop() else fail Mistake { line, cause: :markup(:nothing_to_close) }
-        spoilers[latest].to = end_if_closed(marked.pieces, section_ends, spoilers[latest].from, at)
+        edit spoiler = spoilers[latest]
+        spoiler.to = end_if_closed(marked.pieces, section_ends, spoiler.from, at)
+        spoiler.unclosed_on_line = none
       }
     }
   }
@@ -87,6 +94,17 @@ fn date_characters(edit pieces: List<Piece>, book: Book, spoilers: [Spoiler]) {
       }
     }
   }
+}
+
+// A mark that's never closed, and the line of the heading that ends it, unless the guide ends
+// first.
+pub data Unclosed { line: Int, ended_on_line: Int? }
+
+pub fn Guide.unclosed_marks(self) -> List<Unclosed> {
+  @spoilers.filter_map(spoiler => Unclosed {
+    line: try spoiler.unclosed_on_line,
+    ended_on_line: @pieces.get(spoiler.to)?.line,
+  })
 }
 
 // Returns the pieces that are safe for this reader, in order.

@@ -11,6 +11,8 @@ import ./lookup
 // Trims a book discussion guide to what a reader has reached.
 type Command =
   | show(guide: cli.File, chapters: cli.File, Show)  // print the guide as far as it's safe
+  // for librarians: look for mistakes and unclosed marks
+  | check(guide: cli.File, chapters: cli.File)
 
 data Show {
   edition: Text,  // your edition, as the chapter table names it
@@ -60,12 +62,30 @@ fn find_reader(novel: Book, show: Show) -> Reader {
   }
 }
 
+// Only `check` mentions unclosed marks, since to a reader the note would be a trace of a spoiler.
+fn check_report(whole: Guide, file: cli.File) -> Text {
+  var report = ""
+  for unclosed in whole.unclosed_marks() {
+    end = if unclosed.ended_on_line is some(line) {
+      "the heading on line {line}"
+    } else {
+      "the end"
+    }
+
+    report.add("{file.text()}:{unclosed.line}: this mark isn't closed, so it reaches to {end}\n")
+  }
+
+  report + "No mistakes found.\n"
+}
+
 fn run(command: Command) {
   output = match command {
     :show(guide_file, table_file, show) => {
       novel = read_book(table_file)
       handout.write(novel, find_reader(novel, show), read_guide(novel, guide_file))
     }
+    :check(guide_file, table_file) =>
+      check_report(read_guide(read_book(table_file), guide_file), guide_file)
   }
 
   io.with_stdout(add => add(output)) catch e {

@@ -60,3 +60,26 @@ test "a reader that goes away ends the tool with 141" with scenarios {
     expect process.wait_for_exit(1m) == 141
   })
 }
+
+test "a librarian is told of unclosed marks, and a reader isn't" with scenarios {
+  with_tool(() => {
+    expect run_command("check guide.md book.csv")
+      == CommandResult { stdout: "No mistakes found.\n" }
+
+    write_file("open.md", "a [[spoiler ch 1]] b\n## B\nc\n[[spoiler ch 1]] d")
+    expect run_command("check open.md book.csv") == CommandResult {
+      stdout: """
+        open.md:1: this mark isn't closed, so it reaches to the heading on line 2
+        open.md:4: this mark isn't closed, so it reaches to the end
+        No mistakes found.
+
+        """,
+    }
+
+    expect run_command("show open.md book.csv -e paperback -a 1")
+      == CommandResult { stdout: "a\n\n## Contents\n\n- B\n\n## B\n\nc\n" }
+
+    write_file("bad.md", "[[name nobody]]")
+    expect run_command("check bad.md book.csv") == refusal(1, "bad.md:1: no character has this ID")
+  })
+}
