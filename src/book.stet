@@ -66,12 +66,7 @@ fn Book.chapters_read(self, reader: Reader) -> Size {
 // Whether the table shows that the reader has read all of this point.
 pub fn Book.has_passed(self, reader: Reader, point: Point) -> Bool {
   claim if is_reader(self, reader) and is_point(self, point) {
-    result
-      == (reader.position is :end
-        or is_on_earlier_page(reader, point)
-        or any chapter in 1..@chapters.size {
-          ends_before(self, point, chapter) and has_begun(self, reader, chapter)
-        })
+    result == is_behind(self, reader, point)
   }
 
   if point is :place(edition, marked) and edition == reader.edition {
@@ -79,6 +74,16 @@ pub fn Book.has_passed(self, reader: Reader, point: Point) -> Bool {
   }
 
   @chapter_of(point) < @chapters_read(reader)
+}
+
+// A point is behind a reader who has finished, is on a later page of the same edition, or has begun
+// a chapter that comes wholly after it.
+pub spec fn is_behind(book: Book, reader: Reader, point: Point) -> Bool {
+  reader.position is :end
+    or is_on_earlier_page(reader, point)
+    or any chapter in 1..book.chapters.size {
+      ends_before(book, point, chapter) and has_begun(book, reader, chapter)
+    }
 }
 
 pub spec fn is_reader(book: Book, reader: Reader) -> Bool {
@@ -141,5 +146,5 @@ pub spec fn is_no_further(book: Book, earlier: Reader, later: Reader) -> Bool {
 pub proof fn a_passed_point_stays_passed(book: Book, earlier: Reader, later: Reader, point: Point) {
   require is_reader(book, earlier), is_reader(book, later), is_point(book, point)
   require is_no_further(book, earlier, later)
-  claim if book.has_passed(earlier, point) { book.has_passed(later, point) }
+  claim if is_behind(book, earlier, point) { is_behind(book, later, point) }
 }

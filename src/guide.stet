@@ -1,5 +1,5 @@
 // A guide, and the one way to get text out of it, which is to trim it for a reader.
-import ./book { Book, Point, Reader }
+import ./book { Book, Point, Reader, is_behind, is_no_further, is_point, is_reader }
 import ./markup { Markup, Mistake, Opening, Piece }
 import ./sections
 
@@ -10,9 +10,15 @@ pub data Spoiler { point: Point, from: Size, to: Size, unclosed_on_line: Int? = 
 pub type Guide { pieces: List<Piece>, pub readonly spoilers: List<Spoiler> }
 
 pub fn read(book: Book, text: Str) -> Guide {
+  claim if succeeds { are_in_book(result.spoilers, book) }
+
   var marked = markup.read(book, text)
+  paired = pair_marks(marked)
+  prove are_in_book(paired, book)
+  of_characters = character_spoilers(marked.pieces)
+  prove are_in_book(of_characters, book)
+  spoilers = paired + of_characters
   sections.assign_roles(edit marked.pieces)
-  spoilers = pair_marks(marked) + character_spoilers(marked.pieces)
   date_characters(edit marked.pieces, book, spoilers)
   Guide { pieces: marked.pieces, spoilers }
 }
@@ -21,6 +27,12 @@ pub fn read(book: Book, text: Str) -> Guide {
 // one that's still open. A mark can't be closed outside its section. If it could, one forgotten
 // closing mark might pair the others up wrongly, and show the sections between them.
 fn pair_marks(marked: Markup) -> List<Spoiler> {
+  claim if succeeds {
+    every spoiler in result {
+      any mark in marked.marks { mark is :open(opening) and opening.point == spoiler.point }
+    }
+  }
+
   section_ends = sections.ends(marked.pieces)
   var spoilers = List<Spoiler>(), open = List<Size>()
   for mark in marked.marks {
@@ -72,6 +84,12 @@ fn line_end(pieces: [Piece], at: Size) -> Size {
 }
 
 fn character_spoilers(pieces: [Piece]) -> List<Spoiler> {
+  claim every spoiler in result {
+    any piece in pieces {
+      piece.part is :character(character) and character.from == spoiler.point
+    }
+  }
+
   var spoilers = List<Spoiler>()
   for at, piece in pieces {
     if piece.part is :character(character) and character.from is some(point) {
@@ -109,20 +127,52 @@ pub fn Guide.unclosed_marks(self) -> List<Unclosed> {
 
 // Returns the pieces that are safe for this reader, in order.
 pub fn Guide.trim(self, book: Book, reader: Reader) -> List<Piece> {
+  proved require is_reader(book, reader), are_in_book(@spoilers, book)
+  claim result == safe_pieces(self, book, reader, @pieces.size)
+
   hiding = @spoilers.filter(spoiler => not book.has_passed(reader, spoiler.point))
   is_hidden = coverage(hiding, @pieces.size)
   var safe = List<Piece>()
   for at, piece in @pieces {
+    invariant safe == safe_pieces(self, book, reader, at)
+
+    prove is_hidden[at] == not is_safe(@spoilers, book, reader, at)
     if not is_hidden[at] { safe.push(piece) }
   }
 
   safe
 }
 
+pub proof fn a_safe_piece_stays_safe(
+  spoilers: [Spoiler],
+  book: Book,
+  earlier: Reader,
+  later: Reader,
+  at: Int,
+) {
+  require is_reader(book, earlier), is_reader(book, later), is_no_further(book, earlier, later)
+  require are_in_book(spoilers, book)
+  claim if is_safe(spoilers, book, earlier, at) { is_safe(spoilers, book, later, at) }
+}
+
 // Says for each piece whether it's in any of the spoilers, in time that doesn't grow with nesting.
 fn coverage(spoilers: [Spoiler], piece_count: Size) -> List<Bool> {
+  claim result.size == piece_count
+  claim every at in 0..piece_count {
+    result[at] == any spoiler in spoilers { spoiler.from <= at < spoiler.to }
+  }
+
   var furthest_end = List.filled(piece_count, 0)
-  for spoiler in spoilers {
+  for done, spoiler in spoilers {
+    invariant furthest_end.size == piece_count
+    invariant every each in spoilers[..done] {
+      if each.from < piece_count { each.to <= furthest_end[each.from] }
+    }
+
+    invariant every from, end in furthest_end {
+      end == 0 or any each in spoilers { each.from == from and each.to == end }
+    }
+
     if spoiler.from < piece_count {
       furthest_end[spoiler.from] = max(furthest_end[spoiler.from], spoiler.to)
     }
@@ -130,9 +180,38 @@ fn coverage(spoilers: [Spoiler], piece_count: Size) -> List<Bool> {
 
   var covered = List<Bool>(), covered_until = 0
   for at in 0..piece_count {
+    invariant every each in spoilers {
+      if each.from < at { each.to <= covered_until }
+    }
+
+    invariant covered_until == 0
+      or any each in spoilers { each.from < at and each.to == covered_until }
+
     covered_until = max(covered_until, furthest_end[at])
     covered.push(at < covered_until)
   }
 
   covered
+}
+
+pub spec fn are_in_book(spoilers: [Spoiler], book: Book) -> Bool {
+  every spoiler in spoilers { is_point(book, spoiler.point) }
+}
+
+// A piece is safe if the reader has passed the point of every spoiler that it's in.
+spec fn is_safe(spoilers: [Spoiler], book: Book, reader: Reader, at: Int) -> Bool {
+  every spoiler in spoilers {
+    if spoiler.from <= at < spoiler.to { is_behind(book, reader, spoiler.point) }
+  }
+}
+
+// The safe ones among the guide's first `count` pieces.
+spec fn safe_pieces(whole: Guide, book: Book, reader: Reader, count: Int) -> [Piece] {
+  if count <= 0 or count > whole.pieces.size { return [] }
+  earlier = safe_pieces(whole, book, reader, count - 1)
+  if is_safe(whole.spoilers, book, reader, count - 1) {
+    earlier + [whole.pieces[count - 1]]
+  } else {
+    earlier
+  }
 }

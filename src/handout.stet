@@ -1,7 +1,7 @@
 // Lays out what a reader is given.
-import ./book { Book, Reader }
+import ./book { Book, Reader, is_reader }
 import ./cast
-import ./guide { Guide }
+import ./guide { Guide, are_in_book }
 import ./lines { Line, Wording }
 import ./markup { Character, Heading, Level }
 import ./outline
@@ -9,6 +9,8 @@ import ./outline
 // The contents and the characters go after the title and the introduction, ahead of the first
 // section.
 pub fn write(book: Book, reader: Reader, whole: Guide) -> Text {
+  proved require is_reader(book, reader), are_in_book(whole.spoilers, book)
+
   safe = whole.trim(book, reader)
   known = cast.gather(safe)
   var text_lines = List<Line>(), described = List<(Character, Text)>()

@@ -1,6 +1,6 @@
 // Splits a guide into the pieces that may be printed and the spoiler marks that lie between them.
 import unicode
-import ./book { Book, Point }
+import ./book { Book, Point, is_point }
 import ./lookup
 import ./notation
 import ./references { Reference }
@@ -75,6 +75,10 @@ pub fn Mistake.message(self) -> Str {
 type Token = part(Part) | open(Point) | close
 
 pub fn read(book: Book, text: Str) -> Markup {
+  claim if succeeds {
+    are_marks_in_book(result.marks, book) and are_pieces_in_book(result.pieces, book)
+  }
+
   var pieces = List<Piece>(), marks = List<Mark>(), fence: Text? = none
   for index, source in text.trim_prefix("\u{feff}").lines() {
     line = index + 1
@@ -134,6 +138,10 @@ fn check_characters(pieces: [Piece]) {
 }
 
 fn read_line(book: Book, source: Str, edit fence: Text?) -> List<Token> {
+  claim if succeeds {
+    every token in result { is_token_in_book(token, book) }
+  }
+
   if unicode.trim(source).is_empty() { return [:part(:blank)] }
 
   var tokens = List<Token>(), rest = source.trim_start(), has_begun = false
@@ -265,4 +273,26 @@ fn read_character(book: Book, text: Str) -> Character {
   }
 
   Character { id: notation.key(id), name, from }
+}
+
+pub spec fn are_marks_in_book(marks: [Mark], book: Book) -> Bool {
+  every mark in marks {
+    if mark is :open(opening) { is_point(book, opening.point) }
+  }
+}
+
+pub spec fn are_pieces_in_book(pieces: [Piece], book: Book) -> Bool {
+  every piece in pieces { is_part_in_book(piece.part, book) }
+}
+
+spec fn is_part_in_book(part: Part, book: Book) -> Bool {
+  if part is :character(character) and character.from is some(point) { is_point(book, point) }
+}
+
+spec fn is_token_in_book(token: Token, book: Book) -> Bool {
+  match token {
+    :part(part) => is_part_in_book(part, book)
+    :open(point) => is_point(book, point)
+    :close => true
+  }
 }
