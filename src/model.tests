@@ -1,0 +1,164 @@
+// Compares whole handouts with a slow model that's written from the rules, on generated guides.
+import ./guide
+import ./handout
+import ./lookup
+import ./samples { sample_book }
+
+// A reader goes through the large print edition, stopping at these positions.
+const stops: List<Text> = ["0", "ch 2", "25", "26", "50", "51", "100", "ch Epilogue", "120", "end"]
+
+// `first_stop` is the first of those that's past the point, worked out by hand from the table.
+table Secret    | point: Str        | chapter: Int | first_stop: Int {
+  first_chapter | "ch 1"            | 1            | 1
+  own_page      | "large print 25"  | 2            | 3
+  other_page    | "paperback 11"    | 2            | 5
+  time          | "audio 1:00:00"   | 3            | 7
+  last_page     | "large print 120" | 4            | 9
+}
+
+type Level = Int where 2 <= it <= 4
+type Person = ann | bob
+
+// Each item has a word of its own, which is made from its position in the guide.
+type Item =
+  | heading(Level, Secret?)
+  | paragraph(outer: Secret?, inner: Secret?)
+  | unclosed(Secret)
+  | character(Person, Secret?)
+
+type Items = List<Item> where it.size <= 14
+
+fn word(at: Int) -> Text { "w{at}x" }
+fn opening(secret: Secret?) -> Text { secret.map(it => "[[spoiler {it.point}]]") else "" }
+fn closing(secret: Secret?) -> Text { secret.map(_ => "[[/spoiler]]") else "" }
+
+fn source_of(items: [Item]) -> Text {
+  var source = "# Title\n\n"
+  for at, item in items {
+    source += match item {
+      :heading(level, secret) => "{"#".repeat(level)} {word(at)} {opening(secret)}"
+      :paragraph(outer, inner) =>
+        "{opening(outer)}\n{opening(inner)}{word(at)}{closing(inner)}\n{closing(outer)}"
+      :unclosed(secret) => opening(secret) + word(at)
+      :character(person, secret) =>
+        "[[character {person}{secret.map(it => " from {it.point}") else ""}: {word(at)}]]"
+    }
+
+    source += "\n\n"
+  }
+
+  source
+}
+
+fn level_of(item: Item) -> Int? {
+  if item is :heading(level, _) { level } else { none }
+}
+
+// Whether `later` is in the section that holds `at`. Before any heading, that's the title's.
+fn is_in_section(items: [Item], at: Int, later: Int) -> Bool {
+  level = items[..at + 1].filter_map(level_of).last() else 1
+  items[at + 1..later + 1].filter_map(level_of).all(other => other > level)
+}
+
+fn secrets_over(items: [Item], at: Int) -> List<Secret> {
+  var secrets = List<Secret?>()
+  for earlier in 0..=at {
+    match items[earlier] {
+      :heading(_, secret) => if is_in_section(items, earlier, at) { secrets.push(secret) }
+      :unclosed(secret) => if is_in_section(items, earlier, at) { secrets.push(secret) }
+      :paragraph(outer, inner) => if earlier == at { secrets.extend([outer, inner]) }
+      :character(_, secret) => if earlier == at { secrets.push(secret) }
+    }
+  }
+
+  secrets.filter_map(secret => secret)
+}
+
+fn is_safe(items: [Item], at: Int, stop: Int) -> Bool {
+  secrets_over(items, at).all(secret => secret.first_stop <= stop)
+}
+
+fn indexes(from: Int, to: Int) -> List<Int> { List.filled_by(to - from, offset => from + offset) }
+
+fn is_in_body(items: [Item], at: Int, stop: Int) -> Bool {
+  if not is_safe(items, at, stop) or items[at] is :character(_, _) { return false }
+  if items[at] is not :heading(_, _) { return true }
+
+  below = indexes(at + 1, items.size).filter(later => is_in_section(items, at, later))
+  below.is_empty() or below.any(later => is_in_body(items, later, stop))
+}
+
+fn expected_characters(items: [Item], stop: Int) -> List<Text> {
+  var names = Map<Person, List<Text>>()
+  in_story_order = indexes(0, items.size)
+    .filter(at => is_safe(items, at, stop))
+    .sorted_by(at => secrets_over(items, at).map(secret => secret.chapter).max() else 0)
+  for at in in_story_order {
+    if items[at] is :character(person, _) { names.get_or_insert(person, []).push(word(at)) }
+  }
+
+  names.values().map(known => {
+    earlier = known[..known.size - 1].join("; ")
+    "- **{known[known.size - 1]}**" + if earlier == "" { "" } else { " (earlier: {earlier})" }
+  })
+}
+
+fn expected_handout(items: [Item], stop: Int) -> Text {
+  var introduction: List<Text> = ["# Title"], sections = List<Text>(), contents = List<Text>()
+  var first_level: Int? = none
+  for at in indexes(0, items.size).filter(at => is_in_body(items, at, stop)) {
+    if level_of(items[at]) is some(level) {
+      depth = indexes(0, at)
+        .count(above => items[above] is :heading(_, _) and is_in_section(items, above, at))
+      contents.push("  ".repeat(depth) + "- {word(at)}")
+      sections.push("#".repeat(level) + " {word(at)}")
+      first_level = first_level else level
+    } else if sections.is_empty() {
+      introduction.push(word(at))
+    } else {
+      sections.push(word(at))
+    }
+  }
+
+  for (title, entries) in [
+    ("Contents", contents),
+    ("Characters", expected_characters(items, stop)),
+  ] {
+    if entries.is_empty() { continue }
+    introduction.push("#".repeat(first_level else 2) + " {title}\n\n" + entries.join("\n"))
+  }
+
+  (introduction + sections).join("\n\n") + "\n"
+}
+
+fn handout_at(source: Str, stop: Int) -> Text {
+  novel = sample_book()
+  handout.write(novel, lookup.reader(novel, "large print", stops[stop]), guide.read(novel, source))
+}
+
+fn expect_words_kept(items: [Item], from: Str, into: Str) {
+  for at in 0..items.size { expect into.count(word(at)) >= from.count(word(at)) }
+}
+
+test "the whole handout matches the model's" (items: Items) {
+  for stop in 0..stops.size {
+    expect handout_at(source_of(items), stop) == expected_handout(items, stop)
+  }
+}
+
+test "reading further takes no word out of the text, the contents or the characters" (
+  items: Items,
+) {
+  handouts = indexes(0, stops.size).map(stop => handout_at(source_of(items), stop))
+  for stop in 1..stops.size { expect_words_kept(items, handouts[stop - 1], handouts[stop]) }
+}
+
+test "forgetting a closing mark never shows more" (items: Items, choice: u8) {
+  source = source_of(items)
+  var between = source.split_text("[[/spoiler]]")
+  cut = Int(choice) % between.size + 1
+  forgetful = between[..cut].join("[[/spoiler]]") + between[cut..].join("[[/spoiler]]")
+  for stop in 0..stops.size {
+    expect_words_kept(items, handout_at(forgetful, stop), handout_at(source, stop))
+  }
+}
