@@ -1,0 +1,30 @@
+#!/bin/sh
+# Trims a guide that's far larger than any real one: 20,000 sections, 2,000 characters and 300
+# chapters. It runs in an empty folder, with the built program in $PROGRAM.
+set -e
+
+awk 'BEGIN {
+  print "chapter,paperback,large print"
+  for (c = 0; c < 300; c++) print c + 1 "," c * 10 + 1 "," c * 20 + 1
+  print "end,3000,6000"
+}' > book.csv
+
+awk 'BEGIN {
+  print "# Title"
+  for (i = 0; i < 2000; i++) print "[[character c" i " from ch " i % 200 + 1 ": Name" i "]] Kind."
+  for (i = 0; i < 20000; i++) {
+    print "## Topic " i
+    print "[[spoiler ch " i % 200 + 1 "]]"
+    print "Why does [[name c" i % 2000 "]] leave on [[ref paperback " i % 3000 + 1 "]]?"
+    if (i % 2) print "[[/spoiler]]"
+  }
+}' > guide.md
+
+# Page 2001 starts chapter 101, so half of the marks are passed.
+"$PROGRAM" show guide.md book.csv --edition 'large print' --at 2001 > out
+test "$(grep -c '^## Topic' out)" = 10000
+test "$(grep -c '^- Topic' out)" = 10000
+test "$(grep -c '^- \*\*Name' out)" = 1000
+
+"$PROGRAM" check guide.md book.csv > out
+test "$(grep -c "isn't closed" out)" = 10000
