@@ -56,6 +56,7 @@ pub table Problem       | message: Str {
   broken_brackets       | "a mark needs [[ before it and ]] after it, on one line"
   unknown_mark          | "this isn't one of the marks that a guide can have"
   nothing_to_close      | "no spoiler mark is open in this section (to hide several sections, mark each one)"
+  broken_heading        | "a marked heading needs one to six # and a space, outside any ``` or ~~~ block (for a plain #, write \\#)"
   bad_character         | "expected [[character ID: NAME]] or [[character ID from POINT: NAME]]"
   character_shares_line | "a character's mark has to begin its line"
   description_runs_on   | "a character's description has to fit on one line, with a blank line before other text"
@@ -168,6 +169,7 @@ fn read_line(book: Book, source: Str, edit fence: Text?) -> List<Token> {
     rest = after_mark
   }
 
+  if has_broken_heading(tokens) { fail Problem.broken_heading }
   if not tokens.any(token => token is :part(part) and part.is_content()) {
     keep_as_ornament(edit tokens)
   }
@@ -219,6 +221,14 @@ const fence_marks = ascii_set("`~")
 fn has_broken_mark(text: Str) -> Bool {
   plain = text.lower_ascii().replace("\\[", "").replace(" ", "")
   plain.contains("[spoiler") or plain.contains("[/spoiler") or text.contains("]]")
+}
+
+// In "##The killer [[spoiler ch 9]]", the mark would hide what follows it, and not the title.
+fn has_broken_heading(tokens: [Token]) -> Bool {
+  tokens.any(token => token is :open(_))
+    and tokens.first_where(token => token is :part(part) and part is not :indent(_))
+      is some(:part(:text(text) | :filler(text)))
+    and text.starts_with("#")
 }
 
 // The number of a list item doesn't count as a word.

@@ -69,3 +69,9 @@ test "a name has to be some character's" {
   expect mistake_in("[[name b]]\n[[character a: Ann]]")
     == Mistake { line: 1, cause: :markup(:unknown_character) }
 }
+
+test "a marked line that only looks like a heading is refused" {
+  expect mistake_in(each("\n##A", "\n    ## A", "~~~\n## A") + " [[spoiler ch 3]]")
+    == Mistake { line: 2, cause: :markup(:broken_heading) }
+  expect mistake_in(`\#1 is [[spoiler ch 3]]A`) is none
+}
