@@ -4,7 +4,12 @@ import ./markup { Markup, Mistake, Opening, Piece }
 import ./sections
 
 // Hides the pieces in from..to until the reader has passed the point.
-pub data Spoiler { point: Point, from: Size, to: Size, unclosed_on_line: Int? = none }
+pub data Spoiler {
+  point: Point,
+  from: Size,
+  to: Size,
+  unclosed_on_line: Int? = none,  // none for a mark on a heading too, which needs no closing
+}
 
 // The pieces are private, so the code that prints a guide never has the hidden ones.
 pub type Guide { pieces: List<Piece>, pub readonly spoilers: List<Spoiler> }
@@ -44,7 +49,7 @@ fn pair_marks(marked: Markup) -> List<Spoiler> {
           point: opening.point,
           from: opening.at,
           to,
-          unclosed_on_line: opening.line,
+          unclosed_on_line: if opening.is_on_heading { none } else { opening.line },
         })
       }
       :close(line, at) => {

@@ -53,3 +53,7 @@ test "what only looks like a heading doesn't end a section" {
   lookalike = each("#1 suspect", "    # b", "####### b", "```|# b|```", "~~~~|~~~|# b|~~~~")
   expect words_at_start("# A|[[spoiler ch 1]] a|{lookalike}|c|# B|d") == "A B d"
 }
+
+test "a mark on a heading isn't reported as unclosed" {
+  expect read(sample_book(), "## A [[spoiler ch 1]]\na").unclosed_marks().is_empty()
+}
