@@ -19,3 +19,37 @@
 5. If a librarian forgets to close a spoiler mark, the rest of its section is still hidden from me.
 6. A reference sends me to the right chapter of my own edition.
 7. A mistake in a mark or in the table stops the command, and its message gives nothing away.
+
+## Other rules that a user would notice
+Positions and the table:
+- A position past the end of the edition is refused. A reader can be in the front matter, but a mark
+  can't. Only `--at end` passes the last page or the last second.
+- Every cell of the table has to be filled. Pages and seconds go up to 999,999,999.
+- Editions, chapters and character IDs match whatever their case, and a hyphen can stand for a space.
+
+Spoiler marks:
+- Marks can nest, and `[[/spoiler]]` closes the latest open one. It has to be in that mark's section
+  or one below it, so that a forgotten closing mark never shows more.
+- A mark anywhere on a heading's line, or around the heading, hides its whole section. So does an
+  unclosed mark just above it.
+- Text before the first heading is a section. The title's section is usually the whole guide.
+- Only `#` lines outside fenced blocks are headings. A marked line that begins with `#` and isn't
+  one is refused.
+- `[spoiler`, `[/spoiler` and `]]` outside a mark are refused as typos. Write `\[` and `\]` for them.
+
+The printed guide:
+- A level 1 heading on the first line is the title. The contents and the characters come before the
+  first other heading, or last if there's none, and each is left out if it's empty.
+- A heading is left out while all that was written under it is hidden. One that was written with
+  nothing under it is printed.
+- A line that's left with only a bullet, a number or punctuation is dropped, and runs of blank lines
+  become one. Questions aren't renumbered, so that every reader's question 4 is the same.
+- A reference is printed even if it points ahead of the reader. An estimate is rounded back, and
+  begins with "about".
+
+Characters:
+- A character goes by the name from the latest chapter, or on a tie the one written last. The list
+  keeps their earlier names and descriptions.
+- A character who is renamed to another's name shares that one's entry.
+- `[[name ID]]` prints "someone" until the reader has met the character.
+- A description takes one line, and ordinary text can't follow on the next.
