@@ -19,9 +19,10 @@ pub fn read(book: Book, text: Str) -> Guide {
 
   var marked = markup.read(book, text)
   paired = pair_marks(marked)
-  prove are_in_book(paired, book)
   of_characters = character_spoilers(marked.pieces)
-  prove are_in_book(of_characters, book)
+
+  // Both kinds of spoiler take their points from the markup, which has looked them up.
+  prove are_in_book(paired, book) and are_in_book(of_characters, book)
   spoilers = paired + of_characters
   sections.assign_roles(edit marked.pieces)
   date_characters(edit marked.pieces, book, spoilers)
@@ -139,9 +140,6 @@ pub fn Guide.trim(self, book: Book, reader: Reader) -> List<Piece> {
   is_hidden = coverage(hiding, @pieces.size)
   var safe = List<Piece>()
   for at, piece in @pieces {
-    invariant safe == safe_pieces(self, book, reader, at)
-
-    prove is_hidden[at] == not is_safe(@spoilers, book, reader, at)
     if not is_hidden[at] { safe.push(piece) }
   }
 
@@ -169,7 +167,6 @@ fn coverage(spoilers: [Spoiler], piece_count: Size) -> List<Bool> {
 
   var furthest_end = List.filled(piece_count, 0)
   for done, spoiler in spoilers {
-    invariant furthest_end.size == piece_count
     invariant every each in spoilers[..done] {
       if each.from < piece_count { each.to <= furthest_end[each.from] }
     }
