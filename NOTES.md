@@ -1,14 +1,7 @@
 # Notes
 
 ## Open questions about the spec
-- **Does an unclosed mark hide the rest of its section for good?** Here it only does until the
-  reader has passed the mark's point, as if it were closed where the section ends. The section
-  includes its subsections.
-- **Should a passage be shown when the reader has probably passed it?** Here it isn't. Chapter
-  starts are the only points that editions share, so a passage marked with another edition's page
-  waits for the end of that chapter. Estimates are used for references, and never to show a passage.
-- **Has a reader "at page 57" read page 57?** Here they haven't, and a reader "at chapter 4" has
-  read none of chapter 4.
+None.
 
 ## Rules that must always hold
 1. I never see a passage or a name from a point that I may not have read, whichever edition the
@@ -22,12 +15,17 @@
 
 ## Other rules that a user would notice
 Positions and the table:
+- A reader at page 57 hasn't read page 57, and a reader at chapter 4 has read none of chapter 4.
+- A passage marked in another edition waits for its chapter's end. Estimates are used for
+  references, and never to show a passage.
 - A position past the end of the edition is refused. A reader can be in the front matter, but a mark
   can't. Only `--at end` passes the last page or the last second.
 - Every cell of the table has to be filled. Pages and seconds go up to 999,999,999.
 - Editions, chapters and character IDs match whatever their case, and a hyphen can stand for a space.
 
 Spoiler marks:
+- An unclosed mark hides until its point is passed, as if it were closed where its section ends. The
+  section includes its subsections.
 - Marks can nest, and `[[/spoiler]]` closes the latest open one. It has to be in that mark's section
   or one below it, so that a forgotten closing mark never shows more.
 - A mark anywhere on a heading's line, or around the heading, hides its whole section. So does an
