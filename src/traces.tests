@@ -1,0 +1,56 @@
+// Checks that a handout doesn't show where something is hidden.
+import ./guide
+import ./handout
+import ./lookup
+import ./samples { sample_book }
+
+fn handout_at(position: Str, source: Str) -> Text {
+  novel = sample_book()
+  handout.write(novel, lookup.reader(novel, "paperback", position), guide.read(novel, source))
+}
+
+const labeled = """
+  # Guide
+
+  ## The keeper's return
+
+  **1.** [[spoiler ch 3]]Why did he come back?[[/spoiler]]
+  a. [[spoiler ch 3]]Who knew?[[/spoiler]]
+  (b) [[spoiler end]]Who lied?[[/spoiler]]
+  - 2) [[spoiler end]]Was it fair?[[/spoiler]]
+
+  ## The town
+
+  **3.** Would you live there?
+  """
+
+test "a hidden question takes its label and its heading with it" {
+  expect handout_at("31", labeled)
+    == "# Guide\n\n## Contents\n\n- The town\n\n## The town\n\n**3.** Would you live there?\n"
+  expect handout_at("61", labeled) == """
+    # Guide
+
+    ## Contents
+
+    - The keeper's return
+    - The town
+
+    ## The keeper's return
+
+    **1.** Why did he come back?
+    a. Who knew?
+
+    ## The town
+
+    **3.** Would you live there?
+
+    """
+}
+
+test "a hidden passage that looks like a label takes its heading with it" {
+  answer = each("1984.", "K.")
+  source = "## The code\n[[spoiler ch 3]]{answer}[[/spoiler]]\n\n---"
+  expect handout_at("ch 3", source) == ""
+  expect handout_at("end", source)
+    == "## Contents\n\n- The code\n\n## The code\n\n{answer}\n\n---\n"
+}
