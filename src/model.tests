@@ -19,10 +19,55 @@ table Secret    | point: Str        | chapter: Int | first_stop: Int {
 type Level = Int where 2 <= it <= 4
 type Person = ann | bob
 
+type Sign = nothing | star | bold | underscore | parenthesis | dash | plus | dot | quote
+
+table written(sign: Sign) -> Str {
+  :nothing     => ""
+  :star        => "*"
+  :bold        => "**"
+  :underscore  => "_"
+  :parenthesis => "("
+  :dash        => "-"
+  :plus        => "+"
+  :dot         => "•"
+  :quote       => ">"
+}
+
+type Letter = u8 where it < 26
+type Counter = number(u64) | small(Letter) | capital(Letter)
+
+data Label {
+  before: Sign,
+  counter: Counter,
+  within: Sign,
+  has_dot: Bool,
+  after: Sign,
+  is_spaced: Bool,
+}
+
+type Labels = List<Label> where it.size <= 3
+
+fn Label.written(self) -> Text {
+  counter = match @counter {
+    :number(number) => "{number}"
+    :small(letter) => "{Char('a' + letter)}"
+    :capital(letter) => "{Char('A' + letter)}"
+  }
+
+  gap = if @is_spaced { " " } else { "" }
+  stop = if @has_dot { "." } else { ")" }
+  [written(@before), gap, counter, written(@within), stop, written(@after), gap].join("")
+}
+
+fn written_labels(labels: [Label]) -> Text {
+  labels.map(label => label.written()).join("").trim_start()
+}
+
 // Each item has a word of its own, which is made from its position in the guide.
 type Item =
   | heading(Level, Secret?)
   | paragraph(outer: Secret?, inner: Secret?)
+  | question(Labels, Secret)
   | unclosed(Secret)
   | character(Person, Secret?)
 
@@ -39,6 +84,8 @@ fn source_of(items: [Item]) -> Text {
       :heading(level, secret) => "{"#".repeat(level)} {word(at)} {opening(secret)}"
       :paragraph(outer, inner) =>
         "{opening(outer)}\n{opening(inner)}{word(at)}{closing(inner)}\n{closing(outer)}"
+      :question(labels, secret) =>
+        written_labels(labels) + opening(secret) + word(at) + closing(secret)
       :unclosed(secret) => opening(secret) + word(at)
       :character(person, secret) =>
         "[[character {person}{secret.map(it => " from {it.point}") else ""}: {word(at)}]]"
@@ -67,6 +114,7 @@ fn secrets_over(items: [Item], at: Int) -> List<Secret> {
       :heading(_, secret) => if is_in_section(items, earlier, at) { secrets.push(secret) }
       :unclosed(secret) => if is_in_section(items, earlier, at) { secrets.push(secret) }
       :paragraph(outer, inner) => if earlier == at { secrets.extend([outer, inner]) }
+      :question(_, secret) => if earlier == at { secrets.push(secret) }
       :character(_, secret) => if earlier == at { secrets.push(secret) }
     }
   }
@@ -103,6 +151,10 @@ fn expected_characters(items: [Item], stop: Int) -> List<Text> {
   })
 }
 
+fn expected_paragraph(item: Item, at: Int) -> Text {
+  if item is :question(labels, _) { written_labels(labels) + word(at) } else { word(at) }
+}
+
 fn expected_handout(items: [Item], stop: Int) -> Text {
   var introduction: List<Text> = ["# Title"], sections = List<Text>(), contents = List<Text>()
   var first_level: Int? = none
@@ -114,9 +166,9 @@ fn expected_handout(items: [Item], stop: Int) -> Text {
       sections.push("#".repeat(level) + " {word(at)}")
       first_level = first_level else level
     } else if sections.is_empty() {
-      introduction.push(word(at))
+      introduction.push(expected_paragraph(items[at], at))
     } else {
-      sections.push(word(at))
+      sections.push(expected_paragraph(items[at], at))
     }
   }
 
@@ -143,6 +195,35 @@ fn expect_words_kept(items: [Item], from: Str, into: Str) {
 test "the whole handout matches the model's" (items: Items) {
   for stop in 0..stops.size {
     expect handout_at(source_of(items), stop) == expected_handout(items, stop)
+  }
+}
+
+type Answer = words | label(Label) | punctuation
+type Answers = List<(Labels, Answer, Secret)> where 1 <= it.size <= 3
+
+fn Answer.written(self) -> Text {
+  match self {
+    :words => "the keeper"
+    :label(label) => label.written()
+    :punctuation => "?!"
+  }
+}
+
+test "a heading waits for one of the passages under it, whatever they hold" (
+  answers: Answers,
+  has_rule: Bool,
+) {
+  var source = "## Twist\n"
+  for (labels, answer, secret) in answers {
+    source += written_labels(labels) + opening(secret) + answer.written() + closing(secret) + "\n"
+  }
+
+  if has_rule { source += "---" }
+
+  for stop in 0..stops.size {
+    passed = answers.count(((_, _, secret)) => secret.first_stop <= stop)
+    if passed == 0 { expect handout_at(source, stop) == "" }
+    if passed == answers.size { expect handout_at(source, stop).contains("- Twist\n") }
   }
 }
 
