@@ -1,7 +1,9 @@
 # Notes
 
 ## Open questions about the spec
-None.
+- **Is a passage that's only `K.` or `1984.` a label?** In a section that has words, it is. So even
+  once it's passed, it waits until there are other words to show on its line, or in its section if
+  it has a line to itself. Showing it sooner could give away a heading.
 
 ## Rules that must always hold
 1. I never see a passage or a name from a point that I may not have read, whichever edition the
@@ -40,8 +42,10 @@ The printed guide:
   first other heading, or last if there's none, and each is left out if it's empty.
 - A heading is left out while all that was written under it is hidden. One that was written with
   nothing under it is printed.
-- A line that's left with only a bullet, a number or punctuation is dropped, and runs of blank lines
+- A line that's left with only bullets, labels or punctuation is dropped, and runs of blank lines
   become one. Questions aren't renumbered, so that every reader's question 4 is the same.
+- In a section with no words, a marked passage such as `1984.` or `K.` isn't taken for a label, and
+  the heading waits for it.
 - A reference is printed even if it points ahead of the reader. An estimate is rounded back, and
   begins with "about".
 

@@ -44,6 +44,12 @@ or `end`. See [example/guide.md](example/guide.md).
 A passage marked with a page of the reader's own edition appears on the next page. One marked in
 another edition appears when that chapter is over.
 
+A hidden question takes its label with it. A label is a number, or one letter from A to Z in either
+case, followed by `.` or `)`. Bullets, `>`, `(`, `*` and `_` around or within it make no difference,
+and several may follow one another, as in `**1.**`, `(b)` or `- 2) a.`. Anything else, such as `Q1.`
+or `ii.`, is ordinary text that every reader gets, along with its heading. Put such a label inside
+the mark: `[[spoiler ch 3]]Q1. Why?[[/spoiler]]`.
+
 ## What's proved, and what's tested
 Proved, for every table, guide and position, once they've been read:
 - A marked point counts as passed exactly when the reader has finished the book, is on a later page

@@ -24,6 +24,7 @@ pub fn read(book: Book, text: Str) -> Guide {
   // Both kinds of spoiler take their points from the markup, which has looked them up.
   prove are_in_book(paired, book) and are_in_book(of_characters, book)
   spoilers = paired + of_characters
+  keep_answers_as_text(edit marked.pieces, paired)
   sections.assign_roles(edit marked.pieces)
   date_characters(edit marked.pieces, book, spoilers)
   Guide { pieces: marked.pieces, spoilers }
@@ -104,6 +105,18 @@ fn character_spoilers(pieces: [Piece]) -> List<Spoiler> {
   }
 
   spoilers
+}
+
+// A passage such as "1984." or "K." looks like a label. But in a section with no words it's what
+// the heading introduces, and as an ornament it would leave the heading to be printed without it.
+fn keep_answers_as_text(edit pieces: List<Piece>, spoilers: [Spoiler]) {
+  is_wordless = sections.find_wordless(pieces)
+  for spoiler in spoilers {
+    for at in spoiler.from..spoiler.to {
+      if not is_wordless[at] { break }
+      if pieces[at].part is :ornament(text) { pieces[at].part = :text(text) }
+    }
+  }
 }
 
 // Notes how late each name comes out, since a librarian may write them in any order.

@@ -32,7 +32,7 @@ fn join_line(pieces: [Piece], wording: Wording) -> Line? {
       :filler(more) => add_after_mark(edit text, more)
       :ornament(more) => {
         add_after_mark(edit text, more)
-        kind = :ornament
+        kind = kind else :ornament
       }
       :text(more) => {
         add_after_mark(edit text, more)

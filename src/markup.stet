@@ -31,7 +31,7 @@ pub type Part =
   | reference(Reference)
   | character(Character)  // the rest of its line describes the character
   | name(id: Text, is_capitalized: Bool)
-  | filler(Text)    // a bullet, a list number or punctuation, printed only if its line has words
+  | filler(Text)    // a bullet, a label or punctuation, printed only if its line has words
   | ornament(Text)  // part of a line that never has words, such as a rule
 
 pub fn Part.is_content(self) -> Bool {
@@ -231,20 +231,29 @@ fn has_broken_heading(tokens: [Token]) -> Bool {
     and text.starts_with("#")
 }
 
-// The number of a list item doesn't count as a word.
 fn has_words(text: Str) -> Bool {
-  bare = text.trim_chars(quote_marks)
-  if (bare.strip_suffix(".") else bare.strip_suffix(")")) is some(number)
-      and number.parse_digits(10) is not none {
-    return false
-  }
-
-  text.chars.any(c => unicode.is_letter(c) or unicode.is_digit(c))
+  text.chars.any(c => unicode.is_letter(c) or unicode.is_digit(c)) and not is_only_labels(text)
 }
 
-const quote_marks = ascii_set("> ")
+type LabelSoFar = nothing | number | letter
 
-// In "3. [[spoiler ch 9]]", the number belongs to the passage that follows, so it moves inside.
+// A label is a number or one letter, and then "." or ")", as in "**1.**", "(b)" or "- 2) a.".
+fn is_only_labels(text: Str) -> Bool {
+  var so_far = LabelSoFar.nothing
+  for c in text.chars {
+    match c {
+      '-' | '+' | '•' | '>' | '(' | '*' | '_' => {}
+      '0'..='9' if so_far is not :letter => so_far = :number
+      'a'..='z' | 'A'..='Z' if so_far is :nothing => so_far = :letter
+      '.' | ')' if so_far is not :nothing => so_far = :nothing
+      else => if not c.is_space() or so_far is not :nothing { return false }
+    }
+  }
+
+  so_far is :nothing
+}
+
+// In "3. [[spoiler ch 9]]", the label belongs to the passage that follows, so it moves inside.
 fn keep_as_ornament(edit tokens: List<Token>) {
   for at in 0..tokens.size {
     :part(:filler(text)) = tokens[at] else continue

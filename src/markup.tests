@@ -17,10 +17,15 @@ test "marks lie between the pieces" {
 }
 
 test "bullets, list numbers and punctuation are told from words" {
-  lead = each("- ", "12. ", "> 3) ", "**")
+  lead = each("- ", "12. ", "> 3) ", "**", "**1.** ", "_A_.\t", "(b) ", "- 2) ", "1.a) (z)")
   expect parts("{lead}[[spoiler ch 1]]Why[[/spoiler]]?")
     == [:filler(lead), :text("Why"), :filler("?")]
   expect parts("* * *") == [:ornament("* * *")]
+}
+
+test "what's nearly a label is ordinary text" {
+  lead = each("Q1. ", "ii. ", "1a. ", "é. ", "1 ", "A ", "1: ", "1 . ", "1.2 ", "1. Why ", "1. “")
+  expect parts("{lead}[[spoiler ch 1]]Why") == [:text(lead), :text("Why")]
 }
 
 test "a list number alone before a mark goes with the passage" {

@@ -32,7 +32,24 @@ pub fn assign_roles(edit pieces: List<Piece>) {
 fn role_of(pieces: [Piece], at: Size, level: Level) -> Role {
   if level == 1 and pieces[..at].all(piece => piece.part is :blank) { return :title }
 
+  if has_body(pieces, at, level) { :label } else { :alone }
+}
+
+fn has_body(pieces: [Piece], at: Size, level: Level) -> Bool {
   section = pieces[at..next_heading(pieces, at + 1, level)]
-  has_body = section.any(piece => piece.line > pieces[at].line and piece.part.is_content())
-  if has_body { :label } else { :alone }
+  section.any(piece => piece.line > pieces[at].line and piece.part.is_content())
+}
+
+// Says for each piece whether it's below a heading whose section has no words.
+pub fn find_wordless(pieces: [Piece]) -> List<Bool> {
+  var found = List<Bool>(), wordless_after_line: Int? = none
+  for at, piece in pieces {
+    if piece.part is :heading(heading) {
+      wordless_after_line = if has_body(pieces, at, heading.level) { none } else { piece.line }
+    }
+
+    found.push(wordless_after_line is some(line) and piece.line > line)
+  }
+
+  found
 }
