@@ -54,3 +54,31 @@ test "a hidden passage that looks like a label takes its heading with it" {
   expect handout_at("end", source)
     == "## Contents\n\n- The code\n\n## The code\n\n{answer}\n\n---\n"
 }
+
+const wrapped = """
+  [[character edda: Edda Voss]] The pilot ([[spoiler ch 3]]and the thief[[/spoiler]]).
+  [[character tom: Tom]] [[spoiler ch 3]]Drowns[[/spoiler]].
+
+  Is [[name edda]] **[[spoiler ch 3]]still[[/spoiler]]** trusted (by you)?
+  """
+
+test "a hidden passage leaves no empty brackets, stars or description" {
+  expect handout_at("60", wrapped) == """
+    Is Edda Voss trusted (by you)?
+
+    ## Characters
+
+    - **Edda Voss**: The pilot.
+    - **Tom**
+
+    """
+  expect handout_at("61", wrapped) == """
+    Is Edda Voss **still** trusted (by you)?
+
+    ## Characters
+
+    - **Edda Voss**: The pilot (and the thief).
+    - **Tom**: Drowns.
+
+    """
+}
