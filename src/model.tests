@@ -243,3 +243,55 @@ test "forgetting a closing mark never shows more" (items: Items, choice: u8) {
     expect_words_kept(items, handout_at(forgetful, stop), handout_at(source, stop))
   }
 }
+
+table Pair   | opener: Str | closer: Str {
+  brackets   | "("         | ")"
+  stars      | "*"         | "*"
+  underlines | "_"         | "_"
+}
+
+type Pairs = List<Pair> where it.size <= 3
+
+// A word in one passage, or in several that nest, each with its pairs. The innermost comes first.
+type Passages = List<(Secret, Pairs)> where it.size <= 3
+type Sentence = List<Passages> where 1 <= it.size <= 4
+
+fn wrap(text: Str, pairs: [Pair]) -> Text {
+  pairs.reversed().map(pair => pair.opener).join("")
+    + text
+    + pairs.map(pair => pair.closer).join("")
+}
+
+fn written_sentence(sentence: [Passages]) -> Text {
+  var words = List<Text>()
+  for at, passages in sentence {
+    var text = word(at)
+    for (secret, pairs) in passages { text = wrap(opening(secret) + text + closing(secret), pairs) }
+    words.push(text)
+  }
+
+  words.join(" ") + "."
+}
+
+// What a librarian would have written for this reader alone.
+fn expected_sentence(sentence: [Passages], stop: Int) -> Text? {
+  var words = List<Text>()
+  for at, passages in sentence {
+    if passages.all(((secret, _)) => secret.first_stop <= stop) {
+      words.push(wrap(word(at), passages.flat_map(((_, pairs)) => pairs)))
+    }
+  }
+
+  if words.is_empty() { none } else { words.join(" ") + "." }
+}
+
+test "a line reads as if its hidden passages had never been written" (sentence: Sentence) {
+  written = written_sentence(sentence)
+  source = "So {written}\n\n[[character ann: Ann]] {written}"
+  for stop in 0..stops.size {
+    expect handout_at(source, stop) == match expected_sentence(sentence, stop) {
+      some(text) => "So {text}\n\n## Characters\n\n- **Ann**: {text}\n"
+      none => "So.\n\n## Characters\n\n- **Ann**\n"
+    }
+  }
+}
