@@ -32,6 +32,8 @@ Spoiler marks:
   or one below it, so that a forgotten closing mark never shows more.
 - A mark anywhere on a heading's line, or around the heading, hides its whole section. So does an
   unclosed mark just above it.
+- A pair around nested passages that begin or end together also waits for the inner one, if it would
+  be left empty. A `*` or `_` that's in the pairs of two passages goes with the first.
 - Text before the first heading is a section. The title's section is usually the whole guide.
 - Only `#` lines outside fenced blocks are headings. A marked line that begins with `#` and isn't
   one is refused.

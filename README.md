@@ -50,6 +50,12 @@ and several may follow one another, as in `**1.**`, `(b)` or `- 2) a.`. Anything
 or `ii.`, is ordinary text that every reader gets, along with its heading. Put such a label inside
 the mark: `[[spoiler ch 3]]Q1. Why?[[/spoiler]]`.
 
+If a passage opens and closes on one line, a pair of `(` and `)`, `*` and `*`, or `_` and `_` directly
+on either side of its marks is hidden and shown with it, and so is each further pair directly outside
+that one. Other punctuation outside the marks is printed, and can show that something is hidden, so
+put it inside: `The pilot[[spoiler ch 3]], “the thief”[[/spoiler]].` A character's description is left
+out if it has no letter or digit.
+
 ## What's proved, and what's tested
 Proved, for every table, guide and position, once they've been read:
 - A marked point counts as passed exactly when the reader has finished the book, is on a later page

@@ -42,7 +42,7 @@ pub fn Cast.list(self, described: [(Character, Text)]) -> List<Text> {
     identity: Identity = if @renamed_to.has(name) { :unmasked(name) } else { :separate(mention.id) }
     edit entry = entries.get_or_insert(identity, Entry { name })
     if mention.name != name { entry.earlier_names.add(mention.name) }
-    if not description.is_empty() { entry.descriptions.push(description) }
+    if markup.has_letter_or_digit(description) { entry.descriptions.push(description) }
   }
 
   entries.values().map(entry => entry.to_text())

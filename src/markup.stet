@@ -170,6 +170,7 @@ fn read_line(book: Book, source: Str, edit fence: Text?) -> List<Token> {
   }
 
   if has_broken_heading(tokens) { fail Problem.broken_heading }
+  if tokens.any(token => token is :close) { tokens = move_pairs_inside(tokens) }
   if not tokens.any(token => token is :part(part) and part.is_content()) {
     keep_as_ornament(edit tokens)
   }
@@ -231,8 +232,10 @@ fn has_broken_heading(tokens: [Token]) -> Bool {
     and text.starts_with("#")
 }
 
-fn has_words(text: Str) -> Bool {
-  text.chars.any(c => unicode.is_letter(c) or unicode.is_digit(c)) and not is_only_labels(text)
+fn has_words(text: Str) -> Bool { has_letter_or_digit(text) and not is_only_labels(text) }
+
+pub fn has_letter_or_digit(text: Str) -> Bool {
+  text.chars.any(c => unicode.is_letter(c) or unicode.is_digit(c))
 }
 
 type LabelSoFar = nothing | number | letter
@@ -251,6 +254,68 @@ fn is_only_labels(text: Str) -> Bool {
   }
 
   so_far is :nothing
+}
+
+// A token while pairs are being moved. Text loses characters at its ends, and marks gain them.
+type Slot { token: Token, lost_at_start: Size = 0, lost_at_end: Size = 0, gained: Text = "" }
+
+fn Slot.text(self) -> Str {
+  if @token is :part(:text(text) | :filler(text)) { text } else { "" }
+}
+
+// In "([[spoiler ch 9]]a[[/spoiler]])", the brackets belong to the passage, so they move inside.
+// They stay pieces of their own, since "(a)" would be a label.
+fn move_pairs_inside(tokens: [Token]) -> List<Token> {
+  var slots = tokens.map(token => Slot { token }), open = List<Size>()
+  for at, token in tokens {
+    if token is :open(_) { open.push(at) }
+    if token is :close and open.pop() is some(opened) { take_pairs(edit slots, opened, at) }
+  }
+
+  var moved = List<Token>()
+  for slot in slots {
+    match slot.token {
+      :open(_) => {
+        moved.push(slot.token)
+        add_text(edit moved, slot.gained)
+      }
+      :close => {
+        add_text(edit moved, slot.gained)
+        moved.push(slot.token)
+      }
+      :part(:text(text) | :filler(text)) => {
+        end = max(slot.lost_at_start, text.size - slot.lost_at_end)
+        add_text(edit moved, text[slot.lost_at_start..end])
+      }
+      :part(_) => moved.push(slot.token)
+    }
+  }
+
+  moved
+}
+
+// Looks past the marks of enclosing passages, whose pairs would be left empty without this one.
+fn take_pairs(edit slots: List<Slot>, opened: Size, closed: Size) {
+  loop {
+    left = slots[..opened].find_last_where(
+      slot => slot.token is not :open(_) and not 0 < slot.lost_at_end == slot.text().size
+    ) else return
+    right = closed
+      + (slots[closed..].find_where(
+        slot => slot.token is not :close and not 0 < slot.lost_at_start == slot.text().size
+      ) else return)
+
+    opener_at = slots[left].text().size - slots[left].lost_at_end - 1
+    opener = slots[left].text().get(opener_at) else return
+    closer = slots[right].text().get(slots[right].lost_at_start) else return
+    if (opener, closer) is not ('(', ')') | ('*', '*') | ('_', '_') { return }
+
+    // A character that also closes the passage before this one stays with that passage.
+    if opener_at >= slots[left].lost_at_start { slots[opened].gained.insert(0, "{Char(opener)}") }
+    slots[closed].gained.add("{Char(closer)}")
+    slots[left].lost_at_end += 1
+    slots[right].lost_at_start += 1
+  }
 }
 
 // In "3. [[spoiler ch 9]]", the label belongs to the passage that follows, so it moves inside.

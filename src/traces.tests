@@ -82,3 +82,33 @@ test "a hidden passage leaves no empty brackets, stars or description" {
 
     """
 }
+
+// In `line`, < and > stand for the marks of a passage. Returns it as hidden and as shown.
+fn hidden_and_shown(line: Str) -> (Text, Text) {
+  source = line.replace("<", "[[spoiler ch 3]]").replace(">", "[[/spoiler]]")
+  (handout_at("1", source).trim(), handout_at("end", source).trim())
+}
+
+test hidden_and_shown {
+  "a (**_<b>_**) c" => ("a c", "a (**_b_**) c")
+  "(<a>)"           => ("", "(a)")
+  "- (<K.>)"        => ("", "- (K.)")
+  "é*<b>*é"         => ("éé", "é*b*é")
+  "a *<b>*_<c>_ d"  => ("a d", "a *b*_c_ d")
+  "a *<b>*<c>* d"   => ("a d", "a *b*c* d")
+  "**a *<b>***"     => ("**a **", "**a *b***")
+}
+
+test "only a matching pair that's directly around a passage on one line goes with it" {
+  expect hidden_and_shown("a (b <c>) d").0 == "a (b) d"
+  expect hidden_and_shown("a ( <b>) c").0 == "a () c"
+  expect hidden_and_shown("a (*<b>)* c").0 == "a (*)* c"
+  expect hidden_and_shown("a “*<b>*” c").0 == "a “” c"
+  expect hidden_and_shown("a (<b><c>) d").0 == "a () d"
+  expect hidden_and_shown("a (<b\nc>) d").0 == "a (\n) d"
+}
+
+test "a description is left out unless it has a letter or a digit" {
+  expect handout_at("1", "[[character a: A]] ?!\n[[character a: A]] B.\n[[character a: A]] 7")
+    == "## Characters\n\n- **A**: B. 7\n"
+}
