@@ -146,3 +146,53 @@ test "two strangers aren't taken for one person" {
   expect handout_at("1", "[[character a: a stranger]] Tall.\n[[character b: a stranger]] Short.")
     == "## Characters\n\n- **a stranger**: Tall.\n- **a stranger**: Short.\n"
 }
+
+const convict = """
+  [[character convict: the convict]] Met on the marshes.
+  [[character patron from ch 1: the benefactor]] Pays for Pip.
+  [[character patron from ch 2: the convict]] Back from the sea.
+  [[character convict from ch 3: Abel Magwitch]] Tells his story.
+
+  What does [[name patron]] want?
+  """
+
+test "an unmasked character stays one person under a later name" {
+  expect handout_at("ch 2", convict) == """
+    What does the benefactor want?
+
+    ## Characters
+
+    - **the convict**: Met on the marshes.
+    - **the benefactor**: Pays for Pip.
+
+    """
+  expect handout_at("ch Epilogue", convict) == """
+    What does Abel Magwitch want?
+
+    ## Characters
+
+    - **Abel Magwitch** (earlier: the convict; the benefactor): Met on the marshes. Pays for Pip. Back from the sea. Tells his story.
+
+    """
+}
+
+test "two who swap names within a chapter stay two people" {
+  source = """
+    [[character a: Laura]] The heiress.
+    [[character b: Anne]] The patient.
+    [[character a from ch 2: Anne]]
+    [[character b from ch 2: Laura]]
+    [[character a from ch 3: Mrs. Hartright]]
+
+    Compare [[name a]] with [[name b]].
+    """
+  expect handout_at("end", source, "audio") == """
+    Compare Mrs. Hartright with Laura.
+
+    ## Characters
+
+    - **Mrs. Hartright** (earlier: Laura; Anne): The heiress.
+    - **Laura** (earlier: Anne): The patient.
+
+    """
+}
