@@ -5,10 +5,10 @@ import ./lookup
 import ./samples { sample_book }
 
 // A reader goes through the large print edition, stopping at these positions.
-const stops: List<Text> = ["0", "ch 2", "25", "26", "50", "51", "100", "ch Epilogue", "120", "end"]
+pub const stops: List<Text> = ["0", "ch 2", "25", "26", "50", "51", "100", "ch Epilogue", "120", "end"]
 
 // `first_stop` is the first of those that's past the point, worked out by hand from the table.
-table Secret    | point: Str        | chapter: Int | first_stop: Int {
+pub table Secret    | point: Str        | chapter: Int | first_stop: Int {
   first_chapter | "ch 1"            | 1            | 1
   own_page      | "large print 25"  | 2            | 3
   other_page    | "paperback 11"    | 2            | 5
@@ -73,7 +73,7 @@ type Item =
 
 type Items = List<Item> where it.size <= 14
 
-fn word(at: Int) -> Text { "w{at}x" }
+pub fn word(at: Int) -> Text { "w{at}x" }
 fn opening(secret: Secret?) -> Text { secret.map(it => "[[spoiler {it.point}]]") else "" }
 fn closing(secret: Secret?) -> Text { secret.map(_ => "[[/spoiler]]") else "" }
 
@@ -126,7 +126,7 @@ fn is_safe(items: [Item], at: Int, stop: Int) -> Bool {
   secrets_over(items, at).all(secret => secret.first_stop <= stop)
 }
 
-fn indexes(from: Int, to: Int) -> List<Int> { List.filled_by(to - from, offset => from + offset) }
+pub fn indexes(from: Int, to: Int) -> List<Int> { List.filled_by(to - from, offset => from + offset) }
 
 fn is_in_body(items: [Item], at: Int, stop: Int) -> Bool {
   if not is_safe(items, at, stop) or items[at] is :character(_, _) { return false }
@@ -183,7 +183,7 @@ fn expected_handout(items: [Item], stop: Int) -> Text {
   (introduction + sections).join("\n\n") + "\n"
 }
 
-fn handout_at(source: Str, stop: Int) -> Text {
+pub fn handout_at(source: Str, stop: Int) -> Text {
   novel = sample_book()
   handout.write(novel, lookup.reader(novel, "large print", stops[stop]), guide.read(novel, source))
 }
