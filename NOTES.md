@@ -14,6 +14,7 @@
 5. If a librarian forgets to close a spoiler mark, the rest of its section is still hidden from me.
 6. A reference sends me to the right chapter of my own edition.
 7. A mistake in a mark or in the table stops the command, and its message gives nothing away.
+8. Two characters are never joined by anything that I haven't read.
 
 ## Other rules that a user would notice
 Positions and the table:
@@ -54,6 +55,8 @@ The printed guide:
 Characters:
 - A character goes by the name from the latest chapter, or on a tie the one written last. The list
   keeps their earlier names and descriptions.
-- A character who is renamed to another's name shares that one's entry.
+- An entry lists each earlier name once. Names with no point count as a chapter before the first.
+- Partway through a chapter, the list goes by the names known so far. So a reader between the two
+  halves of a swap sees one entry, and then two again.
 - `[[name ID]]` prints "someone" until the reader has met the character.
 - A description takes one line, and ordinary text can't follow on the next.

@@ -56,6 +56,12 @@ that one. Other punctuation outside the marks is printed, and can show that some
 put it inside: `The pilot[[spoiler ch 3]], “the thief”[[/spoiler]].` A character's description is left
 out if it has no letter or digit.
 
+A character who is renamed to another's name shares that one's entry. If they still share it once all
+of that chapter's names are in, they're one person from then on, and a later name for either is the
+name of both. Two who swap names within a chapter stay two people, and so do two who were only
+introduced alike. If one is unmasked as another, and either is renamed again in that same chapter,
+you have to rename both.
+
 ## What's proved, and what's tested
 Proved, for every table, guide and position, once they've been read:
 - A marked point counts as passed exactly when the reader has finished the book, is on a later page

@@ -2,24 +2,50 @@
 import unicode
 import ./markup { Character, Piece }
 
-pub type Cast { names: Map<Text, Text>, renamed_to: Set<Text> }
+type Person { name: Text, is_renamed: Bool = false }
 
-// Takes the pieces of a trimmed guide. A character goes by the name that came out last.
+// Each character's ID leads to a position in `people`. IDs that share one are the same person.
+pub type Cast { people: List<Person> = [], person_of: Map<Text, Size> = Map() }
+
+// Takes the pieces of a trimmed guide. A person goes by the name that came out last. They're only
+// joined once a chapter's names are all in, since halfway through a swap two share a name.
 pub fn gather(pieces: [Piece]) -> Cast {
   mentions = pieces.filter_map(piece => if piece.part is :character(found) { found } else { none })
-  var names = Map<Text, Text>(), renamed = Set<Text>()
-  for mention in mentions.sorted_by(each => each.chapters_needed) {
-    if names.get(mention.id) is some(name) and name != mention.name { renamed.add(mention.id) }
-    names[mention.id] = mention.name
+  in_order = mentions.sorted_by(each => each.chapters_needed)
+  var known = Cast {}
+  for chapter in in_order.chunks_by(each => each.chapters_needed) {
+    for mention in chapter { known.learn_name(mention) }
+    known.join_unmasked()
   }
 
-  renamed_to = Set.of(renamed.map(id => names[id]))
-  Cast { names, renamed_to }
+  known
+}
+
+fn Cast.learn_name(edit self, mention: Character) {
+  if @person_of.get(mention.id) is some(at) {
+    if @people[at].name != mention.name {
+      @people[at] = Person { name: mention.name, is_renamed: true }
+    }
+  } else {
+    @person_of[mention.id] = @people.size
+    @people.push(Person { name: mention.name })
+  }
+}
+
+// Characters are one person once one of them has turned out to have the others' name. Two who were
+// only introduced alike, such as two strangers, aren't.
+fn Cast.join_unmasked(edit self) {
+  var renamed_to = Map<Text, Size>()
+  for _, at in @person_of {
+    if @people[at].is_renamed { renamed_to[@people[at].name] = at }
+  }
+
+  for _, edit at in @person_of { at = renamed_to.get(@people[at].name) else at }
 }
 
 // A passage may be safe even though it mentions a character who hasn't been introduced.
 pub fn Cast.name_of(self, id: Str, is_capitalized: Bool) -> Text {
-  name: Str = @names.get(id) else "someone"
+  name: Str = if @person_of.get(id) is some(at) { @people[at].name } else { "someone" }
   if not is_capitalized { return name }
 
   var chars = name.char_list()
@@ -27,20 +53,16 @@ pub fn Cast.name_of(self, id: Str, is_capitalized: Bool) -> Text {
   chars.map(c => "{c}").join("")
 }
 
-// Two characters share an entry once one of them has turned out to have the other's name. Two who
-// were only introduced alike, such as two strangers, don't.
-type Identity = unmasked(name: Text) | separate(id: Text)
-
 type Entry { name: Text, earlier_names: Set<Text> = Set(), descriptions: List<Text> = [] }
 
 // Returns a line for each person, in the order that they came into the story. Earlier names and
 // descriptions are kept, so that reading further takes nothing away.
 pub fn Cast.list(self, described: [(Character, Text)]) -> List<Text> {
-  var entries = Map<Identity, Entry>()
+  var entries = Map<Size, Entry>()
   for (mention, description) in described.sorted_by(each => each.0.chapters_needed) {
-    name = @names[mention.id]
-    identity: Identity = if @renamed_to.has(name) { :unmasked(name) } else { :separate(mention.id) }
-    edit entry = entries.get_or_insert(identity, Entry { name })
+    person = @person_of[mention.id]
+    name = @people[person].name
+    edit entry = entries.get_or_insert(person, Entry { name })
     if mention.name != name { entry.earlier_names.add(mention.name) }
     if markup.has_letter_or_digit(description) { entry.descriptions.push(description) }
   }

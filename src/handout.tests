@@ -196,3 +196,24 @@ test "two who swap names within a chapter stay two people" {
 
     """
 }
+
+test "two who were only introduced alike are renamed apart" {
+  source =
+    "[[character a: a stranger]]\n[[character b: a stranger]]\n[[character a from ch 1: Tom]]"
+  expect handout_at("end", source)
+    == "## Characters\n\n- **Tom** (earlier: a stranger)\n- **a stranger**\n"
+}
+
+test "a new name in the chapter of an unmasking has to be given to both" {
+  source = """
+    [[character a: Ann]]
+    [[character b: the ghost]]
+    [[character b from paperback 12: Ann]]
+    [[character a from paperback 15: Lady Ann]]
+    """
+  expect handout_at("13", source) == "## Characters\n\n- **Ann** (earlier: the ghost)\n"
+  expect handout_at("16", source)
+    == "## Characters\n\n- **Lady Ann** (earlier: Ann)\n- **Ann** (earlier: the ghost)\n"
+  expect handout_at("16", source + "\n[[character b from paperback 15: Lady Ann]]")
+    == "## Characters\n\n- **Lady Ann** (earlier: Ann; the ghost)\n"
+}

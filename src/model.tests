@@ -5,15 +5,17 @@ import ./lookup
 import ./samples { sample_book }
 
 // A reader goes through the large print edition, stopping at these positions.
-pub const stops: List<Text> = ["0", "ch 2", "25", "26", "50", "51", "100", "ch Epilogue", "120", "end"]
+pub const stops: List<Text> = [
+  "0", "ch 2", "25", "26", "50", "51", "100", "ch Epilogue", "120", "end",
+]
 
 // `first_stop` is the first of those that's past the point, worked out by hand from the table.
-pub table Secret    | point: Str        | chapter: Int | first_stop: Int {
-  first_chapter | "ch 1"            | 1            | 1
-  own_page      | "large print 25"  | 2            | 3
-  other_page    | "paperback 11"    | 2            | 5
-  time          | "audio 1:00:00"   | 3            | 7
-  last_page     | "large print 120" | 4            | 9
+pub table Secret | point: Str        | chapter: Int | first_stop: Int {
+  first_chapter  | "ch 1"            | 1            | 1
+  own_page       | "large print 25"  | 2            | 3
+  other_page     | "paperback 11"    | 2            | 5
+  time           | "audio 1:00:00"   | 3            | 7
+  last_page      | "large print 120" | 4            | 9
 }
 
 type Level = Int where 2 <= it <= 4
@@ -126,7 +128,9 @@ fn is_safe(items: [Item], at: Int, stop: Int) -> Bool {
   secrets_over(items, at).all(secret => secret.first_stop <= stop)
 }
 
-pub fn indexes(from: Int, to: Int) -> List<Int> { List.filled_by(to - from, offset => from + offset) }
+pub fn indexes(from: Int, to: Int) -> List<Int> {
+  List.filled_by(to - from, offset => from + offset)
+}
 
 fn is_in_body(items: [Item], at: Int, stop: Int) -> Bool {
   if not is_safe(items, at, stop) or items[at] is :character(_, _) { return false }
