@@ -71,10 +71,14 @@ Proved, for every table, guide and position, once they've been read:
 - Text that trimming keeps is still kept at any later position in the same edition.
 - A translated page or time is in the same chapter as the original, and a chapter's start goes to
   that chapter's start. A page that two chapters share counts as the later one.
+- The step that joins characters after each chapter changes nobody's name, so it joins only those
+  who share one, and it never separates two who are already one person.
 
 Only tested, by examples and against a model on generated guides:
 - Reading the table, the marks and the position, and working out which text each mark covers. That
-  includes an unclosed mark hiding the rest of its section.
+  includes an unclosed mark hiding the rest of its section, labels, and the pairs around a passage.
+- Which characters are joined and when, that a later name is the name of both, and that names you
+  haven't read make no difference.
 - The layout: that emptied sections leave no trace, that characters have the right names, that
   nothing printed goes away later, and how references are worded.
 

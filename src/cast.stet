@@ -6,6 +6,7 @@ type Person { name: Text, is_renamed: Bool = false }
 
 // Each character's ID leads to a position in `people`. IDs that share one are the same person.
 pub type Cast { people: List<Person> = [], person_of: Map<Text, Size> = Map() }
+  claim every _, at in @person_of { at < @people.size }
 
 // Takes the pieces of a trimmed guide. A person goes by the name that came out last. They're only
 // joined once a chapter's names are all in, since halfway through a swap two share a name.
@@ -35,12 +36,38 @@ fn Cast.learn_name(edit self, mention: Character) {
 // Characters are one person once one of them has turned out to have the others' name. Two who were
 // only introduced alike, such as two strangers, aren't.
 fn Cast.join_unmasked(edit self) {
+  // Nobody's name changes, so only those who share a name are joined, and nobody comes apart.
+  claim every id, before in old @person_of {
+    @person_of.get(id) is some(after) and @people[after].name == (old @people)[before].name
+  }
+
+  claim every one, at in old @person_of {
+    every other, other_at in old @person_of {
+      if at == other_at { @person_of.get(one) == @person_of.get(other) }
+    }
+  }
+
   var renamed_to = Map<Text, Size>()
   for _, at in @person_of {
+    invariant every name, person in renamed_to {
+      person < @people.size and @people[person].name == name
+    }
+
     if @people[at].is_renamed { renamed_to[@people[at].name] = at }
   }
 
-  for _, edit at in @person_of { at = renamed_to.get(@people[at].name) else at }
+  for _, edit at in @person_of {
+    invariant @people == old @people
+    invariant every id: Text {
+      @person_of.get(id) == if _rest.has(id) {
+        (old @person_of).get(id)
+      } else {
+        (old @person_of).get(id).map(before => renamed_to.get(@people[before].name) else before)
+      }
+    }
+
+    at = renamed_to.get(@people[at].name) else at
+  }
 }
 
 // A passage may be safe even though it mentions a character who hasn't been introduced.
