@@ -28,3 +28,22 @@ test "$(grep -c '^- \*\*Name' out)" = 1000
 
 "$PROGRAM" check guide.md book.csv > out
 test "$(grep -c "isn't closed" out)" = 10000
+
+# As large again, with labels, pairs, and 2,000 characters who all turn out to be one.
+awk 'BEGIN {
+  for (i = 0; i < 2000; i++) {
+    print "[[character c" i ": Name" i "]] Kind ([[spoiler ch 300]]and cruel[[/spoiler]])."
+    print "[[character c" i " from ch " i % 200 + 1 ": Name0]]"
+  }
+  print "[[character c7 from ch 201: Last]]"
+  for (i = 0; i < 20000; i++) {
+    print "## Topic " i
+    print "**a.** (*[[spoiler ch " (i % 2 ? 1 : 300) "]]Why?[[/spoiler]]*)"
+  }
+}' > guide.md
+
+"$PROGRAM" show guide.md book.csv --edition paperback --at 'ch 202' > out
+test "$(grep -c '^- Topic' out)" = 10000
+test "$(grep -cF '**a.** (*Why?*)' out)" = 10000
+test "$(grep -c '^- \*\*' out)" = 1
+test "$(grep '^- \*\*Last' out | grep -oF 'Kind.' | grep -c .)" = 2000
