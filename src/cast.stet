@@ -59,11 +59,12 @@ fn Cast.join_unmasked(edit self) {
   for _, edit at in @person_of {
     invariant @people == old @people
     invariant every id: Text {
-      @person_of.get(id) == if _rest.has(id) {
-        (old @person_of).get(id)
-      } else {
-        (old @person_of).get(id).map(before => renamed_to.get(@people[before].name) else before)
-      }
+      @person_of.get(id)
+        == if _rest.has(id) {
+          (old @person_of).get(id)
+        } else {
+          (old @person_of).get(id).map(before => renamed_to.get(@people[before].name) else before)
+        }
     }
 
     at = renamed_to.get(@people[at].name) else at
