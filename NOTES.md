@@ -59,4 +59,5 @@ Characters:
 - Partway through a chapter, the list goes by the names known so far. So a reader between the two
   halves of a swap sees one entry, and then two again.
 - `[[name ID]]` prints "someone" until the reader has met the character.
-- A description takes one line, and ordinary text can't follow on the next.
+- A description takes one line, and ordinary text can't follow on the next. After a character with
+  a `from`, nor can a line of just lettered labels, such as `U.S.`.

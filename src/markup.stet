@@ -114,19 +114,25 @@ fn check_characters(pieces: [Piece]) {
     if piece.part is :character(character) { ids.add(character.id) }
   }
 
-  var character_line: Int? = none, content_line: Int? = none
+  var character_line: Int? = none, content_line: Int? = none, secret_line: Int? = none
   for Piece { line, part } in pieces {
+    // The end of a wrapped description, such as "U.S.", can look like labels.
+    if secret_line == line - 1 and part is :ornament(text) and text.chars.any(unicode.is_letter) {
+      fail Mistake { line, cause: :markup(:description_runs_on) }
+    }
+
     if not part.is_content() { continue }
     if part is :name(id, _) and not ids.has(id) {
       fail Mistake { line, cause: :markup(:unknown_character) }
     }
 
-    if part is :character(_) {
+    if part is :character(character) {
       if content_line == line {
         fail Mistake { line, cause: :markup(:character_shares_line) }
       }
 
       character_line = line
+      if character.from is not none { secret_line = line }
     }
 
     // The second line of a wrapped description would be outside the character's `from`.
