@@ -3,6 +3,7 @@ import ./guide
 import ./handout
 import ./lookup
 import ./samples { sample_book }
+import ./tables { Cited, Pick, Table }
 
 // A reader goes through the large print edition, stopping at these positions.
 pub const stops: List<Text> = [
@@ -65,6 +66,11 @@ fn written_labels(labels: [Label]) -> Text {
   labels.map(label => label.written()).join("").trim_start()
 }
 
+pub table Fence | opener: Str | closer: Str {
+  ticks         | "```"       | "```"
+  tildes        | "~~~"       | "~~~~~"
+}
+
 // Each item has a word of its own, which is made from its position in the guide.
 type Item =
   | heading(Level, Secret?)
@@ -72,6 +78,8 @@ type Item =
   | question(Labels, Secret)
   | unclosed(Secret)
   | character(Person, Secret?)
+  | reference(Secret?)
+  | block(Fence, outer: Secret?, inner: Secret?)
 
 type Items = List<Item> where it.size <= 14
 
@@ -79,18 +87,48 @@ pub fn word(at: Int) -> Text { "w{at}x" }
 fn opening(secret: Secret?) -> Text { secret.map(it => "[[spoiler {it.point}]]") else "" }
 fn closing(secret: Secret?) -> Text { secret.map(_ => "[[/spoiler]]") else "" }
 
+// How each secret's point is written, and the one reference that a guide makes.
+data Marks { points: List<Text>, reference: Text }
+
+// What those marks come to for one reader. `chapters` has an entry for each secret.
+data Reading { passed: List<Secret>, chapters: List<Int>, reference: Text }
+
+fn sample_reading(stop: Int) -> Reading {
+  Reading {
+    passed: Secret.all.filter(secret => secret.first_stop <= stop),
+    chapters: Secret.all.map(secret => secret.chapter),
+    reference: "about p. 36",
+  }
+}
+
 fn source_of(items: [Item]) -> Text {
+  Marks { points: Secret.all.map(secret => secret.point), reference: "paperback 21" }.source(items)
+}
+
+fn Marks.opening(self, secret: Secret?) -> Text {
+  secret.map(it => "[[spoiler {@points[Int(it)]}]]") else ""
+}
+
+fn Marks.around(self, secret: Secret?, lines: Str) -> Text {
+  "{@opening(secret)}\n{lines}\n{closing(secret)}"
+}
+
+fn Marks.source(self, items: [Item]) -> Text {
   var source = "# Title\n\n"
   for at, item in items {
     source += match item {
-      :heading(level, secret) => "{"#".repeat(level)} {word(at)} {opening(secret)}"
-      :paragraph(outer, inner) =>
-        "{opening(outer)}\n{opening(inner)}{word(at)}{closing(inner)}\n{closing(outer)}"
+      :heading(level, secret) => "{"#".repeat(level)} {word(at)} {@opening(secret)}"
+      :paragraph(outer, inner) => @around(outer, @opening(inner) + word(at) + closing(inner))
       :question(labels, secret) =>
-        written_labels(labels) + opening(secret) + word(at) + closing(secret)
-      :unclosed(secret) => opening(secret) + word(at)
-      :character(person, secret) =>
-        "[[character {person}{secret.map(it => " from {it.point}") else ""}: {word(at)}]]"
+        written_labels(labels) + @opening(secret) + word(at) + closing(secret)
+      :unclosed(secret) => @opening(secret) + word(at)
+      :character(person, secret) => {
+        from = secret.map(it => " from {@points[Int(it)]}") else ""
+        "[[character {person}{from}: {word(at)}]]"
+      }
+      :reference(secret) => "{@opening(secret)}{word(at)} [[ref {@reference}]]{closing(secret)}"
+      :block(fence, outer, inner) =>
+        @around(outer, "{fence.opener}\n{@around(inner, "## {word(at)}").trim()}\n{fence.closer}")
     }
 
     source += "\n\n"
@@ -115,8 +153,11 @@ fn secrets_over(items: [Item], at: Int) -> List<Secret> {
     match items[earlier] {
       :heading(_, secret) => if is_in_section(items, earlier, at) { secrets.push(secret) }
       :unclosed(secret) => if is_in_section(items, earlier, at) { secrets.push(secret) }
-      :paragraph(outer, inner) => if earlier == at { secrets.extend([outer, inner]) }
+      :paragraph(outer, inner) | :block(_, outer, inner) => if earlier == at {
+        secrets.extend([outer, inner])
+      }
       :question(_, secret) => if earlier == at { secrets.push(secret) }
+      :reference(secret) => if earlier == at { secrets.push(secret) }
       :character(_, secret) => if earlier == at { secrets.push(secret) }
     }
   }
@@ -124,27 +165,29 @@ fn secrets_over(items: [Item], at: Int) -> List<Secret> {
   secrets.filter_map(secret => secret)
 }
 
-fn is_safe(items: [Item], at: Int, stop: Int) -> Bool {
-  secrets_over(items, at).all(secret => secret.first_stop <= stop)
+fn is_safe(items: [Item], at: Int, reading: Reading) -> Bool {
+  secrets_over(items, at).all(secret => reading.passed.has(secret))
 }
 
 pub fn indexes(from: Int, to: Int) -> List<Int> {
   List.filled_by(to - from, offset => from + offset)
 }
 
-fn is_in_body(items: [Item], at: Int, stop: Int) -> Bool {
-  if not is_safe(items, at, stop) or items[at] is :character(_, _) { return false }
+fn is_in_body(items: [Item], at: Int, reading: Reading) -> Bool {
+  if not is_safe(items, at, reading) or items[at] is :character(_, _) { return false }
   if items[at] is not :heading(_, _) { return true }
 
   below = indexes(at + 1, items.size).filter(later => is_in_section(items, at, later))
-  below.is_empty() or below.any(later => is_in_body(items, later, stop))
+  below.is_empty() or below.any(later => is_in_body(items, later, reading))
 }
 
-fn expected_characters(items: [Item], stop: Int) -> List<Text> {
+fn expected_characters(items: [Item], reading: Reading) -> List<Text> {
   var names = Map<Person, List<Text>>()
   in_story_order = indexes(0, items.size)
-    .filter(at => is_safe(items, at, stop))
-    .sorted_by(at => secrets_over(items, at).map(secret => secret.chapter).max() else 0)
+    .filter(at => is_safe(items, at, reading))
+    .sorted_by(
+      at => secrets_over(items, at).map(secret => reading.chapters[Int(secret)]).max() else 0
+    )
   for at in in_story_order {
     if items[at] is :character(person, _) { names.get_or_insert(person, []).push(word(at)) }
   }
@@ -155,14 +198,30 @@ fn expected_characters(items: [Item], stop: Int) -> List<Text> {
   })
 }
 
-fn expected_paragraph(item: Item, at: Int) -> Text {
-  if item is :question(labels, _) { written_labels(labels) + word(at) } else { word(at) }
+// The fences of a block whose text is hidden are printed if their section is.
+fn is_empty_block(items: [Item], at: Int, reading: Reading) -> Bool {
+  :block(fence, outer, some(inner)) = items[at] else return false
+  heading = items[..at].find_last_where(item => item is :heading(_, _))
+  not reading.passed.has(inner)
+    and is_safe(items[..at] + [Item.block(fence, outer, none)], at, reading)
+    and (heading.map(above => is_in_body(items, above, reading)) else true)
 }
 
-fn expected_handout(items: [Item], stop: Int) -> Text {
+fn expected_paragraph(items: [Item], at: Int, reading: Reading) -> Text {
+  match items[at] {
+    :question(labels, _) => written_labels(labels) + word(at)
+    :reference(_) => "{word(at)} {reading.reference}"
+    :block(fence, _, _) if is_empty_block(items, at, reading) => "{fence.opener}\n{fence.closer}"
+    :block(fence, _, _) => "{fence.opener}\n## {word(at)}\n{fence.closer}"
+    else => word(at)
+  }
+}
+
+fn expected_handout(items: [Item], reading: Reading) -> Text {
   var introduction: List<Text> = ["# Title"], sections = List<Text>(), contents = List<Text>()
   var first_level: Int? = none
-  for at in indexes(0, items.size).filter(at => is_in_body(items, at, stop)) {
+  for at in 0..items.size {
+    if not is_in_body(items, at, reading) and not is_empty_block(items, at, reading) { continue }
     if level_of(items[at]) is some(level) {
       depth = indexes(0, at)
         .count(above => items[above] is :heading(_, _) and is_in_section(items, above, at))
@@ -170,15 +229,15 @@ fn expected_handout(items: [Item], stop: Int) -> Text {
       sections.push("#".repeat(level) + " {word(at)}")
       first_level = first_level else level
     } else if sections.is_empty() {
-      introduction.push(expected_paragraph(items[at], at))
+      introduction.push(expected_paragraph(items, at, reading))
     } else {
-      sections.push(expected_paragraph(items[at], at))
+      sections.push(expected_paragraph(items, at, reading))
     }
   }
 
   for (title, entries) in [
     ("Contents", contents),
-    ("Characters", expected_characters(items, stop)),
+    ("Characters", expected_characters(items, reading)),
   ] {
     if entries.is_empty() { continue }
     introduction.push("#".repeat(first_level else 2) + " {title}\n\n" + entries.join("\n"))
@@ -198,7 +257,27 @@ fn expect_words_kept(items: [Item], from: Str, into: Str) {
 
 test "the whole handout matches the model's" (items: Items) {
   for stop in 0..stops.size {
-    expect handout_at(source_of(items), stop) == expected_handout(items, stop)
+    expect handout_at(source_of(items), stop) == expected_handout(items, sample_reading(stop))
+  }
+}
+
+test "the whole handout matches the model's, in any table and for a reader of any edition" (
+  items: Items,
+  chart: Table,
+  picks: [Pick; 5],
+  cited: Cited,
+) {
+  marks = Marks { points: picks.map(pick => chart.point(pick)), reference: chart.reference(cited) }
+  novel = chart.book()
+  whole = guide.read(novel, marks.source(items))
+  chapters = picks.map(pick => chart.chapters_through(pick))
+  for edition in 0..3 {
+    reference = chart.printed(cited, edition)
+    for stop in chart.stops(edition) {
+      passed = Secret.all.filter(secret => chart.has_passed(stop, picks[Int(secret)]))
+      expect handout.write(novel, stop.reader(novel), whole)
+        == expected_handout(items, Reading { passed, chapters, reference })
+    }
   }
 }
 
