@@ -70,9 +70,12 @@ fn pair_marks(marked: Markup) -> List<Spoiler> {
 // A mark just above a heading covers that heading's section as well as the rest of its own.
 fn end_if_unclosed(pieces: [Piece], section_ends: [Size], opening: Opening) -> Size {
   own_end = if opening.is_on_heading or opening.at == 0 { 0 } else { section_ends[opening.at - 1] }
-  skipped =
-    pieces[opening.at..].find_where(piece => piece.part is not :blank) else return pieces.size
-  max(own_end, section_ends[opening.at + skipped])
+  written_at = if opening.takes_label { opening.at + 1 } else { opening.at }
+  for at in written_at..pieces.size {
+    if not pieces[at].part.is_space() { return max(own_end, section_ends[at]) }
+  }
+
+  pieces.size
 }
 
 // A hidden heading takes its whole section with it, and a hidden character their description.

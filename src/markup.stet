@@ -41,13 +41,25 @@ pub fn Part.is_content(self) -> Bool {
   }
 }
 
+pub fn Part.is_space(self) -> Bool {
+  self is :blank or (self is :filler(text) and text.is_blank())
+}
+
 pub data Piece { line: Int, part: Part }
 
 // Each mark lies just before the piece whose index is `at`.
 pub type Mark = open(Opening) | close(line: Int, at: Size)
 
 // A mark anywhere on a heading's line lies before the heading, since half a title gives a hint.
-pub data Opening { line: Int, at: Size, point: Point, is_on_heading: Bool = false }
+// In "3. [[spoiler ch 9]]", the label belongs to the passage that follows, so the mark lies before
+// that too.
+pub data Opening {
+  line: Int,
+  at: Size,
+  point: Point,
+  is_on_heading: Bool = false,
+  takes_label: Bool = false,
+}
 
 pub data Markup { pieces: List<Piece>, marks: List<Mark> }
 
@@ -92,14 +104,29 @@ pub fn read(book: Book, text: Str) -> Markup {
 
     line_start = pieces.size
     is_on_heading = tokens.any(token => token is :part(:heading(_)))
+    is_wordless = not has_content(tokens)
+    var takes_label = false
     for token in tokens {
       match token {
-        :part(part) => pieces.push(Piece { line, part })
-        :open(point) => {
-          at = if is_on_heading { line_start } else { pieces.size }
-          marks.push(:open(Opening { line, at, point, is_on_heading }))
+        :part(part) => {
+          pieces.push(Piece { line, part })
+          takes_label = is_wordless
         }
-        :close => marks.push(:close(line, pieces.size))
+        :open(point) => {
+          at = if is_on_heading {
+            line_start
+          } else if takes_label {
+            pieces.size - 1
+          } else {
+            pieces.size
+          }
+
+          marks.push(:open(Opening { line, at, point, is_on_heading, takes_label }))
+        }
+        :close => {
+          marks.push(:close(line, pieces.size))
+          takes_label = false
+        }
       }
     }
   }
@@ -177,11 +204,13 @@ fn read_line(book: Book, source: Str, edit fence: Text?) -> List<Token> {
 
   if has_broken_heading(tokens) { fail Problem.broken_heading }
   if tokens.any(token => token is :close) { tokens = move_pairs_inside(tokens) }
-  if not tokens.any(token => token is :part(part) and part.is_content()) {
-    keep_as_ornament(edit tokens)
-  }
+  if not has_content(tokens) { keep_as_ornament(edit tokens) }
 
   tokens
+}
+
+fn has_content(tokens: [Token]) -> Bool {
+  tokens.any(token => token is :part(part) and part.is_content())
 }
 
 // Adds a line's first text, which only spoiler marks may come before.
@@ -324,16 +353,11 @@ fn take_pairs(edit slots: List<Slot>, opened: Size, closed: Size) {
   }
 }
 
-// In "3. [[spoiler ch 9]]", the label belongs to the passage that follows, so it moves inside.
 fn keep_as_ornament(edit tokens: List<Token>) {
   for at in 0..tokens.size {
     :part(:filler(text)) = tokens[at] else continue
     if unicode.trim(text).is_empty() { continue }
     tokens[at] = :part(:ornament(text))
-  }
-
-  for at in 1..tokens.size {
-    if tokens[at] is :open(_) and tokens[at - 1] is :part(_) { tokens.swap(at - 1, at) }
   }
 }
 

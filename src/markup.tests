@@ -30,7 +30,7 @@ test "what's nearly a label is ordinary text" {
 
 test "a list number alone before a mark goes with the passage" {
   expect read(sample_book(), "3. [[spoiler ch 1]]").marks
-    == [:open(Opening { line: 1, at: 0, point: :chapter(0) })]
+    == [:open(Opening { line: 1, at: 0, point: :chapter(0), takes_label: true })]
 }
 
 test "a mark that lost a bracket is refused" {
