@@ -44,7 +44,7 @@ The printed guide:
 - A level 1 heading on the first line is the title. The contents and the characters come before the
   first other heading, or last if there's none, and each is left out if it's empty.
 - A heading is left out while all that was written under it is hidden. One that was written with
-  nothing under it is printed.
+  nothing under it is printed. A block's fences, with any label such as `text`, count as nothing.
 - A line that's left with only bullets, labels or punctuation is dropped, and runs of blank lines
   become one. Questions aren't renumbered, so that every reader's question 4 is the same.
 - In a section with no words, a marked passage such as `1984.` or `K.` isn't taken for a label, and

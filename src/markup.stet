@@ -95,6 +95,7 @@ pub fn read(book: Book, text: Str) -> Markup {
   var pieces = List<Piece>(), marks = List<Mark>(), fence: Text? = none
   for index, source in text.trim_prefix("\u{feff}").lines() {
     line = index + 1
+    was_outside = fence is none
     tokens = read_line(book, source, edit fence) catch e {
       fail match e {
         Problem(problem) => Mistake { line, cause: :markup(problem) }
@@ -104,13 +105,14 @@ pub fn read(book: Book, text: Str) -> Markup {
 
     line_start = pieces.size
     is_on_heading = tokens.any(token => token is :part(:heading(_)))
-    is_wordless = not has_content(tokens)
+    is_fence = was_outside != (fence is none)
+    is_bare_label = not is_fence and not has_content(tokens)
     var takes_label = false
     for token in tokens {
       match token {
         :part(part) => {
           pieces.push(Piece { line, part })
-          takes_label = is_wordless
+          takes_label = is_bare_label
         }
         :open(point) => {
           at = if is_on_heading {
@@ -220,9 +222,16 @@ fn begin_line(edit tokens: List<Token>, indent: Str, text: Str, edit fence: Text
     tokens.push(:part(:heading(Heading { level })))
     add_text(edit tokens, title)
   } else {
+    was_outside = fence is none
     follow_fence(edit fence, text)
     if not indent.is_empty() { tokens.push(:part(:indent(indent))) }
-    add_text(edit tokens, text)
+
+    // The label in "```text" isn't something to read, so it mustn't keep a heading in view.
+    if was_outside and fence is not none {
+      tokens.push(:part(:filler(text)))
+    } else {
+      add_text(edit tokens, text)
+    }
   }
 }
 

@@ -68,6 +68,7 @@ fn written_labels(labels: [Label]) -> Text {
 
 pub table Fence | opener: Str | closer: Str {
   ticks         | "```"       | "```"
+  labeled       | "````text"  | "````"
   tildes        | "~~~"       | "~~~~~"
 }
 

@@ -112,3 +112,14 @@ test "a description is left out unless it has a letter or a digit" {
   expect handout_at("1", "[[character a: A]] ?!\n[[character a: A]] B.\n[[character a: A]] 7")
     == "## Characters\n\n- **A**: B. 7\n"
 }
+
+test "the label on a fence doesn't give away the heading above it" {
+  source = "## Twist\n```text\n[[spoiler ch 3]]It was me.[[/spoiler]]\n```"
+  expect handout_at("1", source) == ""
+  expect handout_at("end", source).ends_with("## Twist\n\n```text\nIt was me.\n```\n")
+}
+
+test "a mark doesn't take the fence before it for a label" {
+  opener = each("```", "```text")
+  expect handout_at("1", "{opener}[[spoiler ch 3]]\na[[/spoiler]]\nb\n```") == "{opener}\nb\n```\n"
+}
