@@ -38,6 +38,8 @@ Spoiler marks:
 - Text before the first heading is a section. The title's section is usually the whole guide.
 - Only `#` lines outside fenced blocks are headings. A marked line that begins with `#` and isn't
   one is refused.
+- A passage that has a block's opening fence can't be closed inside that block. If a block's closing
+  fence is hidden, one is printed before the next heading.
 - `[spoiler`, `[/spoiler` and `]]` outside a mark are refused as typos. Write `\[` and `\]` for them.
 
 The printed guide:

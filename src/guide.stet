@@ -1,6 +1,6 @@
 // A guide, and the one way to get text out of it, which is to trim it for a reader.
 import ./book { Book, Point, Reader, is_behind, is_no_further, is_point, is_reader }
-import ./markup { Markup, Mistake, Opening, Piece }
+import ./markup { Closing, Markup, Mistake, Opening, Piece }
 import ./sections
 
 // Hides the pieces in from..to until the reader has passed the point.
@@ -54,10 +54,14 @@ fn pair_marks(marked: Markup) -> List<Spoiler> {
           unclosed_on_line: if opening.is_on_heading { none } else { opening.line },
         })
       }
-      :close(line, at) => {
+      :close(Closing { line, at, fence_at }) => {
         while open.last() is some(latest) and spoilers[latest].to < at { _ = open.pop() }
         latest = open.pop() else fail Mistake { line, cause: :markup(:nothing_to_close) }
         edit spoiler = spoilers[latest]
+        if fence_at is some(fence) and spoiler.from <= fence {
+          fail Mistake { line, cause: :markup(:closed_in_block) }
+        }
+
         spoiler.to = end_if_closed(marked.pieces, section_ends, spoiler.from, at)
         spoiler.unclosed_on_line = none
       }

@@ -78,11 +78,18 @@ fn begins_with_stop(text: Str) -> Bool {
 // Puts one blank line around each heading and between paragraphs, however many the pieces had, so
 // that no gap shows where text is hidden.
 pub fn to_text(lines: [Line]) -> Text {
-  var text = "", needs_gap = false
+  var text = "", needs_gap = false, fence: Text? = none
   for line in lines {
     if line.kind is :blank {
       needs_gap = true
       continue
+    }
+
+    // A block's closing fence may be hidden, and then all that follows would be taken as code.
+    if line.kind is not :heading(_) {
+      markup.follow_fence(edit fence, line.text.trim_start())
+    } else if fence.take() is some(unclosed) {
+      text.add("{unclosed}\n")
     }
 
     if not text.is_empty() and (needs_gap or line.kind is :heading(_)) { text.add("\n") }

@@ -48,7 +48,7 @@ pub fn Part.is_space(self) -> Bool {
 pub data Piece { line: Int, part: Part }
 
 // Each mark lies just before the piece whose index is `at`.
-pub type Mark = open(Opening) | close(line: Int, at: Size)
+pub type Mark = open(Opening) | close(Closing)
 
 // A mark anywhere on a heading's line lies before the heading, since half a title gives a hint.
 // In "3. [[spoiler ch 9]]", the label belongs to the passage that follows, so the mark lies before
@@ -61,6 +61,9 @@ pub data Opening {
   takes_label: Bool = false,
 }
 
+// If the mark is in a fenced block, `fence_at` is the index of the block's opening fence.
+pub data Closing { line: Int, at: Size, fence_at: Size? = none }
+
 pub data Markup { pieces: List<Piece>, marks: List<Mark> }
 
 // A reader sees these messages, so they never quote the guide.
@@ -68,6 +71,7 @@ pub table Problem       | message: Str {
   broken_brackets       | "a mark needs [[ before it and ]] after it, on one line"
   unknown_mark          | "this isn't one of the marks that a guide can have"
   nothing_to_close      | "no spoiler mark is open in this section (to hide several sections, mark each one)"
+  closed_in_block       | "a passage that has the start of a ``` or ~~~ block has to have its end too"
   broken_heading        | "a marked heading needs one to six # and a space, outside any ``` or ~~~ block (for a plain #, write \\#)"
   bad_character         | "expected [[character ID: NAME]] or [[character ID from POINT: NAME]]"
   character_shares_line | "a character's mark has to begin its line"
@@ -92,7 +96,7 @@ pub fn read(book: Book, text: Str) -> Markup {
     are_marks_in_book(result.marks, book) and are_pieces_in_book(result.pieces, book)
   }
 
-  var pieces = List<Piece>(), marks = List<Mark>(), fence: Text? = none
+  var pieces = List<Piece>(), marks = List<Mark>(), fence: Text? = none, fence_at: Size? = none
   for index, source in text.trim_prefix("\u{feff}").lines() {
     line = index + 1
     was_outside = fence is none
@@ -111,6 +115,10 @@ pub fn read(book: Book, text: Str) -> Markup {
     for token in tokens {
       match token {
         :part(part) => {
+          if is_fence and part is not :indent(_) {
+            fence_at = if was_outside { fence_at else pieces.size } else { none }
+          }
+
           pieces.push(Piece { line, part })
           takes_label = is_bare_label
         }
@@ -126,7 +134,7 @@ pub fn read(book: Book, text: Str) -> Markup {
           marks.push(:open(Opening { line, at, point, is_on_heading, takes_label }))
         }
         :close => {
-          marks.push(:close(line, pieces.size))
+          marks.push(:close(Closing { line, at: pieces.size, fence_at }))
           takes_label = false
         }
       }
@@ -251,7 +259,7 @@ fn read_heading(text: Str) -> (Level, Str)? {
 }
 
 // Opens or closes a block of verbatim text, in which a line that begins with # isn't a heading.
-fn follow_fence(edit fence: Text?, text: Str) {
+pub fn follow_fence(edit fence: Text?, text: Str) {
   if fence is some(opening) {
     if text.starts_with(opening) and text.trim_chars(fence_marks).is_blank() { fence = none }
   } else if text.starts_with("```") or text.starts_with("~~~") {

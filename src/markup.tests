@@ -12,8 +12,10 @@ test "marks lie between the pieces" {
   expect markup.pieces.map(piece => piece.line) == [1, 1, 2, 3, 3]
   expect markup.pieces.map(piece => piece.part)
     == [:text("a "), :text("b"), :blank, :indent("  "), :text("c")]
-  expect markup.marks
-    == [:open(Opening { line: 1, at: 1, point: :place(paperback, 12) }), :close(3, 5)]
+  expect markup.marks == [
+    :open(Opening { line: 1, at: 1, point: :place(paperback, 12) }),
+    :close(Closing { line: 3, at: 5 }),
+  ]
 }
 
 test "bullets, list numbers and punctuation are told from words" {

@@ -2,6 +2,7 @@
 import ./guide
 import ./handout
 import ./lookup
+import ./markup
 import ./samples { sample_book }
 
 fn handout_at(position: Str, source: Str) -> Text {
@@ -122,4 +123,17 @@ test "the label on a fence doesn't give away the heading above it" {
 test "a mark doesn't take the fence before it for a label" {
   opener = each("```", "```text")
   expect handout_at("1", "{opener}[[spoiler ch 3]]\na[[/spoiler]]\nb\n```") == "{opener}\nb\n```\n"
+}
+
+test "a block whose end is hidden doesn't swallow the contents and the characters" {
+  source = "[[character a: A]]\n\n~~~~\na [[spoiler ch 3]]b\n~~~~\n\n## B\nc"
+  expect handout_at("1", source)
+    == "~~~~\na\n~~~~\n\n## Contents\n\n- B\n\n## Characters\n\n- **A**\n\n## B\n\nc\n"
+}
+
+test "a hidden fence can't turn the headings after it into text for everyone" {
+  source = "[[spoiler ch 3]]\n~~~\na\n[[/spoiler]]\n## Twist\n[[spoiler ch 3]]b[[/spoiler]]"
+  expect handout_at("1", source) fails markup.Mistake { line: 4, cause: :markup(:closed_in_block) }
+  expect handout_at("1", "[[spoiler ch 3]]~~~\na\n~~~[[/spoiler]]\nb") == "b\n"
+  expect handout_at("1", "[[spoiler ch 3]]a\n[[/spoiler]]~~~\nb\n~~~") == "~~~\nb\n~~~\n"
 }
