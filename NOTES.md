@@ -49,8 +49,9 @@ The printed guide:
   nothing under it is printed. A block's fences, with any label such as `text`, count as nothing.
 - A line that's left with only bullets, labels or punctuation is dropped, and runs of blank lines
   become one. Questions aren't renumbered, so that every reader's question 4 is the same.
-- In a section with no words, a marked passage such as `1984.` or `K.` isn't taken for a label, and
-  the heading waits for it.
+- A heading with only characters under it is left out, since they move to the list.
+- In a section with no words but its characters', a marked passage such as `1984.` or `K.` isn't
+  taken for a label, and the heading waits for it.
 - A reference is printed even if it points ahead of the reader. An estimate is rounded back, and
   begins with "about".
 

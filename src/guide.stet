@@ -116,12 +116,16 @@ fn character_spoilers(pieces: [Piece]) -> List<Spoiler> {
 
 // A passage such as "1984." or "K." looks like a label. But in a section with no words it's what
 // the heading introduces, and as an ornament it would leave the heading to be printed without it.
+// Among characters, it would never be printed at all.
 fn keep_answers_as_text(edit pieces: List<Piece>, spoilers: [Spoiler]) {
-  is_wordless = sections.find_wordless(pieces)
+  bodies = sections.find_bodies(pieces)
   for spoiler in spoilers {
     for at in spoiler.from..spoiler.to {
-      if not is_wordless[at] { break }
-      if pieces[at].part is :ornament(text) { pieces[at].part = :text(text) }
+      if bodies[at] is :words { break }
+      :ornament(text) = pieces[at].part else continue
+      if bodies[at] is :nothing or markup.has_letter_or_digit(text) {
+        pieces[at].part = :text(text)
+      }
     }
   }
 }

@@ -217,3 +217,11 @@ test "a new name in the chapter of an unmasking has to be given to both" {
   expect handout_at("16", source + "\n[[character b from paperback 15: Lady Ann]]")
     == "## Characters\n\n- **Lady Ann** (earlier: Ann; the ghost)\n"
 }
+
+test "a passage that looks like a label is printed, even with only characters beside it" {
+  source =
+    "## Cast\n[[spoiler ch 1]]1984.[[/spoiler]]\n{each("", "### Crew")}\n[[character a: A]] B"
+  expect handout_at("1", source) == "## Characters\n\n- **A**: B\n"
+  expect handout_at("end", source).ends_with("## Cast\n\n1984.\n")
+  expect handout_at("end", source.replace("1984.", "---")) == "## Characters\n\n- **A**: B\n"
+}

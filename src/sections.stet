@@ -40,16 +40,33 @@ fn has_body(pieces: [Piece], at: Size, level: Level) -> Bool {
   section.any(piece => piece.line > pieces[at].line and piece.part.is_content())
 }
 
-// Says for each piece whether it's below a heading whose section has no words.
-pub fn find_wordless(pieces: [Piece]) -> List<Bool> {
-  var found = List<Bool>(), wordless_after_line: Int? = none
+// What's under a heading. Characters move to the list, so they leave no words there.
+pub type Body = nothing | characters | words
+
+// Says for each piece what its section holds. Whatever isn't below a heading counts as among words.
+pub fn find_bodies(pieces: [Piece]) -> List<Body> {
+  var found = List<Body>(), heading_line = 0, body = Body.words
   for at, piece in pieces {
     if piece.part is :heading(heading) {
-      wordless_after_line = if has_body(pieces, at, heading.level) { none } else { piece.line }
+      (heading_line, body) = (piece.line, body_of(pieces, at, heading.level))
     }
 
-    found.push(wordless_after_line is some(line) and piece.line > line)
+    found.push(if piece.line == heading_line { :words } else { body })
   }
 
   found
+}
+
+fn body_of(pieces: [Piece], heading_at: Size, level: Level) -> Body {
+  if not has_body(pieces, heading_at, level) { return :nothing }
+
+  var skipped_line = 0
+  for at in heading_at..next_heading(pieces, heading_at + 1, level) {
+    Piece { line, part } = pieces[at]
+    if part is :heading(heading) and not has_body(pieces, at, heading.level) { return :words }
+    if part is :heading(_) | :character(_) { skipped_line = line }
+    if part.is_content() and line != skipped_line { return :words }
+  }
+
+  :characters
 }
