@@ -1,0 +1,241 @@
+// Rough drafts: generated guides with marks, labels and fences wherever the program accepts them.
+// No model says what they should print, so these tests compare one handout with another.
+import ./guide
+import ./model { Secret, handout_at, indexes, stops, word }
+import ./samples { sample_book }
+
+type Id = a | b | c
+
+table Name | written: Str {
+  ann      | "ANN"
+  bob      | "BOB"
+  cy       | "CY"
+}
+
+table Sign | written: Str {
+  space    | " "
+  stop     | "."
+  comma    | ", "
+  left     | "("
+  right    | ")"
+  star     | "*"
+  label    | "1. "
+}
+
+type Bit = word | sign(Sign) | reference | name(Id) | answer(Secret) | passage(Secret)
+type Bits = List<Bit> where it.size <= 3
+
+type Lead = nothing | indent | bullet | rule | character(Id, Name, Secret?)
+
+// A line that can go in a passage without changing where the passage ends.
+type Inner = line(Lead, Bits) | block(Bits) | subheading(Bits)
+type Inners = List<Inner> where it.size <= 3
+
+// A twist is a passage in two versions, one for each of two novels that end differently.
+type Span = bit(Bit) | open(Secret) | close | twist(Secret, Bits, Bits)
+type Spans = List<Span> where it.size <= 4
+
+type Level = Int where 1 <= it <= 4
+type Marking = closed | unclosed | on_heading
+
+type Row =
+  | blank
+  | fence
+  | line(Lead, Spans)
+  | heading(Level, Spans)
+  | twist(Marking, Secret, Inners, Inners)
+
+pub type Draft { rows: Rows }
+type Rows = List<Row> where it.size <= 10
+
+// Writes a draft, with the second version of each twist whose secret is in `changed`.
+type Writer { changed: List<Secret>, source: Text = "", words: List<Text> = [] }
+
+// Every ID has a character, so that any line can name it.
+const appendix = """
+
+  # Appendix
+  [[character a from end: ANN]]
+  [[character b from end: BOB]]
+  [[character c from end: CY]]
+  """
+
+fn Writer.whole(self) -> Text { @source + appendix }
+
+fn Writer.is_accepted(self) -> Bool {
+  _ = guide.read(sample_book(), @whole()) catch _ { return false }
+  true
+}
+
+fn Writer.keep(edit self, text: Str) -> Text {
+  @words.push(text)
+  text
+}
+
+fn Writer.new_word(edit self) -> Text { @keep(word(@words.size)) }
+
+// Both versions are always written, so that the words after them are the same in both guides.
+fn Writer.choose(self, secret: Secret, versions: (Text, Text)) -> Text {
+  if @changed.has(secret) { versions.1 } else { versions.0 }
+}
+
+fn marked(secret: Secret, text: Str) -> Text { "[[spoiler {secret.point}]]{text}[[/spoiler]]" }
+
+fn Writer.bits(edit self, bits: [Bit]) -> Text {
+  var text = ""
+  for bit in bits {
+    text += match bit {
+      :word => @new_word()
+      :sign(sign) => "{sign.written}"
+      :reference => "[[ref paperback 21-40]]"
+      :name(id) => "[[name {id}]]"
+      :answer(secret) => marked(secret, @keep("{7000 + @words.size}."))
+      :passage(secret) => marked(secret, @new_word())
+    }
+  }
+
+  text
+}
+
+fn Lead.written(self) -> Text {
+  match self {
+    :nothing => ""
+    :indent => "  "
+    :bullet => "- "
+    :rule => "---"
+    :character(id, name, secret) =>
+      "[[character {id}{secret.map(it => " from {it.point}") else ""}: {name.written}]] "
+  }
+}
+
+fn Writer.spans(edit self, spans: [Span]) -> Text {
+  var text = ""
+  for span in spans {
+    text += match span {
+      :bit(bit) => @bits([bit])
+      :open(secret) => "[[spoiler {secret.point}]]"
+      :close => "[[/spoiler]]"
+      :twist(secret, first, second) => {
+        versions = (@new_word() + @bits(first), @new_word() + @bits(second))
+        marked(secret, @choose(secret, versions))
+      }
+    }
+  }
+
+  text
+}
+
+fn Writer.twist(edit self, marking: Marking, secret: Secret, lines: [Inner]) -> Text {
+  var text = "{@new_word()}\n"
+  for line in lines {
+    text += match line {
+      :line(lead, bits) => "{lead.written()}{@bits(bits)}\n\n"
+      :block(bits) => "~~~text\n## {@new_word()}\n{@bits(bits)}\n~~~\n"
+      :subheading(bits) => if marking is :on_heading { "### {@bits(bits)}\n" } else { "" }
+    }
+  }
+
+  match marking {
+    :closed => marked(secret, "\n{text}")
+    :unclosed => "[[spoiler {secret.point}]]\n{text}"
+    :on_heading => "## [[spoiler {secret.point}]]{text}## Next"
+  }
+}
+
+fn Writer.with_row(self, row: Row) -> Writer {
+  var next = copy self
+  text = match row {
+    :blank => ""
+    :fence => "```"
+    :line(lead, spans) => lead.written() + next.spans(spans)
+    :heading(level, spans) => "#".repeat(level) + " " + next.new_word() + next.spans(spans)
+    :twist(marking, secret, first, second) =>
+      @choose(secret, (next.twist(marking, secret, first), next.twist(marking, secret, second)))
+  }
+
+  next.source += text + "\n"
+  next
+}
+
+// Writes the guides to both novels, and leaves out each row that would be a mistake in either.
+fn Draft.write(self, changed: [Secret] = []) -> (Writer, Writer) {
+  var both = (Writer { changed: [] }, Writer { changed })
+  for row in @rows {
+    next = (both.0.with_row(row), both.1.with_row(row))
+    if next.0.is_accepted() and next.1.is_accepted() { both = next }
+  }
+
+  both
+}
+
+test "changing what's hidden from a reader leaves their handout the same" (draft: Draft) {
+  for stop in 0..stops.size {
+    (one, other) = draft.write(Secret.all.filter(secret => secret.first_stop > stop))
+    expect handout_at(one.whole(), stop) == handout_at(other.whole(), stop)
+  }
+}
+
+// Characters move to the list, and a heading that had nothing else under it is left out.
+fn heads_a_character(lines: [Str], at: Int) -> Bool {
+  level = lines[at].cut(' ').0
+  below = lines[at + 1..]
+  end = below.find_where(line => line.starts_with("#") and level.starts_with(line.cut(' ').0))
+  level.starts_with("#") and below[..end else below.size].any(line => line.contains("[[character"))
+}
+
+test "a reader who has finished gets every word and every passage" (draft: Draft) {
+  (written, _) = draft.write()
+  last = handout_at(written.whole(), stops.size - 1)
+  lines = written.source.lines()
+  for wanted in written.words {
+    at = lines.find_where(line => line.contains(wanted)) else continue
+    expect last.contains(wanted) or heads_a_character(lines, at)
+  }
+}
+
+// Returns the text, the contents and the characters of a handout.
+fn divide(handout: Str) -> [Text; 3] {
+  var parts: [Text; 3] = ["", "", ""], next = 0
+  for paragraph in handout.split_text("\n\n") {
+    if paragraph.ends_with("# Contents") {
+      next = 1
+    } else if paragraph.ends_with("# Characters") {
+      next = 2
+    } else {
+      parts[replace(edit next, 0)] += paragraph
+    }
+  }
+
+  parts
+}
+
+// Spacing may change as passages come out, and so may the name that stands for a character.
+// A fence that's printed in place of a hidden one gives way to it.
+fn lasting_part(text: Str) -> Text {
+  var rest = text.replace("someone", "@").replace("```", "").replace(" ", "").replace("\n", "")
+  for name in Name.all { rest = rest.replace(name.written, "@") }
+  rest
+}
+
+fn is_kept_in_order(earlier: Str, later: Str) -> Bool {
+  wanted = lasting_part(earlier)
+  var found = 0
+  for byte in lasting_part(later).bytes {
+    if wanted.get(found) == byte { found += 1 }
+  }
+
+  found == wanted.size
+}
+
+test "reading further only adds to what's printed" (draft: Draft) {
+  (written, _) = draft.write()
+  handouts = indexes(0, stops.size).map(stop => divide(handout_at(written.whole(), stop)))
+  for stop in 1..stops.size {
+    ([text, contents, characters], later) = (handouts[stop - 1], handouts[stop])
+    expect is_kept_in_order(text, later[0])
+    expect is_kept_in_order(contents, later[1])
+    for shown in written.words + Name.all.map(name => "{name.written}") {
+      if characters.contains(shown) { expect later[2].contains(shown) }
+    }
+  }
+}
