@@ -40,7 +40,8 @@ Spoiler marks:
   one is refused.
 - A passage that has a block's opening fence can't be closed inside that block. If a block's closing
   fence is hidden, one is printed before the next heading.
-- `[spoiler`, `[/spoiler` and `]]` outside a mark are refused as typos. Write `\[` and `\]` for them.
+- `[spoiler`, `[/spoiler` and `]]` outside a mark are refused as typos, and so is a character with a
+  `from` in single brackets. Write `\[` and `\]` for them.
 
 The printed guide:
 - A level 1 heading on the first line is the title. The contents and the characters come before the

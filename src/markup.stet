@@ -192,7 +192,7 @@ fn read_line(book: Book, source: Str, edit fence: Text?) -> List<Token> {
   indent = source[..source.size - rest.size]
   while not rest.is_empty() {
     (text, after_brackets) = rest.cut_text("[[")
-    if has_broken_mark(text) { fail Problem.broken_brackets }
+    if has_broken_mark(text) or has_broken_character(book, text) { fail Problem.broken_brackets }
     if has_begun {
       add_text(edit tokens, text)
     } else if not text.is_blank() {
@@ -272,8 +272,20 @@ const fence_marks = ascii_set("`~")
 
 // A mark that lost a bracket would otherwise be printed, along with what it was meant to hide.
 fn has_broken_mark(text: Str) -> Bool {
-  plain = text.lower_ascii().replace("\\[", "").replace(" ", "")
-  plain.contains("[spoiler") or plain.contains("[/spoiler") or text.contains("]]")
+  if text.contains("]]") { return true }
+  if not text.has('[') { return false }
+  plain = unicode.words(text.lower_ascii().replace("\\[", "")).join("")
+  plain.contains("[spoiler") or plain.contains("[/spoiler")
+}
+
+// A link's text may begin with "character", so only a whole mark with a point counts as a typo.
+fn has_broken_character(book: Book, text: Str) -> Bool {
+  if not text.has('[') { return false }
+  plain = text.replace("\\[", "")
+  plain.split('[').list()[1..].any(rest => {
+    token = read_mark(book, rest.cut(']').0) catch _ { return false }
+    token is :part(:character(character)) and character.from is not none
+  })
 }
 
 // In "##The killer [[spoiler ch 9]]", the mark would hide what follows it, and not the title.
@@ -281,7 +293,7 @@ fn has_broken_heading(tokens: [Token]) -> Bool {
   tokens.any(token => token is :open(_))
     and tokens.first_where(token => token is :part(part) and part is not :indent(_))
       is some(:part(:text(text) | :filler(text)))
-    and text.starts_with("#")
+    and unicode.trim(text).starts_with("#")
 }
 
 fn has_words(text: Str) -> Bool { has_letter_or_digit(text) and not is_only_labels(text) }

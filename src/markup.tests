@@ -39,6 +39,9 @@ test "a mark that lost a bracket is refused" {
   line = each(
     "[spoiler ch 2]",
     "[ SPOILER ch 2]]",
+    "[\tspoiler ch 2]",
+    "[\u{a0}spoiler ch 2]",
+    "[character a from ch 2: the thief] Caught at last.",
     "[[spoiler ch 2]",
     "[/spoiler]",
     "spoiler ch 2]]",
@@ -55,7 +58,8 @@ test "a misspelled mark is refused" {
 }
 
 test "links and escaped brackets are plain text" {
-  line = each("[a link](there)", `\[\[spoiler ch 2\]\]`)
+  line =
+    each("[a link](there)", "[character map from the film: part 1](there)", `\[\[spoiler ch 2\]\]`)
   expect parts(line) == [:text(line)]
 }
 
@@ -86,7 +90,7 @@ test "a name has to be some character's" {
 }
 
 test "a marked line that only looks like a heading is refused" {
-  expect mistake_in(each("\n##A", "\n    ## A", "~~~\n## A") + " [[spoiler ch 3]]")
+  expect mistake_in(each("\n##A", "\n    ## A", "\n\u{a0}## A", "~~~\n## A") + " [[spoiler ch 3]]")
     == Mistake { line: 2, cause: :markup(:broken_heading) }
   expect mistake_in(`\#1 is [[spoiler ch 3]]A`) is none
 }
