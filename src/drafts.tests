@@ -168,6 +168,8 @@ fn Draft.write(self, changed: [Secret] = []) -> (Writer, Writer) {
   both
 }
 
+pub fn Draft.source(self) -> Text { @write().0.whole() }
+
 test "changing what's hidden from a reader leaves their handout the same" (draft: Draft) {
   for stop in 0..stops.size {
     (one, other) = draft.write(Secret.all.filter(secret => secret.first_stop > stop))

@@ -7,10 +7,12 @@ const sample_guide = """
   [[spoiler paperback 12]]Why did Edda ring it?[[/spoiler]]
   """
 
-fn with_tool(scene: fn()) {
-  files = [("guide.md", sample_guide), ("book.csv", sample_table)]
+pub fn with_files(source: Str, csv: Str, scene: fn()) {
+  files = [("guide.md", source), ("book.csv", csv)]
   scenarios.run(main, autostart: false, files: files.map(x => (x.0, x.1.bytes)), scene)
 }
+
+fn with_tool(scene: fn()) { with_files(sample_guide, sample_table, scene) }
 
 fn refusal(exit_code: u8, message: Str) -> CommandResult {
   CommandResult { exit_code, stderr: "sofar: {message}\n" }

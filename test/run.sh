@@ -34,3 +34,11 @@ expect_text err 'no such file or folder'
 
 expect_exit 0 "$PROGRAM" --help
 expect_text out usage
+
+# A full disk loses the output.
+if [ -w /dev/full ]; then
+  code=0
+  "$PROGRAM" show guide.md book.csv --edition audio --at end > /dev/full 2> err || code=$?
+  test "$code" = 3
+  expect_text err 'the output is incomplete'
+fi

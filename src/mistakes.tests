@@ -1,0 +1,156 @@
+// Puts one mistake in a generated guide or table, and runs the real main on it. The whole result is
+// compared, so nothing from either file can be in the message.
+import server/scenarios { CommandResult, run_command }
+import ./chapter_table
+import ./drafts { Draft }
+import ./main { with_files }
+import ./markup { Cause, Mistake }
+import ./samples { sample_table }
+import ./tables { Table, to_csv }
+
+// The mistake is on the last line of `text`.
+table Slip        | text: Str                                     | cause: Cause {
+  lost_opener     | "[spoiler ch 3]]Edda did it"                  | :markup(:broken_brackets)
+  lost_closer     | "[[spoiler ch 3] Edda did it"                 | :markup(:broken_brackets)
+  lost_both       | "[character a from ch 3: Edda]"               | :markup(:broken_brackets)
+  misspelled      | "[[spoler ch 3]]Edda did it"                  | :markup(:unknown_mark)
+  cramped_heading | "##Edda did it [[spoiler ch 3]]"              | :markup(:broken_heading)
+  lost_from       | "[[character a ch 3: Edda]]"                  | :markup(:bad_character)
+  late_character  | "Meet [[character a from ch 3: Edda]]"        | :markup(:character_shares_line)
+  wrapped         | "[[character a from ch 3: Edda]] She\ndid it" | :markup(:description_runs_on)
+  unknown_id      | "[[name killer]]"                             | :markup(:unknown_character)
+  stray_close     | "Edda did it[[/spoiler]]"                     | :markup(:nothing_to_close)
+  half_a_block    | "[[spoiler ch 3]]~~~\nEdda[[/spoiler]]"       | :markup(:closed_in_block)
+  no_edition      | "[[spoiler 57]]"                              | :point(:not_a_point)
+  unknown_edition | "[[spoiler Edda did it]]"                     | :point(:unknown_edition)
+  unknown_chapter | "[[spoiler ch Edda confesses]]"               | :point(:unknown_chapter)
+  time_for_page   | "[[spoiler paperback 0:00:05]]"               | :point(:not_a_page)
+  short_time      | "[[character a from audio 1:15: Edda]]"       | :point(:not_a_time)
+  front_matter    | "[[spoiler large print 4]]"                   | :point(:before_start)
+  past_end        | "[[ref paperback 71]]"                        | :point(:after_end)
+  backward        | "[[ref paperback 9-8]]"                       | :point(:backward_range)
+}
+
+fn expect_refusal(source: Str, csv: Str, message: Str) {
+  with_files(source, csv, () => {
+    for command in ["check", "show -e paperback -a 0", "show -e paperback -a end"] {
+      expect run_command("{command} guide.md book.csv")
+        == CommandResult { exit_code: 1, stderr: "sofar: {message}\n" }
+    }
+  })
+}
+
+test "a mistake anywhere in a guide stops the command, and gives only its line and its kind" (
+  draft: Draft,
+  slip: Slip,
+  choice: u8,
+) with scenarios {
+  source = draft.source()
+  lines = source.lines()
+
+  // A closing mark would be no mistake inside a passage or a block, so those two go at the top.
+  at = if slip is :stray_close | :half_a_block { 0 } else { Int(choice) % (lines.size + 1) }
+  above = lines[..at].join("\n") + "\n\n" + slip.text
+  below = (if slip is :half_a_block { "\n~~~\n" } else { "\n\n" }) + lines[at..].join("\n")
+  mistake = Mistake { line: above.lines().size, cause: slip.cause }
+  expect_refusal(above + below, sample_table, "guide.md:{mistake.line}: {mistake.message()}")
+}
+
+type Damage =
+  | open_quote
+  | no_header
+  | repeated_edition
+  | lost_cell
+  | extra_cell
+  | no_label
+  | no_end
+  | empty_cell
+  | words_in_cell
+  | repeated_start
+  | starts_after_end
+
+// Damages a table at or near this cell. Returns the row that's at fault, and what's wrong with it.
+fn spoil(
+  edit rows: List<List<Text>>,
+  damage: Damage,
+  row: Int,
+  column: Int,
+) -> (Int, chapter_table.Problem) {
+  last = rows.size - 1
+  chapter = min(row, last - 1)
+  match damage {
+    :open_quote => {
+      rows[row][column] = "\"Edda"
+      (row, :not_csv)
+    }
+    :no_header => {
+      _ = rows.remove(0)
+      (0, :no_editions)
+    }
+    :repeated_edition => {
+      rows[0][column] = rows[0][column % 3 + 1].upper_ascii()
+      (0, :bad_edition_name)
+    }
+    :lost_cell => {
+      _ = rows[row].remove(column)
+      (row, :wrong_cell_count)
+    }
+    :extra_cell => {
+      rows[row].insert(column, "Edda")
+      (row, :wrong_cell_count)
+    }
+    :no_label => {
+      rows[chapter][0] = ""
+      (chapter, :bad_chapter_label)
+    }
+    :no_end => {
+      _ = rows.pop()
+      (last - 1, :no_end)
+    }
+    :empty_cell => {
+      rows[row][column] = ""
+      (row, :bad_place)
+    }
+    :words_in_cell => {
+      rows[row][column] += " Edda confesses"
+      (row, :bad_place)
+    }
+    :repeated_start => {
+      starts: List<Text> = rows[chapter][1..].map(cell => "{cell.trim_suffix("+")}")
+      rows.insert(chapter + 1, ["Edda confesses"] + starts)
+      (chapter + 1, :out_of_order)
+    }
+    :starts_after_end => {
+      rows[last - 1][column].insert(0, "99")
+      (last, :ends_early)
+    }
+  }
+}
+
+test "a mistake anywhere in a table stops the command, and gives only its line and its kind" (
+  chart: Table,
+  damage: Damage,
+  row: u8,
+  column: u8,
+) with scenarios {
+  var rows = chart.rows()
+  damaged_row = 1 + Int(row) % (rows.size - 1)
+  (at, problem) = spoil(edit rows, damage, damaged_row, 1 + Int(column) % 3)
+  expect_refusal("Edda did it.", to_csv(rows), "book.csv:{at + 1}: {problem.message}")
+}
+
+test "a mark that has lost any one character is refused, or still hides its secret" with scenarios {
+  source = each(
+    "[[spoiler ch 3]]Edda[[/spoiler]]",
+    "[[spoiler audio 1:00:00]]Edda",
+    "## Edda [[spoiler end]]",
+    "[[character a from ch 3: Edda]] Edda",
+  )
+  for at in 0..source.size {
+    with_files(source[..at] + source[at + 1..], sample_table, () => {
+      outcome = run_command("show guide.md book.csv -e paperback -a 1")
+      expect outcome.stdout == "" and not outcome.stderr.contains("Edda")
+      expect outcome.exit_code == if outcome.stderr == "" { 0 } else { 1 }
+    })
+  }
+}
