@@ -18,6 +18,9 @@ pub table Problem | message: Str {
 // Reads a position such as "57", "1:02:03", "ch 3" or "end".
 pub fn reader(book: Book, edition_name: Str, position_text: Str) -> Reader {
   claim if succeeds { is_reader(book, result) }
+  claim if succeeds {
+    notation.key(book.editions[result.edition].name) == notation.key(edition_name)
+  }
 
   edition = find_edition(book, edition_name)
   position: Position = if notation.key(position_text) == "end" {

@@ -7,23 +7,60 @@ pub type Reference = chapter(Size) | places(edition: Size, first: Place, last: P
 
 // Returns text such as "p. 57", "about pp. 84–86", "about 1:02:03" or "chapter 3 (p. 31)".
 pub fn describe(book: Book, reference: Reference, edition: Size) -> Text {
+  require edition < book.editions.size
+  spec unit = book.editions[edition].unit
+  claim if reference is :chapter(chapter) {
+    result
+      == notation.chapter_text(book.chapters[chapter])
+        + " ("
+        + notation.place_text(unit, book.editions[edition].starts[chapter].place)
+        + ")"
+  }
+
+  claim if reference is :places(written_in, first, last) {
+    range = notation.range_text(
+      unit,
+      own_place(book, written_in, first, edition),
+      own_place(book, written_in, last, edition),
+    )
+    is_exact =
+      written_in == edition or (first == last and is_chapter_top(book.editions[written_in], first))
+    if is_exact { result == range } else { result == "about " + range }
+  }
+
   own = book.editions[edition]
   match reference {
     :chapter(chapter) => {
       start = notation.place_text(own.unit, own.starts[chapter].place)
       "{notation.chapter_text(book.chapters[chapter])} ({start})"
     }
-    :places(written_in, first, last) if written_in == edition =>
-      notation.range_text(own.unit, first, last)
     :places(written_in, first, last) => {
+      own_first = own_place(book, written_in, first, edition)
+      range = notation.range_text(own.unit, own_first, own_place(book, written_in, last, edition))
       other = book.editions[written_in]
-      range =
-        notation.range_text(own.unit, translate(other, own, first), translate(other, own, last))
-      start = other.starts[other.chapter_at(first)]
-      is_exact = first == last and start == Start { place: first }
-      if is_exact { range } else { "about {range}" }
+      is_top = first == last and other.starts[other.chapter_at(first)] == Start { place: first }
+      if written_in == edition or is_top { range } else { "about {range}" }
     }
   }
+}
+
+// Returns where a reader of `edition` should look for a place in the edition `written_in`.
+pub fn own_place(book: Book, written_in: Size, place: Place, edition: Size) -> Place {
+  require written_in < book.editions.size, edition < book.editions.size
+  claim if written_in == edition { result == place }
+
+  // The reader finds the chapter that the librarian meant there, in the reader's own edition.
+  claim every chapter in 0..book.chapters.size {
+    if is_last_chapter_on(book.editions[written_in], chapter, place) {
+      has_some_of(book.editions[edition], chapter, result)
+        and if place == book.editions[written_in].starts[chapter].place {
+          result == book.editions[edition].starts[chapter].place
+        }
+    }
+  }
+
+  if written_in == edition { return place }
+  translate(book.editions[written_in], book.editions[edition], place)
 }
 
 // Returns the place that's as far through the same chapter of the other edition, rounded back.
@@ -51,6 +88,13 @@ fn length(edition: Edition, chapter: Size) -> Int {
   }
 
   last - edition.starts[chapter].place + 1
+}
+
+// Whether a chapter starts at the top of this place, and no other starts further down it.
+pub spec fn is_chapter_top(edition: Edition, place: Int) -> Bool {
+  (any start in edition.starts { start.place == place }) and every start in edition.starts {
+    if start.place == place { not start.is_partway }
+  }
 }
 
 spec fn is_last_chapter_on(edition: Edition, chapter: Int, place: Int) -> Bool {
