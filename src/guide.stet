@@ -1,28 +1,27 @@
 // A guide, and the one way to get text out of it, which is to trim it for a reader.
-import ./book { Book, Point, Reader, is_behind, is_no_further, is_point, is_reader }
-import ./markup { Closing, Markup, Mistake, Opening, Piece }
+import ./book { Book, Reader, is_behind, is_no_further, is_point, is_reader }
+import ./markup { Markup, Piece, say_the_same }
+import ./passages { Spoiler }
 import ./sections
-
-// Hides the pieces in from..to until the reader has passed the point.
-pub data Spoiler {
-  point: Point,
-  from: Size,
-  to: Size,
-  unclosed_on_line: Int? = none,  // none for a mark on a heading too, which needs no closing
-}
 
 // The pieces are private, so the code that prints a guide never has the hidden ones.
 pub type Guide { pieces: List<Piece>, pub readonly spoilers: List<Spoiler> }
 
 pub fn read(book: Book, text: Str) -> Guide {
   claim if succeeds { are_in_book(result.spoilers, book) }
+  claim if succeeds {
+    markup.read(book, text) returns written and is_as_marked(result, written)
+  }
 
   var marked = markup.read(book, text)
-  paired = pair_marks(marked)
-  of_characters = character_spoilers(marked.pieces)
+  paired = passages.pair_marks(marked)
+  of_characters = passages.character_spoilers(marked.pieces)
 
   // Both kinds of spoiler take their points from the markup, which has looked them up.
   prove are_in_book(paired, book) and are_in_book(of_characters, book)
+  prove (paired + of_characters)[..paired.size] == paired
+  prove (paired + of_characters)[paired.size..] == of_characters
+  prove are_spoilers_of(paired + of_characters, marked, paired.size)
   spoilers = paired + of_characters
   keep_answers_as_text(edit marked.pieces, paired)
   sections.assign_roles(edit marked.pieces)
@@ -30,94 +29,12 @@ pub fn read(book: Book, text: Str) -> Guide {
   Guide { pieces: marked.pieces, spoilers }
 }
 
-// Each spoiler starts out hiding the rest of its section, and a closing mark shortens the latest
-// one that's still open. A mark can't be closed outside its section. If it could, one forgotten
-// closing mark might pair the others up wrongly, and show the sections between them.
-fn pair_marks(marked: Markup) -> List<Spoiler> {
-  claim if succeeds {
-    every spoiler in result {
-      any mark in marked.marks { mark is :open(opening) and opening.point == spoiler.point }
-    }
-  }
-
-  section_ends = sections.ends(marked.pieces)
-  var spoilers = List<Spoiler>(), open = List<Size>()
-  for mark in marked.marks {
-    match mark {
-      :open(opening) => {
-        open.push(spoilers.size)
-        to = end_if_unclosed(marked.pieces, section_ends, opening)
-        spoilers.push(Spoiler {
-          point: opening.point,
-          from: opening.at,
-          to,
-          unclosed_on_line: if opening.is_on_heading { none } else { opening.line },
-        })
-      }
-      :close(Closing { line, at, fence_at }) => {
-        while open.last() is some(latest) and spoilers[latest].to < at { _ = open.pop() }
-        latest = open.pop() else fail Mistake { line, cause: :markup(:nothing_to_close) }
-        edit spoiler = spoilers[latest]
-        if fence_at is some(fence) and spoiler.from <= fence {
-          fail Mistake { line, cause: :markup(:closed_in_block) }
-        }
-
-        spoiler.to = end_if_closed(marked.pieces, section_ends, spoiler.from, at)
-        spoiler.unclosed_on_line = none
-      }
-    }
-  }
-
-  spoilers
-}
-
-// A mark just above a heading covers that heading's section as well as the rest of its own.
-fn end_if_unclosed(pieces: [Piece], section_ends: [Size], opening: Opening) -> Size {
-  own_end = if opening.is_on_heading or opening.at == 0 { 0 } else { section_ends[opening.at - 1] }
-  written_at = if opening.takes_label { opening.at + 1 } else { opening.at }
-  for at in written_at..pieces.size {
-    if not pieces[at].part.is_space() { return max(own_end, section_ends[at]) }
-  }
-
-  pieces.size
-}
-
-// A hidden heading takes its whole section with it, and a hidden character their description.
-fn end_if_closed(pieces: [Piece], section_ends: [Size], from: Size, closed_at: Size) -> Size {
-  var end = closed_at
-  for at in from..closed_at {
-    if pieces[at].part is :heading(_) { end = max(end, section_ends[at]) }
-    if pieces[at].part is :character(_) { end = max(end, line_end(pieces, at)) }
-  }
-
-  end
-}
-
-fn line_end(pieces: [Piece], at: Size) -> Size {
-  at + (pieces[at..].find_where(piece => piece.line != pieces[at].line) else pieces.size - at)
-}
-
-fn character_spoilers(pieces: [Piece]) -> List<Spoiler> {
-  claim every spoiler in result {
-    any piece in pieces {
-      piece.part is :character(character) and character.from == spoiler.point
-    }
-  }
-
-  var spoilers = List<Spoiler>()
-  for at, piece in pieces {
-    if piece.part is :character(character) and character.from is some(point) {
-      spoilers.push(Spoiler { point, from: at, to: line_end(pieces, at) })
-    }
-  }
-
-  spoilers
-}
-
 // A passage such as "1984." or "K." looks like a label. But in a section with no words it's what
 // the heading introduces, and as an ornament it would leave the heading to be printed without it.
 // Among characters, it would never be printed at all.
 fn keep_answers_as_text(edit pieces: List<Piece>, spoilers: [Spoiler]) {
+  claim say_the_same(old pieces, pieces)
+
   bodies = sections.find_bodies(pieces)
   for spoiler in spoilers {
     for at in spoiler.from..spoiler.to {
@@ -132,6 +49,8 @@ fn keep_answers_as_text(edit pieces: List<Piece>, spoilers: [Spoiler]) {
 
 // Notes how late each name comes out, since a librarian may write them in any order.
 fn date_characters(edit pieces: List<Piece>, book: Book, spoilers: [Spoiler]) {
+  claim say_the_same(old pieces, pieces)
+
   for at in 0..pieces.size {
     if edit pieces[at].part is :character(character) {
       for spoiler in spoilers {
@@ -218,6 +137,18 @@ fn coverage(spoilers: [Spoiler], piece_count: Size) -> List<Bool> {
   }
 
   covered
+}
+
+// The guide has the pieces that were written, and just the spoilers that its marks call for.
+pub spec fn is_as_marked(whole: Guide, marked: Markup) -> Bool {
+  say_the_same(marked.pieces, whole.pieces)
+    and any paired in 0..whole.spoilers.size + 1 { are_spoilers_of(whole.spoilers, marked, paired) }
+}
+
+spec fn are_spoilers_of(spoilers: [Spoiler], marked: Markup, paired: Int) -> Bool {
+  0 <= paired <= spoilers.size
+    and passages.are_spoilers_of_marks(spoilers[..paired], marked)
+    and passages.are_spoilers_of_characters(spoilers[paired..], marked.pieces, marked.pieces.size)
 }
 
 pub spec fn are_in_book(spoilers: [Spoiler], book: Book) -> Bool {

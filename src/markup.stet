@@ -439,3 +439,19 @@ spec fn is_token_in_book(token: Token, book: Book) -> Bool {
     :close => true
   }
 }
+
+// Later steps may note what a piece is for, but can't move it or change what it says.
+pub spec fn say_the_same(before: [Piece], after: [Piece]) -> Bool {
+  before.size == after.size and every at in 0..before.size {
+    before[at].line == after[at].line and says_the_same(before[at].part, after[at].part)
+  }
+}
+
+spec fn says_the_same(before: Part, after: Part) -> Bool {
+  match before {
+    :heading(one) => after is :heading(other) and one.level == other.level
+    :character(one) => after is :character(other) and one.id == other.id and one.name == other.name
+    :ornament(one) => after is :ornament(other) | :text(other) and one == other
+    else => before == after
+  }
+}

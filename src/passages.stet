@@ -1,0 +1,353 @@
+// Works out which pieces of a guide each mark covers.
+import ./book { Point }
+import ./markup { Mark, Markup, Mistake, Opening, Piece }
+import ./sections { are_ends, runs_to }
+
+// Hides the pieces in from..to until the reader has passed the point.
+pub data Spoiler {
+  point: Point,
+  from: Size,
+  to: Size,
+  unclosed_on_line: Int? = none,  // none for a mark on a heading too, which needs no closing
+}
+
+// Returns a spoiler for each opening mark.
+pub fn pair_marks(marked: Markup) -> List<Spoiler> {
+  claim if succeeds { are_spoilers_of_marks(result, marked) }
+
+  section_ends = sections.ends(marked.pieces)
+  limits = find_limits(marked, section_ends)
+  closers = find_closers(marked.marks, limits)
+  var spoilers = List<Spoiler>()
+  for index, mark in marked.marks {
+    invariant every done in 0..index {
+      if marked.marks[done] is :open(_) {
+        any spoiler in spoilers { is_spoiler_of(spoiler, marked, closers, done) }
+      }
+    }
+
+    invariant every spoiler in spoilers {
+      any done in 0..index { is_spoiler_of(spoiler, marked, closers, done) }
+    }
+
+    :open(opening) = mark else continue
+    var spoiler = Spoiler { point: opening.point, from: opening.at, to: limits[index] }
+    if closers[index] is some(closer) and marked.marks[closer] is :close(closing) {
+      spoiler.to = end_if_closed(marked.pieces, section_ends, opening.at, closing.at)
+    } else if not opening.is_on_heading {
+      spoiler.unclosed_on_line = opening.line
+    }
+
+    prove is_spoiler_of(spoiler, marked, closers, index)
+    spoilers.push(spoiler)
+  }
+
+  prove are_paired(marked.marks, limits, closers)
+  prove follow_marks(spoilers, marked, closers)
+  spoilers
+}
+
+// Returns how far each opening mark reaches if it's never closed.
+fn find_limits(marked: Markup, section_ends: [Size]) -> List<Size> {
+  proved require are_ends(section_ends, marked.pieces)
+  claim are_limits(result, marked)
+
+  var limits = List<Size>()
+  for mark in marked.marks {
+    limits.push(
+      if mark is :open(opening) { end_if_unclosed(marked.pieces, section_ends, opening) } else { 0 }
+    )
+  }
+
+  limits
+}
+
+// Returns, for each opening mark, the index of the mark that closes it. A mark can't be closed
+// outside its section. If it could, one forgotten closing mark might pair the others up wrongly,
+// and show the sections between them.
+fn find_closers(marks: [Mark], limits: [Size]) -> List<Size?> {
+  require limits.size == marks.size
+  claim if succeeds { are_paired(marks, limits, result) }
+
+  var closers: List<Size?> = marks.map(_ => none), open = List<Size>()
+  for index, mark in marks {
+    invariant closers.size == marks.size
+    invariant every later in 0..open.size {
+      every earlier in 0..later { open[earlier] < open[later] }
+    }
+
+    invariant every each in open {
+      each < index and marks[each] is :open(_) and closers[each] is none
+    }
+
+    invariant every each in 0..index {
+      if marks[each] is :open(_) and closers[each] is none and lasts(marks, limits, each, index) {
+        open.has(each)
+      }
+    }
+
+    invariant every each in 0..marks.size {
+      if closers[each] is some(closer) {
+        closer < index and is_latest_open(marks, limits, closers, each, closer)
+      }
+    }
+
+    invariant every closer in 0..index {
+      if marks[closer] is :close(_) {
+        any each in 0..closer { closers[each] == closer }
+      }
+    }
+
+    :close(closing) = mark else {
+      open.push(index)
+      continue
+    }
+
+    kept = open.find_last_where(each => closing.at <= limits[each])
+      else fail Mistake { line: closing.line, cause: :markup(:nothing_to_close) }
+    latest = open[kept]
+    if closing.fence_at is some(fence) and marks[latest] is :open(opening) and opening.at <= fence {
+      fail Mistake { line: closing.line, cause: :markup(:closed_in_block) }
+    }
+
+    open.truncate(kept)
+    closers[latest] = index
+    prove is_latest_open(marks, limits, closers, latest, index)
+  }
+
+  closers
+}
+
+fn end_if_unclosed(pieces: [Piece], section_ends: [Size], opening: Opening) -> Size {
+  proved require are_ends(section_ends, pieces)
+  claim is_limit(result, pieces, opening)
+
+  own_end = if opening.is_on_heading or opening.at == 0 { 0 } else { section_ends[opening.at - 1] }
+  written_at = if opening.takes_label { opening.at + 1 } else { opening.at }
+  for at in written_at..pieces.size {
+    if not pieces[at].part.is_space() {
+      prove is_first_after(pieces, opening, at)
+      return max(own_end, section_ends[at])
+    }
+  }
+
+  pieces.size
+}
+
+fn end_if_closed(pieces: [Piece], section_ends: [Size], from: Size, closed_at: Size) -> Size {
+  proved require are_ends(section_ends, pieces)
+  claim every later in 0..pieces.size {
+    (later < result) == reaches_if_closed(pieces, from, closed_at, later)
+  }
+
+  var end = closed_at
+  for at in from..closed_at {
+    invariant every later in 0..pieces.size {
+      (later < end)
+        == (later < closed_at or any inside in from..at { takes_along(pieces, inside, later) })
+    }
+
+    spec before = end
+    if pieces[at].part is :heading(_) { end = max(end, section_ends[at]) }
+    if pieces[at].part is :character(_) { end = max(end, line_end(pieces, at)) }
+    prove every later in 0..pieces.size {
+      (later < end) == (later < before or takes_along(pieces, at, later))
+    }
+  }
+
+  end
+}
+
+fn line_end(pieces: [Piece], at: Size) -> Size {
+  require at < pieces.size
+  claim every later in 0..pieces.size { (later < result) == line_runs_to(pieces, at, later) }
+
+  for next in at..pieces.size {
+    if pieces[next].line != pieces[at].line { return next }
+  }
+
+  pieces.size
+}
+
+// Returns a spoiler for each character's line that has a `from`.
+pub fn character_spoilers(pieces: [Piece]) -> List<Spoiler> {
+  claim are_spoilers_of_characters(result, pieces, pieces.size)
+
+  var spoilers = List<Spoiler>()
+  for at, piece in pieces {
+    invariant are_spoilers_of_characters(spoilers, pieces, at)
+
+    if piece.part is :character(character) and character.from is some(point) {
+      spoilers.push(Spoiler { point, from: at, to: line_end(pieces, at) })
+    }
+  }
+
+  spoilers
+}
+
+// However the other marks pair up, nothing shows between a mark and the end of its section unless
+// a closing mark comes first.
+pub proof fn a_forgotten_closing_mark_shows_nothing(
+  spoilers: [Spoiler],
+  marked: Markup,
+  index: Size,
+  later: Size,
+) {
+  require are_spoilers_of_marks(spoilers, marked)
+  require index < marked.marks.size, later < marked.pieces.size
+  require every mark in marked.marks[index..] {
+    if mark is :close(closing) { later < closing.at }
+  }
+
+  claim if marked.marks[index] is :open(opening)
+      and not opening.is_on_heading
+      and opening.at <= later
+      and runs_to(marked.pieces, opening.at - 1, later) {
+    any spoiler in spoilers {
+      spoiler.point == opening.point and spoiler.from <= later < spoiler.to
+    }
+  }
+}
+
+// An unclosed mark reaches through the rest of the section that it's in. If it's on a heading or
+// just above one, it reaches through that heading's section.
+spec fn reaches_if_unclosed(pieces: [Piece], opening: Opening, later: Int) -> Bool {
+  (not opening.is_on_heading and opening.at > 0 and runs_to(pieces, opening.at - 1, later))
+    or every first in 0..pieces.size {
+      if is_first_after(pieces, opening, first) { runs_to(pieces, first, later) }
+    }
+}
+
+// Whether this is the first piece after the mark that isn't just space.
+spec fn is_first_after(pieces: [Piece], opening: Opening, first: Int) -> Bool {
+  from = opening.at + if opening.takes_label { 1 } else { 0 }
+  from <= first < pieces.size
+    and not pieces[first].part.is_space()
+    and every at in from..first { pieces[at].part.is_space() }
+}
+
+spec fn reaches_if_closed(pieces: [Piece], from: Int, closed_at: Int, later: Int) -> Bool {
+  later < closed_at or any inside in from..closed_at { takes_along(pieces, inside, later) }
+}
+
+// A hidden heading takes its whole section with it, and a hidden character their description.
+spec fn takes_along(pieces: [Piece], at: Int, later: Int) -> Bool {
+  0 <= at < pieces.size and match pieces[at].part {
+    :heading(_) => runs_to(pieces, at, later)
+    :character(_) => line_runs_to(pieces, at, later)
+    else => false
+  }
+}
+
+spec fn line_runs_to(pieces: [Piece], at: Int, later: Int) -> Bool {
+  0 <= at
+    and later < pieces.size
+    and every between in at..later + 1 { pieces[between].line == pieces[at].line }
+}
+
+spec fn is_limit(limit: Int, pieces: [Piece], opening: Opening) -> Bool {
+  limit <= pieces.size and every later in 0..pieces.size {
+    (later < limit) == reaches_if_unclosed(pieces, opening, later)
+  }
+}
+
+spec fn are_limits(limits: [Size], marked: Markup) -> Bool {
+  limits.size == marked.marks.size and every index, mark in marked.marks {
+    if mark is :open(opening) { is_limit(limits[index], marked.pieces, opening) }
+  }
+}
+
+// Each closing mark closes the latest mark that's still open.
+spec fn are_paired(marks: [Mark], limits: [Size], closers: [Size?]) -> Bool {
+  limits.size == marks.size and closers.size == marks.size and every index in 0..marks.size {
+    (if marks[index] is :close(_) {
+      any opener in 0..index { closers[opener] == index }
+    })
+      and if closers[index] is some(closer) {
+        is_latest_open(marks, limits, closers, index, closer)
+      }
+  }
+}
+
+// The closing mark is within the opening one's reach, and each mark between them has been closed
+// or has come to the end of its own.
+spec fn is_latest_open(
+  marks: [Mark],
+  limits: [Size],
+  closers: [Size?],
+  opener: Int,
+  closer: Int,
+) -> Bool {
+  0 <= opener < closer < marks.size == closers.size
+    and marks[opener] is :open(_)
+    and marks[closer] is :close(closing)
+    and closing.at <= limits[opener]
+    and every inner in opener + 1..closer {
+      if marks[inner] is :open(_) {
+        (closers[inner] is some(own) and own < closer)
+          or not lasts(marks, limits, inner, closer + 1)
+      }
+    }
+}
+
+// Whether an opening mark reaches all the closing marks after it, among the first `count` marks.
+spec fn lasts(marks: [Mark], limits: [Size], opener: Int, count: Int) -> Bool {
+  0 <= opener < limits.size and count <= marks.size and every later in opener..count {
+    if marks[later] is :close(closing) { closing.at <= limits[opener] }
+  }
+}
+
+spec fn is_spoiler_of(spoiler: Spoiler, marked: Markup, closers: [Size?], index: Int) -> Bool {
+  0 <= index < marked.marks.size == closers.size
+    and marked.marks[index] is :open(opening)
+    and spoiler.point == opening.point
+    and spoiler.from == opening.at
+    and every later in 0..marked.pieces.size {
+      (later < spoiler.to)
+        == if closers[index] is some(closer) and marked.marks.get(closer) is some(:close(closing)) {
+          reaches_if_closed(marked.pieces, opening.at, closing.at, later)
+        } else {
+          reaches_if_unclosed(marked.pieces, opening, later)
+        }
+    }
+}
+
+// Each opening mark has its spoiler, and there are no others.
+spec fn follow_marks(spoilers: [Spoiler], marked: Markup, closers: [Size?]) -> Bool {
+  (every index in 0..marked.marks.size {
+    if marked.marks[index] is :open(_) {
+      any spoiler in spoilers { is_spoiler_of(spoiler, marked, closers, index) }
+    }
+  })
+    and every spoiler in spoilers {
+      any index in 0..marked.marks.size { is_spoiler_of(spoiler, marked, closers, index) }
+    }
+}
+
+pub spec fn are_spoilers_of_marks(spoilers: [Spoiler], marked: Markup) -> Bool {
+  any limits: List<Size> {
+    are_limits(limits, marked) and any closers: List<Size?> {
+      are_paired(marked.marks, limits, closers) and follow_marks(spoilers, marked, closers)
+    }
+  }
+}
+
+spec fn is_spoiler_of_character(spoiler: Spoiler, pieces: [Piece]) -> Bool {
+  spoiler.from < pieces.size
+    and pieces[spoiler.from].part is :character(character)
+    and character.from == spoiler.point
+    and every later in 0..pieces.size {
+      (later < spoiler.to) == line_runs_to(pieces, spoiler.from, later)
+    }
+}
+
+// Each `from` among the first `count` pieces has its spoiler, and there are no others.
+pub spec fn are_spoilers_of_characters(spoilers: [Spoiler], pieces: [Piece], count: Int) -> Bool {
+  count <= pieces.size
+    and (every spoiler in spoilers { is_spoiler_of_character(spoiler, pieces) })
+    and every at in 0..count {
+      if pieces[at].part is :character(character) and character.from is not none {
+        any spoiler in spoilers { spoiler.from == at }
+      }
+    }
+}
