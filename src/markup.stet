@@ -96,8 +96,17 @@ pub fn read(book: Book, text: Str) -> Markup {
     are_marks_in_book(result.marks, book) and are_pieces_in_book(result.pieces, book)
   }
 
+  claim if succeeds {
+    are_lines(result.pieces) and are_labels_wordless(result.marks, result.pieces)
+  }
+
+  claim if succeeds { do_characters_lead(result.pieces, result.pieces.size) }
+
   var pieces = List<Piece>(), marks = List<Mark>(), fence: Text? = none, fence_at: Size? = none
   for index, source in text.trim_prefix("\u{feff}").lines() {
+    invariant are_lines(pieces) and are_labels_wordless(marks, pieces)
+    invariant every piece in pieces { piece.line <= index }
+
     line = index + 1
     was_outside = fence is none
     tokens = read_line(book, source, edit fence) catch e {
@@ -112,7 +121,18 @@ pub fn read(book: Book, text: Str) -> Markup {
     is_fence = was_outside != (fence is none)
     is_bare_label = not is_fence and not has_content(tokens)
     var takes_label = false
-    for token in tokens {
+    for done, token in tokens {
+      invariant are_lines(pieces) and are_labels_wordless(marks, pieces)
+      invariant if takes_label {
+        pieces.size > 0 and not pieces[pieces.size - 1].part.is_content()
+      }
+
+      invariant every piece in pieces {
+        piece.line <= line and every later in done..tokens.size {
+          if piece.line == line and tokens[later] is :part(part) { can_follow(piece.part, part) }
+        }
+      }
+
       match token {
         :part(part) => {
           if is_fence and part is not :indent(_) {
@@ -146,13 +166,25 @@ pub fn read(book: Book, text: Str) -> Markup {
 }
 
 fn check_characters(pieces: [Piece]) {
+  proved require are_lines(pieces)
+  claim if succeeds { do_characters_lead(pieces, pieces.size) }
+
   var ids = Set<Text>()
   for piece in pieces {
     if piece.part is :character(character) { ids.add(character.id) }
   }
 
   var character_line: Int? = none, content_line: Int? = none, secret_line: Int? = none
-  for Piece { line, part } in pieces {
+  for at, Piece { line, part } in pieces {
+    invariant do_characters_lead(pieces, at)
+    invariant every done in 0..at {
+      if pieces[done].part.is_content() { content_line is some(last) and pieces[done].line <= last }
+    }
+
+    invariant if content_line is some(last) {
+      every later in at..pieces.size { last <= pieces[later].line }
+    }
+
     // The end of a wrapped description, such as "U.S.", can look like labels.
     if secret_line == line - 1 and part is :ornament(text) and text.chars.any(unicode.is_letter) {
       fail Mistake { line, cause: :markup(:description_runs_on) }
@@ -186,11 +218,15 @@ fn read_line(book: Book, source: Str, edit fence: Text?) -> List<Token> {
     every token in result { is_token_in_book(token, book) }
   }
 
+  claim if succeeds { is_line(result) }
+
   if unicode.trim(source).is_empty() { return [:part(:blank)] }
 
   var tokens = List<Token>(), rest = source.trim_start(), has_begun = false
   indent = source[..source.size - rest.size]
   while not rest.is_empty() {
+    invariant is_text_line(tokens) and (has_begun or has_no_parts(tokens))
+
     (text, after_brackets) = rest.cut_text("[[")
     if has_broken_mark(text) or has_broken_character(book, text) { fail Problem.broken_brackets }
     if has_begun {
@@ -225,6 +261,8 @@ fn has_content(tokens: [Token]) -> Bool {
 
 // Adds a line's first text, which only spoiler marks may come before.
 fn begin_line(edit tokens: List<Token>, indent: Str, text: Str, edit fence: Text?) {
+  claim if has_no_parts(old tokens) { is_text_line(tokens) }
+
   can_be_heading = fence is none and indent.size < 4 and not indent.has('\t')
   if can_be_heading and read_heading(text) is some((level, title)) {
     tokens.push(:part(:heading(Heading { level })))
@@ -244,6 +282,8 @@ fn begin_line(edit tokens: List<Token>, indent: Str, text: Str, edit fence: Text
 }
 
 fn add_text(edit tokens: List<Token>, text: Str) {
+  claim if is_text_line(old tokens) { is_text_line(tokens) }
+
   if text.is_empty() { return }
   tokens.push(:part(if has_words(text) { :text(text) } else { :filler(text) }))
 }
@@ -330,14 +370,21 @@ fn Slot.text(self) -> Str {
 // In "([[spoiler ch 9]]a[[/spoiler]])", the brackets belong to the passage, so they move inside.
 // They stay pieces of their own, since "(a)" would be a label.
 fn move_pairs_inside(tokens: [Token]) -> List<Token> {
+  claim if is_text_line(tokens) { is_text_line(result) }
+
   var slots = tokens.map(token => Slot { token }), open = List<Size>()
   for at, token in tokens {
+    invariant are_slots_of(slots, tokens)
+
     if token is :open(_) { open.push(at) }
     if token is :close and open.pop() is some(opened) { take_pairs(edit slots, opened, at) }
   }
 
   var moved = List<Token>()
-  for slot in slots {
+  for at, slot in slots {
+    invariant if is_text_line(tokens) { is_text_line(moved) }
+    invariant has_no_parts(moved) or has_part_before(tokens, at)
+
     match slot.token {
       :open(_) => {
         moved.push(slot.token)
@@ -360,7 +407,16 @@ fn move_pairs_inside(tokens: [Token]) -> List<Token> {
 
 // Looks past the marks of enclosing passages, whose pairs would be left empty without this one.
 fn take_pairs(edit slots: List<Slot>, opened: Size, closed: Size) {
+  require opened <= closed
+  claim every tokens: List<Token> {
+    if are_slots_of(old slots, tokens) { are_slots_of(slots, tokens) }
+  }
+
   loop {
+    invariant every tokens: List<Token> {
+      if are_slots_of(old slots, tokens) { are_slots_of(slots, tokens) }
+    }
+
     left = slots[..opened].find_last_where(
       slot => slot.token is not :open(_) and not 0 < slot.lost_at_end == slot.text().size
     ) else return
@@ -383,6 +439,8 @@ fn take_pairs(edit slots: List<Slot>, opened: Size, closed: Size) {
 }
 
 fn keep_as_ornament(edit tokens: List<Token>) {
+  claim if is_text_line(old tokens) { is_text_line(tokens) }
+
   for at in 0..tokens.size {
     :part(:filler(text)) = tokens[at] else continue
     if unicode.trim(text).is_empty() { continue }
@@ -391,6 +449,10 @@ fn keep_as_ornament(edit tokens: List<Token>) {
 }
 
 fn read_mark(book: Book, mark: Str) -> Token {
+  claim if succeeds {
+    is_token_in_book(result, book) and result is not :part(:blank | :heading(_))
+  }
+
   if has_broken_mark(mark) { fail Problem.broken_brackets }
   words = unicode.words(mark)
   keyword = words.first() else fail Problem.unknown_mark
@@ -453,5 +515,67 @@ spec fn says_the_same(before: Part, after: Part) -> Bool {
     :character(one) => after is :character(other) and one.id == other.id and one.name == other.name
     :ornament(one) => after is :ornament(other) | :text(other) and one == other
     else => before == after
+  }
+}
+
+// The pieces are in the order of their lines, and each line is well formed.
+pub spec fn are_lines(pieces: [Piece]) -> Bool {
+  every later in 0..pieces.size {
+    every earlier in 0..later { comes_before(pieces[earlier], pieces[later]) }
+  }
+}
+
+pub spec fn comes_before(earlier: Piece, later: Piece) -> Bool {
+  earlier.line < later.line or (earlier.line == later.line and can_follow(earlier.part, later.part))
+}
+
+// A heading begins its line, and a blank is all of its line.
+spec fn can_follow(earlier: Part, later: Part) -> Bool {
+  earlier is not :blank and later is not :blank | :heading(_)
+}
+
+// Among the first `count` pieces, no words come before a character on their line.
+pub spec fn do_characters_lead(pieces: [Piece], count: Int) -> Bool {
+  count <= pieces.size and every later in 0..count {
+    every earlier in 0..later {
+      if pieces[later].part is :character(_) and pieces[earlier].part.is_content() {
+        pieces[earlier].line != pieces[later].line
+      }
+    }
+  }
+}
+
+pub spec fn are_labels_wordless(marks: [Mark], pieces: [Piece]) -> Bool {
+  every mark in marks {
+    if mark is :open(opening) and opening.takes_label {
+      opening.at < pieces.size and not pieces[opening.at].part.is_content()
+    }
+  }
+}
+
+spec fn is_line(tokens: [Token]) -> Bool {
+  every later in 0..tokens.size {
+    every earlier in 0..later {
+      if tokens[earlier] is :part(one) and tokens[later] is :part(other) { can_follow(one, other) }
+    }
+  }
+}
+
+spec fn is_text_line(tokens: [Token]) -> Bool {
+  is_line(tokens) and every token in tokens { token is not :part(:blank) }
+}
+
+spec fn has_no_parts(tokens: [Token]) -> Bool {
+  every token in tokens { token is not :part(_) }
+}
+
+spec fn has_part_before(tokens: [Token], at: Int) -> Bool {
+  any earlier in 0..tokens.size { earlier < at and tokens[earlier] is :part(_) }
+}
+
+// A mark only gains from text before it, so it can't put text ahead of a heading.
+spec fn are_slots_of(slots: [Slot], tokens: [Token]) -> Bool {
+  slots.size == tokens.size and every at, slot in slots {
+    slot.token == tokens[at] and (slot.gained.size == 0 or has_part_before(tokens, at))
   }
 }
