@@ -1,11 +1,13 @@
 // A guide, and the one way to get text out of it, which is to trim it for a reader.
 import ./book { Book, Reader, is_behind, is_no_further, is_point, is_reader }
-import ./markup { Markup, Piece, say_the_same }
-import ./passages { Spoiler }
+import ./markup { Markup, Piece, are_lines, do_characters_lead, say_the_same }
+import ./passages { Spoiler, leave_no_orphans }
 import ./sections
 
 // The pieces are private, so the code that prints a guide never has the hidden ones.
 pub type Guide { pieces: List<Piece>, pub readonly spoilers: List<Spoiler> }
+  claim are_lines(@pieces) and do_characters_lead(@pieces, @pieces.size)
+  claim leave_no_orphans(@spoilers, @pieces)
 
 pub fn read(book: Book, text: Str) -> Guide {
   claim if succeeds { are_in_book(result.spoilers, book) }
@@ -22,10 +24,16 @@ pub fn read(book: Book, text: Str) -> Guide {
   prove (paired + of_characters)[..paired.size] == paired
   prove (paired + of_characters)[paired.size..] == of_characters
   prove are_spoilers_of(paired + of_characters, marked, paired.size)
+  proof passages.marks_leave_no_orphans(paired, marked)
+  proof passages.characters_leave_no_orphans(of_characters, marked.pieces)
   spoilers = paired + of_characters
+
+  spec as_written = marked.pieces
   keep_answers_as_text(edit marked.pieces, paired)
   sections.assign_roles(edit marked.pieces)
   date_characters(edit marked.pieces, book, spoilers)
+  prove say_the_same(as_written, marked.pieces)
+  proof passages.notes_make_no_orphans(spoilers, as_written, marked.pieces)
   Guide { pieces: marked.pieces, spoilers }
 }
 

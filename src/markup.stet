@@ -439,7 +439,7 @@ fn take_pairs(edit slots: List<Slot>, opened: Size, closed: Size) {
 }
 
 fn keep_as_ornament(edit tokens: List<Token>) {
-  claim if is_text_line(old tokens) { is_text_line(tokens) }
+  claim if is_text_line(old tokens) and not has_content(old tokens) { is_line(tokens) }
 
   for at in 0..tokens.size {
     :part(:filler(text)) = tokens[at] else continue
@@ -450,7 +450,7 @@ fn keep_as_ornament(edit tokens: List<Token>) {
 
 fn read_mark(book: Book, mark: Str) -> Token {
   claim if succeeds {
-    is_token_in_book(result, book) and result is not :part(:blank | :heading(_))
+    is_token_in_book(result, book) and result is not :part(:blank | :heading(_) | :ornament(_))
   }
 
   if has_broken_mark(mark) { fail Problem.broken_brackets }
@@ -529,9 +529,11 @@ pub spec fn comes_before(earlier: Piece, later: Piece) -> Bool {
   earlier.line < later.line or (earlier.line == later.line and can_follow(earlier.part, later.part))
 }
 
-// A heading begins its line, and a blank is all of its line.
+// A heading begins its line, a blank is all of its line, and a character's line has no ornament.
 spec fn can_follow(earlier: Part, later: Part) -> Bool {
-  earlier is not :blank and later is not :blank | :heading(_)
+  earlier is not :blank
+    and later is not :blank | :heading(_)
+    and not (earlier is :ornament(_) and later is :character(_))
 }
 
 // Among the first `count` pieces, no words come before a character on their line.
@@ -562,7 +564,7 @@ spec fn is_line(tokens: [Token]) -> Bool {
 }
 
 spec fn is_text_line(tokens: [Token]) -> Bool {
-  is_line(tokens) and every token in tokens { token is not :part(:blank) }
+  is_line(tokens) and every token in tokens { token is not :part(:blank | :ornament(_)) }
 }
 
 spec fn has_no_parts(tokens: [Token]) -> Bool {

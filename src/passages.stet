@@ -1,6 +1,6 @@
 // Works out which pieces of a guide each mark covers.
 import ./book { Point }
-import ./markup { Mark, Markup, Mistake, Opening, Piece }
+import ./markup { Mark, Markup, Mistake, Opening, Piece, are_lines }
 import ./sections { are_ends, runs_to }
 
 // Hides the pieces in from..to until the reader has passed the point.
@@ -231,7 +231,7 @@ spec fn reaches_if_closed(pieces: [Piece], from: Int, closed_at: Int, later: Int
 }
 
 // A hidden heading takes its whole section with it, and a hidden character their description.
-spec fn takes_along(pieces: [Piece], at: Int, later: Int) -> Bool {
+pub spec fn takes_along(pieces: [Piece], at: Int, later: Int) -> Bool {
   0 <= at < pieces.size and match pieces[at].part {
     :heading(_) => runs_to(pieces, at, later)
     :character(_) => line_runs_to(pieces, at, later)
@@ -350,4 +350,37 @@ pub spec fn are_spoilers_of_characters(spoilers: [Spoiler], pieces: [Piece], cou
         any spoiler in spoilers { spoiler.from == at }
       }
     }
+}
+
+// No spoiler hides a heading and shows some of its section, or a character and not the description.
+pub spec fn leave_no_orphans(spoilers: [Spoiler], pieces: [Piece]) -> Bool {
+  every spoiler in spoilers {
+    every at in spoiler.from..spoiler.to {
+      every later in at..pieces.size {
+        if takes_along(pieces, at, later) { later < spoiler.to }
+      }
+    }
+  }
+}
+
+pub proof fn marks_leave_no_orphans(spoilers: [Spoiler], marked: Markup) {
+  require are_lines(marked.pieces), markup.are_labels_wordless(marked.marks, marked.pieces)
+  require are_spoilers_of_marks(spoilers, marked)
+  claim leave_no_orphans(spoilers, marked.pieces)
+}
+
+pub proof fn characters_leave_no_orphans(spoilers: [Spoiler], pieces: [Piece]) {
+  require are_lines(pieces), are_spoilers_of_characters(spoilers, pieces, pieces.size)
+  claim leave_no_orphans(spoilers, pieces)
+}
+
+pub proof fn notes_make_no_orphans(spoilers: [Spoiler], before: [Piece], after: [Piece]) {
+  require markup.say_the_same(before, after), leave_no_orphans(spoilers, before)
+  claim leave_no_orphans(spoilers, after)
+
+  prove every at in 0..after.size {
+    every later in 0..after.size {
+      if takes_along(after, at, later) { takes_along(before, at, later) }
+    }
+  }
 }
