@@ -86,7 +86,9 @@ pub fn Guide.unclosed_marks(self) -> List<Unclosed> {
 pub fn Guide.trim(self, book: Book, reader: Reader) -> List<Piece> {
   proved require is_reader(book, reader), are_in_book(@spoilers, book)
   claim result == safe_pieces(self, book, reader, @pieces.size)
+  claim are_lines(result) and do_characters_lead(result, result.size)
 
+  proof trimming_keeps_lines(self, book, reader, @pieces.size)
   hiding = @spoilers.filter(spoiler => not book.has_passed(reader, spoiler.point))
   is_hidden = coverage(hiding, @pieces.size)
   var safe = List<Piece>()
@@ -172,6 +174,18 @@ spec fn is_safe(spoilers: [Spoiler], book: Book, reader: Reader, at: Int) -> Boo
 
 // The safe ones among the guide's first `count` pieces.
 spec fn safe_pieces(whole: Guide, book: Book, reader: Reader, count: Int) -> [Piece] {
+  claim every piece in result {
+    any at in 0..min(count, whole.pieces.size) {
+      piece == whole.pieces[at] and is_safe(whole.spoilers, book, reader, at)
+    }
+  }
+
+  claim every at in 0..count {
+    if count <= whole.pieces.size and is_safe(whole.spoilers, book, reader, at) {
+      result.has(whole.pieces[at])
+    }
+  }
+
   if count <= 0 or count > whole.pieces.size { return [] }
   earlier = safe_pieces(whole, book, reader, count - 1)
   if is_safe(whole.spoilers, book, reader, count - 1) {
@@ -179,4 +193,11 @@ spec fn safe_pieces(whole: Guide, book: Book, reader: Reader, count: Int) -> [Pi
   } else {
     earlier
   }
+}
+
+proof fn trimming_keeps_lines(whole: Guide, book: Book, reader: Reader, count: Int) {
+  spec safe = safe_pieces(whole, book, reader, count)
+  claim are_lines(safe) and do_characters_lead(safe, safe.size)
+
+  if count > 0 { trimming_keeps_lines(whole, book, reader, count - 1) }
 }
