@@ -86,16 +86,35 @@ type Entry { name: Text, earlier_names: Set<Text> = Set(), descriptions: List<Te
 // Returns a line for each person, in the order that they came into the story. Earlier names and
 // descriptions are kept, so that reading further takes nothing away.
 pub fn Cast.list(self, described: [(Character, Text)]) -> List<Text> {
+  @entries(described).values().map(entry => entry.to_text())
+}
+
+fn Cast.entries(self, described: [(Character, Text)]) -> Map<Size, Entry> {
+  claim every each in described { is_entered(each, self, result) }
+
   var entries = Map<Size, Entry>()
-  for (mention, description) in described.sorted_by(each => each.0.chapters_needed) {
+  in_order = described.sorted_by(each => each.0.chapters_needed)
+  for at, (mention, description) in in_order {
+    invariant every done in 0..at { is_entered(in_order[done], self, entries) }
+
     person = @person_of[mention.id]
-    name = @people[person].name
-    edit entry = entries.get_or_insert(person, Entry { name })
-    if mention.name != name { entry.earlier_names.add(mention.name) }
-    if markup.has_letter_or_digit(description) { entry.descriptions.push(description) }
+    entries.get_or_insert(person, Entry { name: @people[person].name })
+      .add(mention.name, description)
   }
 
-  entries.values().map(entry => entry.to_text())
+  entries
+}
+
+fn Entry.add(edit self, name: Text, description: Text) {
+  claim tells(self, name, description)
+  claim every one: Text {
+    every other: Text {
+      if tells(old self, one, other) { tells(self, one, other) }
+    }
+  }
+
+  if name != @name { @earlier_names.add(name) }
+  if markup.has_letter_or_digit(description) { @descriptions.push(description) }
 }
 
 fn Entry.to_text(self) -> Text {
@@ -103,4 +122,17 @@ fn Entry.to_text(self) -> Text {
   if not @earlier_names.is_empty() { text.add(" (earlier: {@earlier_names.keys().join("; ")})") }
   if not @descriptions.is_empty() { text.add(": {@descriptions.join(" ")}") }
   text
+}
+
+spec fn is_entered(described: (Character, Text), known: Cast, entries: Map<Size, Entry>) -> Bool {
+  known.person_of.get(described.0.id) is some(person)
+    and entries.get(person) is some(entry)
+    and tells(entry, described.0.name, described.1)
+}
+
+// Whether the entry has this name, and this description if it says anything.
+spec fn tells(entry: Entry, name: Text, description: Text) -> Bool {
+  opaque
+  (entry.name == name or entry.earlier_names.has(name))
+    and if markup.has_letter_or_digit(description) { entry.descriptions.has(description) }
 }

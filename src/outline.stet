@@ -1,12 +1,33 @@
 // Works out which sections of a trimmed guide are left, and lists them.
-import ./lines { Line }
+import ./lines { Line, are_in_order }
 import ./markup { Level }
 
 // Leaves out each section that has nothing left to read, since its heading would be a trace.
 pub fn drop_emptied_sections(all_lines: [Line]) -> List<Line> {
+  proved require are_in_order(all_lines)
+  claim every line in result {
+    all_lines.has(line) and if line.kind is :heading(_) { is_wanted(line, all_lines) }
+  }
+
+  claim every line in all_lines {
+    if is_wanted(line, all_lines) { result.has(line) }
+  }
+
   has_content = find_content(all_lines)
+  prove every at, line in all_lines {
+    if line.kind is :heading(_) { has_content[at] == is_wanted(line, all_lines) }
+  } by {
+    numbers_agree_with_indexes(all_lines, at)
+  }
+
   var kept = List<Line>(), is_in_kept_section = true
   for at, line in all_lines {
+    invariant is_in_kept_section or any heading in 0..at {
+      all_lines[heading].kind is :heading(_)
+        and not has_content[heading]
+        and is_open(all_lines, heading, at)
+    }
+
     if line.kind is :heading(_) { is_in_kept_section = has_content[at] }
     if is_in_kept_section { kept.push(line) }
   }
@@ -16,13 +37,23 @@ pub fn drop_emptied_sections(all_lines: [Line]) -> List<Line> {
 
 // Says for each heading's line whether its section or any below it has something to read.
 fn find_content(all_lines: [Line]) -> List<Bool> {
+  claim result.size == all_lines.size
+  claim every at in 0..all_lines.size { result[at] == has_reading(all_lines, at, all_lines.size) }
+
   var has_content = List.filled(all_lines.size, false), path = List<(Level, Size)>()
   for at, line in all_lines {
+    invariant every heading in 0..all_lines.size {
+      has_content[heading] == has_reading(all_lines, heading, at)
+    }
+
+    invariant is_path(path, all_lines, at)
+
     if line.kind is :heading(heading) {
       path.retain(((level, _)) => level < heading.level)
       path.push((heading.level, at))
     }
 
+    prove is_path(path, all_lines, at + 1)
     is_content = match line.kind {
       :heading(heading) => heading.role is not :label
       :prose => true
@@ -30,7 +61,15 @@ fn find_content(all_lines: [Line]) -> List<Bool> {
     }
 
     if is_content {
-      for (_, heading_at) in path { has_content[heading_at] = true }
+      spec before = has_content
+      for done, (_, heading_at) in path {
+        invariant every heading in 0..all_lines.size {
+          has_content[heading]
+            == (before[heading] or any step in 0..done { path[step].1 == heading })
+        }
+
+        has_content[heading_at] = true
+      }
     }
   }
 
@@ -39,8 +78,17 @@ fn find_content(all_lines: [Line]) -> List<Bool> {
 
 // Returns a nested list of the headings, apart from the guide's title.
 pub fn contents(kept: [Line]) -> List<Text> {
+  spec listed = kept.filter(line => is_listed(line))
+  claim result.size == listed.size
+  claim every at, line in listed { is_entry(result[at], line) }
+
   var entries = List<Text>(), path = List<Level>()
-  for line in kept {
+  for at, line in kept {
+    invariant entries.size == kept[..at].filter(each => is_listed(each)).size
+    invariant every index, done in kept[..at].filter(each => is_listed(each)) {
+      is_entry(entries[index], done)
+    }
+
     if line.kind is :heading(heading) and heading.role is not :title {
       path.retain(level => level < heading.level)
       entries.push("  ".repeat(path.size) + "- {line.text}")
@@ -49,4 +97,68 @@ pub fn contents(kept: [Line]) -> List<Text> {
   }
 
   entries
+}
+
+spec fn is_listed(line: Line) -> Bool {
+  line.kind is :heading(heading) and heading.role is not :title
+}
+
+spec fn is_entry(entry: [u8], line: Line) -> Bool {
+  appears_at(entry, line.text, entry.size - line.text.size)
+}
+
+// Prose is always printed, and a heading is if there's something to read in its section.
+pub spec fn is_wanted(line: Line, all_lines: [Line]) -> Bool {
+  line.kind is :prose
+    or (line.kind is :heading(_)
+      and any below in all_lines { is_reading(below) and is_under(below, line, all_lines) })
+}
+
+spec fn is_under(below: Line, heading: Line, all_lines: [Line]) -> Bool {
+  heading.number <= below.number and every other in all_lines {
+    if heading.number < other.number <= below.number { not ends_section(other, heading) }
+  }
+}
+
+spec fn is_reading(line: Line) -> Bool {
+  line.kind is :prose or (line.kind is :heading(heading) and heading.role is not :label)
+}
+
+spec fn ends_section(line: Line, of: Line) -> Bool {
+  line.kind is :heading(one) and of.kind is :heading(other) and one.level <= other.level
+}
+
+// Whether the section of the heading at this index runs through the first `count` lines.
+spec fn is_open(all_lines: [Line], heading: Int, count: Int) -> Bool {
+  0 <= heading < count <= all_lines.size
+    and all_lines[heading].kind is :heading(_)
+    and every at in heading + 1..count { not ends_section(all_lines[at], all_lines[heading]) }
+}
+
+spec fn has_reading(all_lines: [Line], heading: Int, count: Int) -> Bool {
+  any at in 0..min(count, all_lines.size) {
+    is_reading(all_lines[at]) and is_open(all_lines, heading, at + 1)
+  }
+}
+
+spec fn is_path(path: [(Level, Size)], all_lines: [Line], count: Int) -> Bool {
+  (every step in path {
+    is_open(all_lines, step.1, count)
+      and all_lines[step.1].kind is :heading(heading)
+      and heading.level == step.0
+  })
+    and every at in 0..count {
+      if is_open(all_lines, at, count) {
+        any step in path { step.1 == at }
+      }
+    }
+}
+
+proof fn numbers_agree_with_indexes(all_lines: [Line], heading: Size) {
+  require are_in_order(all_lines), heading < all_lines.size, all_lines[heading].kind is :heading(_)
+  claim has_reading(all_lines, heading, all_lines.size) == is_wanted(all_lines[heading], all_lines)
+
+  prove every at, line in all_lines {
+    is_open(all_lines, heading, at + 1) == is_under(line, all_lines[heading], all_lines)
+  }
 }
