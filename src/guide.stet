@@ -2,6 +2,7 @@
 import ./book { Book, Reader, is_behind, is_no_further, is_point, is_reader }
 import ./markup { Markup, Piece, are_lines, do_characters_lead, say_the_same }
 import ./passages { Spoiler, leave_no_orphans }
+import ./reading { is_in_text, leaves_in_place, ranks_with }
 import ./sections
 
 // The pieces are private, so the code that prints a guide never has the hidden ones.
@@ -111,6 +112,41 @@ pub proof fn a_safe_piece_stays_safe(
   claim if is_safe(spoilers, book, earlier, at) { is_safe(spoilers, book, later, at) }
 }
 
+// Reading further takes nothing out of the text: no passage, and no heading.
+pub proof fn a_printed_piece_stays_printed(
+  whole: Guide,
+  book: Book,
+  earlier: Reader,
+  later: Reader,
+) {
+  require is_reader(book, earlier), is_reader(book, later), is_no_further(book, earlier, later)
+  require are_in_book(whole.spoilers, book)
+
+  spec few = safe_pieces(whole, book, earlier, whole.pieces.size)
+  spec more = safe_pieces(whole, book, later, whole.pieces.size)
+  claim every piece in few {
+    more.has(piece) and if is_in_text(piece, few) { is_in_text(piece, more) }
+  }
+
+  prove every at in 0..whole.pieces.size {
+    if is_safe(whole.spoilers, book, earlier, at) { is_safe(whole.spoilers, book, later, at) }
+  } by {
+    a_safe_piece_stays_safe(whole.spoilers, book, earlier, later, at)
+  }
+
+  prove every at in 0..whole.pieces.size {
+    every other in 0..whole.pieces.size {
+      if is_safe(whole.spoilers, book, earlier, at) {
+        leaves_in_place(whole.pieces[other], whole.pieces[at], few)
+      }
+    }
+  } by {
+    a_safe_piece_keeps_its_place(whole, book, earlier, at, other)
+  }
+
+  reading.text_stays_as_a_guide_grows(few, more)
+}
+
 // Says for each piece whether it's in any of the spoilers, in time that doesn't grow with nesting.
 fn coverage(spoilers: [Spoiler], piece_count: Size) -> List<Bool> {
   claim result.size == piece_count
@@ -200,4 +236,31 @@ proof fn trimming_keeps_lines(whole: Guide, book: Book, reader: Reader, count: I
   claim are_lines(safe) and do_characters_lead(safe, safe.size)
 
   if count > 0 { trimming_keeps_lines(whole, book, reader, count - 1) }
+}
+
+// A heading above a safe piece is safe too, unless another one ends its section first.
+proof fn a_safe_piece_keeps_its_place(
+  whole: Guide,
+  book: Book,
+  reader: Reader,
+  at: Int,
+  other: Int,
+) {
+  require 0 <= at < whole.pieces.size, 0 <= other < whole.pieces.size
+  require is_safe(whole.spoilers, book, reader, at)
+  decreases whole.pieces.size - other
+
+  spec pieces = whole.pieces
+  spec safe = safe_pieces(whole, book, reader, pieces.size)
+  claim leaves_in_place(pieces[other], pieces[at], safe)
+
+  prove if other <= at and passages.takes_along(pieces, other, at) {
+    is_safe(whole.spoilers, book, reader, other)
+  }
+
+  prove every next in other + 1..pieces.size {
+    leaves_in_place(pieces[next], pieces[at], safe)
+  } by {
+    a_safe_piece_keeps_its_place(whole, book, reader, at, next)
+  }
 }

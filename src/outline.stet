@@ -114,13 +114,13 @@ pub spec fn is_wanted(line: Line, all_lines: [Line]) -> Bool {
       and any below in all_lines { is_reading(below) and is_under(below, line, all_lines) })
 }
 
-spec fn is_under(below: Line, heading: Line, all_lines: [Line]) -> Bool {
+pub spec fn is_under(below: Line, heading: Line, all_lines: [Line]) -> Bool {
   heading.number <= below.number and every other in all_lines {
     if heading.number < other.number <= below.number { not ends_section(other, heading) }
   }
 }
 
-spec fn is_reading(line: Line) -> Bool {
+pub spec fn is_reading(line: Line) -> Bool {
   line.kind is :prose or (line.kind is :heading(heading) and heading.role is not :label)
 }
 
