@@ -1,5 +1,6 @@
 // The characters that a reader has met, and what that reader knows them as.
 import unicode
+import ./ink { shows }
 import ./markup { Character, Piece }
 
 type Person { name: Text, is_renamed: Bool = false }
@@ -86,6 +87,10 @@ type Entry { name: Text, earlier_names: Set<Text> = Set(), descriptions: List<Te
 // Returns a line for each person, in the order that they came into the story. Earlier names and
 // descriptions are kept, so that reading further takes nothing away.
 pub fn Cast.list(self, described: [(Character, Text)]) -> List<Text> {
+  claim every each in described {
+    any line in result { shows_mention(line, each.0.name, each.1) }
+  }
+
   @entries(described).values().map(entry => entry.to_text())
 }
 
@@ -118,10 +123,36 @@ fn Entry.add(edit self, name: Text, description: Text) {
 }
 
 fn Entry.to_text(self) -> Text {
-  var text = "- **{@name}**"
-  if not @earlier_names.is_empty() { text.add(" (earlier: {@earlier_names.keys().join("; ")})") }
-  if not @descriptions.is_empty() { text.add(": {@descriptions.join(" ")}") }
+  claim every name: Text {
+    every description: Text {
+      if tells(self, name, description) { shows_mention(result, name, description) }
+    }
+  }
+
+  var text = "- **"
+  ink.add(edit text, @name)
+  ink.add(edit text, "**")
+  add_list(edit text, " (earlier: ", @earlier_names.keys(), "; ")
+  if not @earlier_names.is_empty() { ink.add(edit text, ")") }
+  add_list(edit text, ": ", @descriptions, " ")
   text
+}
+
+fn add_list(edit text: Text, lead: Str, items: [Text], separator: Str) {
+  claim text == old text or shows(text, old text)
+  claim every item in items { shows(text, item) }
+
+  for at, item in items {
+    invariant text == old text or shows(text, old text)
+    invariant every done in 0..at { shows(text, items[done]) }
+
+    ink.add(edit text, if at == 0 { lead } else { separator })
+    ink.add(edit text, item)
+  }
+}
+
+pub spec fn shows_mention(text: [u8], name: Text, description: Text) -> Bool {
+  shows(text, name) and if markup.has_letter_or_digit(description) { shows(text, description) }
 }
 
 spec fn is_entered(described: (Character, Text), known: Cast, entries: Map<Size, Entry>) -> Bool {

@@ -38,10 +38,12 @@ fn lay_out(book: Book, edition: Size, safe: [Piece]) -> Text {
   known = cast.gather(safe)
   (body, described) = divide(safe, Wording { book, edition, cast: known })
   (at, level) = first_section(body) else (body.size, 2)
-  front = section("Contents", level, outline.contents(body))
-    + section("Characters", level, known.list(described))
+  characters = section("Characters", level, known.list(described))
+  spec listed = characters
+  front = section("Contents", level, outline.contents(body)) + characters
   all_lines = body[..at] + front + body[at..]
   prove every line in body { all_lines.has(line) }
+  prove every line in listed { all_lines.has(line) }
   lines.to_text(all_lines)
 }
 
@@ -56,10 +58,22 @@ fn divide(safe: [Piece], wording: Wording) -> (List<Line>, List<(Character, Text
     }
   }
 
+  claim every piece in safe {
+    if piece.part is :character(character) {
+      any each in result.1 { each.0 == character }
+    }
+  }
+
   var text_lines = List<Line>(), described = List<(Character, Text)>()
   joined = lines.join(safe, wording)
   for at, line in joined {
     invariant lines.are_in_order(text_lines)
+    invariant every done in 0..at {
+      if joined[done].kind is :character(met) {
+        any each in described { each.0 == met }
+      }
+    }
+
     invariant every each in text_lines {
       any done in 0..at { joined[done] == each }
     }
@@ -88,20 +102,28 @@ fn first_section(body: [Line]) -> (Size, Level)? {
 }
 
 fn section(title: Str, level: Level, entries: [Text]) -> List<Line> {
+  claim every at, entry in entries {
+    result.get(at + 1) is some(line) and line.kind is :prose and line.text == entry
+  }
+
   if entries.is_empty() { return [] }
   [Line { kind: :heading(Heading { level }), text: title }]
     + entries.map(text => Line { kind: :prose, text })
 }
 
-// Whether a handout has all the words that belong in its text, as this reader should get them.
+// Whether a handout has all the words that belong in its text, as this reader should get them, and
+// every name that a character has had so far.
 pub spec fn is_complete(text: [u8], book: Book, edition: Size, safe: [Piece]) -> Bool {
-  if safe.size <= 1 << 48 and cast.gather(safe) returns known {
-    every piece in safe {
-      if is_in_text(piece, safe) {
-        lines.shows_part(text, piece.part, Wording { book, edition, cast: known })
+  (every piece in safe {
+    if piece.part is :character(character) { shows(text, character.name) }
+  })
+    and if safe.size <= 1 << 48 and cast.gather(safe) returns known {
+      every piece in safe {
+        if is_in_text(piece, safe) {
+          lines.shows_part(text, piece.part, Wording { book, edition, cast: known })
+        }
       }
     }
-  }
 }
 
 proof fn lines_agree_with_pieces(safe: [Piece], joined: [Line], text_lines: [Line]) {

@@ -1,7 +1,7 @@
 // Joins the pieces of a trimmed guide into lines, and closes the gaps that hidden pieces left.
 import ./book { Book }
 import ./cast { Cast }
-import ./ink { joining_hides_nothing, shows, trimming_keeps_ink }
+import ./ink { ink_of, joining_hides_nothing, shows, trimming_keeps_ink }
 import ./markup { Character, Heading, Part, Piece, are_lines, do_characters_lead }
 import ./references
 
@@ -110,7 +110,7 @@ fn spell(pieces: [Piece], wording: Wording) -> Text {
       :blank | :heading(_) | :indent(_) => {}
       :filler(more) | :ornament(more) | :text(more) => add_after_mark(edit text, more)
       :reference(_) | :name(_, _) => if wording.of_mark(piece.part) is some(more) {
-        add(edit text, more)
+        ink.add(edit text, more)
       }
       :character(_) => text.clear()  // A bullet may have come before it.
     }
@@ -134,13 +134,6 @@ fn tidy(kind: Kind, indent: Str, text: Str) -> Text {
   tidied
 }
 
-fn add(edit text: Text, more: Str) {
-  claim shows(text, old text) and shows(text, more)
-
-  text.add(more)
-  proof joining_hides_nothing(old text, more, text)
-}
-
 // Without this, "a [[spoiler ch 9]]b[[/spoiler]], c" would be trimmed to "a , c".
 fn add_after_mark(edit text: Text, more: Str) {
   claim shows(text, old text) and shows(text, more)
@@ -148,7 +141,7 @@ fn add_after_mark(edit text: Text, more: Str) {
   proof trimming_keeps_ink(text)
   proof trimming_keeps_ink(more)
   if more.starts_with(" ") or begins_with_stop(more) { text.truncate(text.trim_end().size) }
-  prove ink.ink(text) == ink.ink(old text)
+  prove ink_of(text) == ink_of(old text)
   text.add(if text.is_empty() { more.trim_start() } else { more })
   proof joining_hides_nothing(old text, more, text)
 }
@@ -175,13 +168,13 @@ pub fn to_text(lines: [Line]) -> Text {
     if line.kind is not :heading(_) {
       markup.follow_fence(edit fence, line.text.trim_start())
     } else if fence.take() is some(unclosed) {
-      add(edit text, "{unclosed}\n")
+      ink.add(edit text, "{unclosed}\n")
     }
 
-    if not text.is_empty() and (needs_gap or line.kind is :heading(_)) { add(edit text, "\n") }
-    if line.kind is :heading(heading) { add(edit text, "#".repeat(heading.level) + " ") }
-    add(edit text, line.text)
-    add(edit text, "\n")
+    if not text.is_empty() and (needs_gap or line.kind is :heading(_)) { ink.add(edit text, "\n") }
+    if line.kind is :heading(heading) { ink.add(edit text, "#".repeat(heading.level) + " ") }
+    ink.add(edit text, line.text)
+    ink.add(edit text, "\n")
     needs_gap = line.kind is :heading(_)
   }
 
