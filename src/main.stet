@@ -79,6 +79,20 @@ fn check_report(whole: Guide, file: cli.File) -> Text {
 }
 
 fn run(command: Command) {
+  // Nothing is printed unless both files were read without a mistake.
+  claim before io.with_stdout { chapter_table.read returned _ and guide.read returned _ }
+
+  // A reader gets their handout and nothing else.
+  claim if succeeds and command is :show(_, _, show) {
+    any lookup.reader(_, edition, at) returned reader {
+      edition == show.edition
+        and at == show.at
+        and any handout.write(_, written_for, _) returned text {
+          written_for == reader and io.printed() == text.bytes
+        }
+    }
+  }
+
   output = match command {
     :show(guide_file, table_file, show) => {
       novel = read_book(table_file)
