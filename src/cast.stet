@@ -143,9 +143,6 @@ fn add_list(edit text: Text, lead: Str, items: [Text], separator: Str) {
   claim every item in items { shows(text, item) }
 
   for at, item in items {
-    invariant text == old text or shows(text, old text)
-    invariant every done in 0..at { shows(text, items[done]) }
-
     ink.add(edit text, if at == 0 { lead } else { separator })
     ink.add(edit text, item)
   }

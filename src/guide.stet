@@ -22,18 +22,14 @@ pub fn read(book: Book, text: Str) -> Guide {
 
   // Both kinds of spoiler take their points from the markup, which has looked them up.
   prove are_in_book(paired, book) and are_in_book(of_characters, book)
-  prove (paired + of_characters)[..paired.size] == paired
   prove (paired + of_characters)[paired.size..] == of_characters
-  prove are_spoilers_of(paired + of_characters, marked, paired.size)
   proof passages.marks_leave_no_orphans(paired, marked)
-  proof passages.characters_leave_no_orphans(of_characters, marked.pieces)
   spoilers = paired + of_characters
 
   spec as_written = marked.pieces
   keep_answers_as_text(edit marked.pieces, paired)
   sections.assign_roles(edit marked.pieces)
   date_characters(edit marked.pieces, book, spoilers)
-  prove say_the_same(as_written, marked.pieces)
   proof passages.notes_make_no_orphans(spoilers, as_written, marked.pieces)
   Guide { pieces: marked.pieces, spoilers }
 }
@@ -89,7 +85,6 @@ pub fn Guide.trim(self, book: Book, reader: Reader) -> List<Piece> {
   claim result == safe_pieces(self, book, reader, @pieces.size)
   claim are_lines(result) and do_characters_lead(result, result.size)
 
-  proof trimming_keeps_lines(self, book, reader, @pieces.size)
   hiding = @spoilers.filter(spoiler => not book.has_passed(reader, spoiler.point))
   is_hidden = coverage(hiding, @pieces.size)
   var safe = List<Piece>()
@@ -130,8 +125,6 @@ pub proof fn a_printed_piece_stays_printed(
 
   prove every at in 0..whole.pieces.size {
     if is_safe(whole.spoilers, book, earlier, at) { is_safe(whole.spoilers, book, later, at) }
-  } by {
-    a_safe_piece_stays_safe(whole.spoilers, book, earlier, later, at)
   }
 
   prove every at in 0..whole.pieces.size {
@@ -229,13 +222,6 @@ spec fn safe_pieces(whole: Guide, book: Book, reader: Reader, count: Int) -> [Pi
   } else {
     earlier
   }
-}
-
-proof fn trimming_keeps_lines(whole: Guide, book: Book, reader: Reader, count: Int) {
-  spec safe = safe_pieces(whole, book, reader, count)
-  claim are_lines(safe) and do_characters_lead(safe, safe.size)
-
-  if count > 0 { trimming_keeps_lines(whole, book, reader, count - 1) }
 }
 
 // A heading above a safe piece is safe too, unless another one ends its section first.

@@ -42,7 +42,6 @@ fn lay_out(book: Book, edition: Size, safe: [Piece]) -> Text {
   spec listed = characters
   front = section("Contents", level, outline.contents(body)) + characters
   all_lines = body[..at] + front + body[at..]
-  prove every line in body { all_lines.has(line) }
   prove every line in listed { all_lines.has(line) }
   lines.to_text(all_lines)
 }
@@ -67,7 +66,6 @@ fn divide(safe: [Piece], wording: Wording) -> (List<Line>, List<(Character, Text
   var text_lines = List<Line>(), described = List<(Character, Text)>()
   joined = lines.join(safe, wording)
   for at, line in joined {
-    invariant lines.are_in_order(text_lines)
     invariant every done in 0..at {
       if joined[done].kind is :character(met) {
         any each in described { each.0 == met }

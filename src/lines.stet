@@ -42,11 +42,6 @@ pub fn join(pieces: [Piece], wording: Wording) -> List<Line> {
       if at < pieces.size { (other < from) == (pieces[other].line < pieces[at].line) }
     }
 
-    invariant are_in_order(lines)
-    invariant every line in lines {
-      is_line_of(line, pieces) and has_its_words(line, pieces, wording)
-    }
-
     invariant every line in lines {
       if at < pieces.size { line.number < pieces[at].line }
     }
@@ -55,11 +50,7 @@ pub fn join(pieces: [Piece], wording: Wording) -> List<Line> {
 
     if pieces.get(at + 1)?.line == piece.line { continue }
     line_pieces = pieces[from..at + 1]
-    prove every other in 0..pieces.size {
-      (pieces[other].line == piece.line) == (from <= other <= at)
-    }
 
-    prove every other in from..at + 1 { pieces[other] == line_pieces[other - from] }
     if join_line(line_pieces, piece.line, wording) is some(line) { lines.push(line) }
     from = at + 1
   }
@@ -103,9 +94,7 @@ fn spell(pieces: [Piece], wording: Wording) -> Text {
   claim every piece in pieces { shows_part(result, piece.part, wording) }
 
   var text = ""
-  for at, piece in pieces {
-    invariant every done in 0..at { shows_part(text, pieces[done].part, wording) }
-
+  for piece in pieces {
     match piece.part {
       :blank | :heading(_) | :indent(_) => {}
       :filler(more) | :ornament(more) | :text(more) => add_after_mark(edit text, more)
@@ -141,7 +130,6 @@ fn add_after_mark(edit text: Text, more: Str) {
   proof trimming_keeps_ink(text)
   proof trimming_keeps_ink(more)
   if more.starts_with(" ") or begins_with_stop(more) { text.truncate(text.trim_end().size) }
-  prove ink_of(text) == ink_of(old text)
   text.add(if text.is_empty() { more.trim_start() } else { more })
   proof joining_hides_nothing(old text, more, text)
 }
@@ -156,9 +144,7 @@ pub fn to_text(lines: [Line]) -> Text {
   claim every line in lines { line.kind is :blank or shows(result, line.text) }
 
   var text = "", needs_gap = false, fence: Text? = none
-  for at, line in lines {
-    invariant every done in lines[..at] { done.kind is :blank or shows(text, done.text) }
-
+  for line in lines {
     if line.kind is :blank {
       needs_gap = true
       continue

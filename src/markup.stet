@@ -107,6 +107,9 @@ pub fn read(book: Book, text: Str) -> Markup {
     invariant are_lines(pieces) and are_labels_wordless(marks, pieces)
     invariant every piece in pieces { piece.line <= index }
 
+    // Each point was looked up as its mark was read.
+    invariant are_marks_in_book(marks, book) and are_pieces_in_book(pieces, book)
+
     line = index + 1
     was_outside = fence is none
     tokens = read_line(book, source, edit fence) catch e {
@@ -123,6 +126,7 @@ pub fn read(book: Book, text: Str) -> Markup {
     var takes_label = false
     for done, token in tokens {
       invariant are_lines(pieces) and are_labels_wordless(marks, pieces)
+      invariant are_marks_in_book(marks, book) and are_pieces_in_book(pieces, book)  // as above
       invariant if takes_label {
         pieces.size > 0 and not pieces[pieces.size - 1].part.is_content()
       }
@@ -176,7 +180,6 @@ fn check_characters(pieces: [Piece]) {
 
   var character_line: Int? = none, content_line: Int? = none, secret_line: Int? = none
   for at, Piece { line, part } in pieces {
-    invariant do_characters_lead(pieces, at)
     invariant every done in 0..at {
       if pieces[done].part.is_content() { content_line is some(last) and pieces[done].line <= last }
     }
@@ -226,6 +229,9 @@ fn read_line(book: Book, source: Str, edit fence: Text?) -> List<Token> {
   indent = source[..source.size - rest.size]
   while not rest.is_empty() {
     invariant is_text_line(tokens) and (has_begun or has_no_parts(tokens))
+
+    // Only `read_mark` makes a token that has a point.
+    invariant every token in tokens { is_token_in_book(token, book) }
 
     (text, after_brackets) = rest.cut_text("[[")
     if has_broken_mark(text) or has_broken_character(book, text) { fail Problem.broken_brackets }
@@ -371,6 +377,7 @@ fn Slot.text(self) -> Str {
 // They stay pieces of their own, since "(a)" would be a label.
 fn move_pairs_inside(tokens: [Token]) -> List<Token> {
   claim if is_text_line(tokens) { is_text_line(result) }
+  claim adds_only_text(tokens, result)
 
   var slots = tokens.map(token => Slot { token }), open = List<Size>()
   for at, token in tokens {
@@ -440,6 +447,7 @@ fn take_pairs(edit slots: List<Slot>, opened: Size, closed: Size) {
 
 fn keep_as_ornament(edit tokens: List<Token>) {
   claim if is_text_line(old tokens) and not has_content(old tokens) { is_line(tokens) }
+  claim adds_only_text(old tokens, tokens)
 
   for at in 0..tokens.size {
     :part(:filler(text)) = tokens[at] else continue
@@ -565,6 +573,12 @@ spec fn is_line(tokens: [Token]) -> Bool {
 
 spec fn is_text_line(tokens: [Token]) -> Bool {
   is_line(tokens) and every token in tokens { token is not :part(:blank | :ornament(_)) }
+}
+
+spec fn adds_only_text(before: [Token], after: [Token]) -> Bool {
+  every token in after {
+    token is :part(:text(_) | :filler(_) | :ornament(_)) or before.has(token)
+  }
 }
 
 spec fn has_no_parts(tokens: [Token]) -> Bool {

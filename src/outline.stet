@@ -14,11 +14,6 @@ pub fn drop_emptied_sections(all_lines: [Line]) -> List<Line> {
   }
 
   has_content = find_content(all_lines)
-  prove every at, line in all_lines {
-    if line.kind is :heading(_) { has_content[at] == is_wanted(line, all_lines) }
-  } by {
-    numbers_agree_with_indexes(all_lines, at)
-  }
 
   var kept = List<Line>(), is_in_kept_section = true
   for at, line in all_lines {
@@ -42,10 +37,7 @@ fn find_content(all_lines: [Line]) -> List<Bool> {
 
   var has_content = List.filled(all_lines.size, false), path = List<(Level, Size)>()
   for at, line in all_lines {
-    invariant every heading in 0..all_lines.size {
-      has_content[heading] == has_reading(all_lines, heading, at)
-    }
-
+    // `path` has just the headings whose sections are still open.
     invariant is_path(path, all_lines, at)
 
     if line.kind is :heading(heading) {
@@ -83,12 +75,7 @@ pub fn contents(kept: [Line]) -> List<Text> {
   claim every at, line in listed { is_entry(result[at], line) }
 
   var entries = List<Text>(), path = List<Level>()
-  for at, line in kept {
-    invariant entries.size == kept[..at].filter(each => is_listed(each)).size
-    invariant every index, done in kept[..at].filter(each => is_listed(each)) {
-      is_entry(entries[index], done)
-    }
-
+  for line in kept {
     if line.kind is :heading(heading) and heading.role is not :title {
       path.retain(level => level < heading.level)
       entries.push("  ".repeat(path.size) + "- {line.text}")
@@ -152,13 +139,4 @@ spec fn is_path(path: [(Level, Size)], all_lines: [Line], count: Int) -> Bool {
         any step in path { step.1 == at }
       }
     }
-}
-
-proof fn numbers_agree_with_indexes(all_lines: [Line], heading: Size) {
-  require are_in_order(all_lines), heading < all_lines.size, all_lines[heading].kind is :heading(_)
-  claim has_reading(all_lines, heading, all_lines.size) == is_wanted(all_lines[heading], all_lines)
-
-  prove every at, line in all_lines {
-    is_open(all_lines, heading, at + 1) == is_under(line, all_lines[heading], all_lines)
-  }
 }

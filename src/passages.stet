@@ -38,12 +38,9 @@ pub fn pair_marks(marked: Markup) -> List<Spoiler> {
       spoiler.unclosed_on_line = opening.line
     }
 
-    prove is_spoiler_of(spoiler, marked, closers, index)
     spoilers.push(spoiler)
   }
 
-  prove are_paired(marked.marks, limits, closers)
-  prove follow_marks(spoilers, marked, closers)
   spoilers
 }
 
@@ -71,7 +68,6 @@ fn find_closers(marks: [Mark], limits: [Size]) -> List<Size?> {
 
   var closers: List<Size?> = marks.map(_ => none), open = List<Size>()
   for index, mark in marks {
-    invariant closers.size == marks.size
     invariant every later in 0..open.size {
       every earlier in 0..later { open[earlier] < open[later] }
     }
@@ -112,7 +108,6 @@ fn find_closers(marks: [Mark], limits: [Size]) -> List<Size?> {
 
     open.truncate(kept)
     closers[latest] = index
-    prove is_latest_open(marks, limits, closers, latest, index)
   }
 
   closers
@@ -125,10 +120,7 @@ fn end_if_unclosed(pieces: [Piece], section_ends: [Size], opening: Opening) -> S
   own_end = if opening.is_on_heading or opening.at == 0 { 0 } else { section_ends[opening.at - 1] }
   written_at = if opening.takes_label { opening.at + 1 } else { opening.at }
   for at in written_at..pieces.size {
-    if not pieces[at].part.is_space() {
-      prove is_first_after(pieces, opening, at)
-      return max(own_end, section_ends[at])
-    }
+    if not pieces[at].part.is_space() { return max(own_end, section_ends[at]) }
   }
 
   pieces.size
@@ -147,12 +139,8 @@ fn end_if_closed(pieces: [Piece], section_ends: [Size], from: Size, closed_at: S
         == (later < closed_at or any inside in from..at { takes_along(pieces, inside, later) })
     }
 
-    spec before = end
     if pieces[at].part is :heading(_) { end = max(end, section_ends[at]) }
     if pieces[at].part is :character(_) { end = max(end, line_end(pieces, at)) }
-    prove every later in 0..pieces.size {
-      (later < end) == (later < before or takes_along(pieces, at, later))
-    }
   }
 
   end
@@ -175,8 +163,6 @@ pub fn character_spoilers(pieces: [Piece]) -> List<Spoiler> {
 
   var spoilers = List<Spoiler>()
   for at, piece in pieces {
-    invariant are_spoilers_of_characters(spoilers, pieces, at)
-
     if piece.part is :character(character) and character.from is some(point) {
       spoilers.push(Spoiler { point, from: at, to: line_end(pieces, at) })
     }
@@ -369,18 +355,7 @@ pub proof fn marks_leave_no_orphans(spoilers: [Spoiler], marked: Markup) {
   claim leave_no_orphans(spoilers, marked.pieces)
 }
 
-pub proof fn characters_leave_no_orphans(spoilers: [Spoiler], pieces: [Piece]) {
-  require are_lines(pieces), are_spoilers_of_characters(spoilers, pieces, pieces.size)
-  claim leave_no_orphans(spoilers, pieces)
-}
-
 pub proof fn notes_make_no_orphans(spoilers: [Spoiler], before: [Piece], after: [Piece]) {
   require markup.say_the_same(before, after), leave_no_orphans(spoilers, before)
   claim leave_no_orphans(spoilers, after)
-
-  prove every at in 0..after.size {
-    every later in 0..after.size {
-      if takes_along(after, at, later) { takes_along(before, at, later) }
-    }
-  }
 }

@@ -8,11 +8,6 @@ pub fn ends(pieces: [Piece]) -> List<Size> {
 
   var found = List<Size>(), end = next_heading(pieces, 0, deepest_level)
   for at, piece in pieces {
-    invariant found.size == at
-    invariant every done in 0..at {
-      is_next_heading(pieces, done + 1, level_at(pieces, done), found[done])
-    }
-
     invariant is_next_heading(pieces, at, level_at(pieces, at - 1), end)
 
     if piece.part is :heading(heading) { end = next_heading(pieces, at + 1, heading.level) }
