@@ -60,8 +60,20 @@ test "a mark can be closed in a subsection or just before a heading, but not in 
 }
 
 test "what only looks like a heading doesn't end a section" {
-  lookalike = each("#1 suspect", "    # b", "####### b", "```|# b|```", "~~~~|~~~|# b|~~~~")
+  lookalike = each(
+    "#1 suspect",
+    "    # b",
+    "\t# b",
+    "~~~|~~~ x|# b|~~~",
+    "####### b",
+    "```|# b|```",
+    "~~~~|~~~|# b|~~~~",
+  )
   expect words_at_start("# A|[[spoiler ch 1]] a|{lookalike}|c|# B|d") == "A B d"
+}
+
+test "code within a line doesn't open a block" {
+  expect words_at_start("# A|[[spoiler ch 1]] a|```b``` c|# B|d") == "A B d"
 }
 
 test "a mark on a heading isn't reported as unclosed" {

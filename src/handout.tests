@@ -225,3 +225,8 @@ test "a passage that looks like a label is printed, even with only characters be
   expect handout_at("end", source).ends_with("## Cast\n\n1984.\n")
   expect handout_at("end", source.replace("1984.", "---")) == "## Characters\n\n- **A**: B\n"
 }
+
+test "a label among characters doesn't bring out the heading above a hidden question" {
+  source = "## A\n[[character a: A]]\n\n[[spoiler ch 1]]1.[[/spoiler]]\n### Why? [[spoiler ch 3]]"
+  expect handout_at("ch 2", source) == "## Characters\n\n- **A**\n"
+}

@@ -43,6 +43,7 @@ test "a reference can be a range" {
     == :places(paperback, 5, 7)
   expect reference(sample_book(), "audio 0:01:00") == :places(audio, 60, 60)
   expect reference(sample_book(), "paperback 17-9") fails :backward_range
+  expect reference(sample_book(), "large print 4-6") fails :before_start
   expect reference(sample_book(), "paperback 5-71") fails :after_end
   expect reference(sample_book(), "paperback 5-") fails :not_a_page
 }

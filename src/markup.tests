@@ -58,8 +58,12 @@ test "a misspelled mark is refused" {
 }
 
 test "links and escaped brackets are plain text" {
-  line =
-    each("[a link](there)", "[character map from the film: part 1](there)", `\[\[spoiler ch 2\]\]`)
+  line = each(
+    "[a link](there)",
+    "[character map from the film: part 1](there)",
+    `\[\[spoiler ch 2\]\]`,
+    `\[character a from ch 2: A]`,
+  )
   expect parts(line) == [:text(line)]
 }
 
