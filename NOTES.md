@@ -3,7 +3,11 @@
 ## Open questions about the spec
 - **Is a passage that's only `K.` or `1984.` a label?** In a section that has words, it is. So even
   once it's passed, it waits until there are other words to show on its line, or in its section if
-  it has a line to itself. Showing it sooner could give away a heading.
+  it has a line to itself. Showing it sooner could give away a heading. This is an
+  exception to rule 2, and to rule 4, since the words that it waits for may be hidden.
+- **Is a level 1 heading the title if only hidden text is above it?** Today it isn't, for any reader,
+  so the contents list it. That's an exception to rule 4, since someone who knows how titles work
+  could tell that something is above it.
 
 ## Rules that must always hold
 1. I never see a passage or a name from a point that I may not have read, whichever edition the
@@ -32,7 +36,7 @@ Spoiler marks:
 - Marks can nest, and `[[/spoiler]]` closes the latest open one. It has to be in that mark's section
   or one below it, so that a forgotten closing mark never shows more.
 - A mark anywhere on a heading's line, or around the heading, hides its whole section. So does an
-  unclosed mark just above it.
+  unclosed mark just above it, with only spaces and blank lines between them.
 - A pair around nested passages that begin or end together also waits for the inner one, if it would
   be left empty. A `*` or `_` that's in the pairs of two passages goes with the first.
 - Text before the first heading is a section. The title's section is usually the whole guide.

@@ -63,23 +63,51 @@ introduced alike. If one is unmasked as another, and either is renamed again in 
 you have to rename both.
 
 ## What's proved, and what's tested
-Proved, for every table, guide and position, once they've been read:
-- A marked point counts as passed exactly when the reader has finished the book, is on a later page
-  of the same edition, or has begun a chapter that comes wholly after the point.
-- Trimming keeps, in order, exactly the text for which every spoiler around it is passed. The code
-  that lays out the guide, its contents and its characters can get at no other text.
-- Text that trimming keeps is still kept at any later position in the same edition.
-- A translated page or time is in the same chapter as the original, and a chapter's start goes to
-  that chapter's start. A page that two chapters share counts as the later one.
-- The step that joins characters after each chapter changes nobody's name, so it joins only those
-  who share one, and it never separates two who are already one person.
+The proofs hold for every table, guide and position, once those have been read into chapters, text
+and marks. They're about runs that finish, and don't rule out a crash. Where they say that words are
+printed, they ignore spacing.
 
-Only tested, by examples and against a model on generated guides:
-- Reading the table, the marks and the position, and working out which text each mark covers. That
-  includes an unclosed mark hiding the rest of its section, labels, and the pairs around a passage.
-- Which characters are joined and when, that a later name is the name of both, and that names you
-  haven't read make no difference.
-- The layout: that emptied sections leave no trace, that characters have the right names, that
-  nothing printed goes away later, and how references are worded.
+**What you've passed.** A marked point counts as passed exactly when the reader has finished the book,
+is on a later page of the same edition, or has begun a chapter that comes wholly after the point.
+*Only tested:* reading the table, a point and a position.
+
+**What a mark covers.** A closing mark closes the latest mark that's still open. A closed mark covers
+just the text up to there, with the section of any heading and the description of any character in
+it. An unclosed one covers just the rest of its section and of any heading just below it, or if it's
+on a heading, that heading's section. A `from` covers the rest of its line. *Only tested:* finding
+the marks, headings and fences, moving a mark around a label or a pair, and that a guide with no
+mistakes is accepted.
+
+**What's hidden.** Trimming keeps, in order, exactly the text for which every mark that covers it is
+passed. Two guides that trim alike give the same handout. A heading that introduces something is kept
+exactly when there's something left to read under it, and the contents are made from just the
+headings that are kept, apart from the title. *Only tested:* that changing hidden text doesn't change
+how the rest is read, such as which heading is the title and which ones introduce something. The two
+open questions in NOTES.md are cases where it does.
+
+**Reading further.** The handout has the words of every safe line of text and every kept heading, and
+every name that the reader has learned. It still has them at any later position in the same edition,
+with `[[name ID]]` as the reader then knows it. *Only tested:* their order, the labels, punctuation
+and rules around them, and that the contents and the descriptions reach the handout and stay in it.
+
+**References.** A page, a time or a range in the text is printed as translated from the edition that
+the mark names to the reader's. Each end is in the same chapter as the original, and a chapter's start
+goes to that chapter's start. A page that two chapters share counts as the later one. It begins with
+"about" unless it was in the reader's own edition or is the very top of a chapter. A chapter is
+printed with its start in the reader's edition. *Only tested:* how far into the chapter an estimate
+falls, how a page or a time is spelled, and references in a character's description.
+
+**Characters.** The step that joins characters after each chapter changes nobody's name, so it joins
+only those who share one, and it never separates two who are already one person. *Only tested:* who
+is joined and when, and which name each goes by.
+
+**Mistakes.** No handout is printed unless both files were read without a mistake being found, and
+`show` then prints just the handout for the edition and position that you gave. *Only tested:* that
+each kind of mistake is found, and that its message has just the file's name, the line and the kind.
+
+The tests compare whole handouts with a model, on generated guides and tables, for readers of each
+edition. On rougher generated guides, they change the hidden passages and expect the same handout,
+and they expect each later handout to add to the one before. They also put each kind of mistake into
+generated guides and tables.
 
 Checked on every run: each edition's chapters are in order, and every mark names a point in the book.
