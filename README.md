@@ -63,6 +63,8 @@ introduced alike. If one is unmasked as another, and either is renamed again in 
 you have to rename both.
 
 ## What's proved, and what's tested
+Each paragraph gives what's proved, and then where the proof stops.
+
 The proofs hold for every table, guide and position, once those have been read into chapters, text
 and marks. They're about runs that finish, and don't rule out a crash. Where they say that words are
 printed, they ignore spacing.
@@ -81,14 +83,15 @@ mistakes is accepted.
 **What's hidden.** Trimming keeps, in order, exactly the text for which every mark that covers it is
 passed. Two guides that trim alike give the same handout. A heading that introduces something is kept
 exactly when there's something left to read under it, and the contents are made from just the
-headings that are kept, apart from the title. *Only tested:* that changing hidden text doesn't change
-how the rest is read, such as which heading is the title and which ones introduce something. The two
-open questions in NOTES.md are cases where it does.
+headings that are kept, apart from the title. *Only tested:* how those parts are put together, and
+that changing hidden text doesn't change how the rest is read, such as which heading is the title and
+which ones introduce something. The two open questions in NOTES.md are cases where it does.
 
 **Reading further.** The handout has the words of every safe line of text and every kept heading, and
 every name that the reader has learned. It still has them at any later position in the same edition,
-with `[[name ID]]` as the reader then knows it. *Only tested:* their order, the labels, punctuation
-and rules around them, and that the contents and the descriptions reach the handout and stay in it.
+with `[[name ID]]` as the reader then knows it. *Only tested:* their order, telling words from labels,
+the labels, punctuation and rules around them, and that the contents and the descriptions reach the
+handout and stay in it.
 
 **References.** A page, a time or a range in the text is printed as translated from the edition that
 the mark names to the reader's. Each end is in the same chapter as the original, and a chapter's start

@@ -35,6 +35,9 @@ pub type Part =
   | ornament(Text)  // part of a line that never has words, such as a rule
 
 pub fn Part.is_content(self) -> Bool {
+  // The claims about what's printed call this, and would be silent on any words that it left out.
+  claim if self is :text(_) | :reference(_) | :name(_, _) { result }
+
   match self {
     :heading(_) | :text(_) | :reference(_) | :character(_) | :name(_, _) => true
     :blank | :indent(_) | :filler(_) | :ornament(_) => false
