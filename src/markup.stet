@@ -146,6 +146,8 @@ pub fn read(book: Book, text: Str) -> Markup {
             fence_at = if was_outside { fence_at else pieces.size } else { none }
           }
 
+          // A new piece disturbs none of those that are there.
+          proof a_line_can_grow(pieces, Piece { line, part }, marks)
           pieces.push(Piece { line, part })
           takes_label = is_bare_label
         }
@@ -564,6 +566,12 @@ pub spec fn are_labels_wordless(marks: [Mark], pieces: [Piece]) -> Bool {
       opening.at < pieces.size and not pieces[opening.at].part.is_content()
     }
   }
+}
+
+proof fn a_line_can_grow(pieces: [Piece], next: Piece, marks: [Mark]) {
+  require are_lines(pieces), are_labels_wordless(marks, pieces)
+  require every piece in pieces { comes_before(piece, next) }
+  claim are_lines(pieces + [next]) and are_labels_wordless(marks, pieces + [next])
 }
 
 spec fn is_line(tokens: [Token]) -> Bool {
