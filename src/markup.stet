@@ -126,12 +126,15 @@ pub fn read(book: Book, text: Str) -> Markup {
     is_on_heading = tokens.any(token => token is :part(:heading(_)))
     is_fence = was_outside != (fence is none)
     is_bare_label = not is_fence and not has_content(tokens)
+
+    // A heading counts as content, so a mark can't be moved for both reasons.
+    prove not (is_on_heading and is_bare_label)
     var takes_label = false
     for done, token in tokens {
       invariant are_lines(pieces) and are_labels_wordless(marks, pieces)
       invariant are_marks_in_book(marks, book) and are_pieces_in_book(pieces, book)  // as above
       invariant if takes_label {
-        pieces.size > 0 and not pieces[pieces.size - 1].part.is_content()
+        is_bare_label and pieces.size > 0 and not pieces[pieces.size - 1].part.is_content()
       }
 
       invariant every piece in pieces {
