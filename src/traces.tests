@@ -5,7 +5,7 @@ import ./lookup
 import ./markup
 import ./samples { sample_book }
 
-fn handout_at(position: Str, source: Str) -> Text {
+pub fn handout_at(position: Str, source: Str) -> Text {
   novel = sample_book()
   handout.write(novel, lookup.reader(novel, "paperback", position), guide.read(novel, source))
 }
