@@ -1,5 +1,7 @@
 // Checks that a slip which a librarian could make, and might not see, never prints a secret.
+import ./guide
 import ./markup { Mistake }
+import ./tables { Cited, Pick, Table }
 import ./traces { handout_at }
 
 test "a `from` after the colon isn't taken for part of the name" {
@@ -9,4 +11,51 @@ test "a `from` after the colon isn't taken for part of the name" {
 test "a name or a reference in single brackets is refused" {
   line = each("Who is [name edda]?", "See [ref paperback 5].", "[character a from ch 33: Edda]")
   expect handout_at("1", "{line}\n[[character edda: the ringer]]") fails Mistake { line: 1, .. }
+}
+
+table Aside | before: Str | after: Str {
+  plain     | " from "    | ""
+  capital   | " From "    | ""
+  bracketed | " (from "   | ")"
+  cramped   | "(from "    | ")"
+  comma     | ", from "   | "."
+  colon     | " from "    | ":"
+}
+
+test "a `from` is refused on the wrong side of the colon, whatever its point" (
+  chart: Table,
+  pick: Pick,
+  aside: Aside,
+  is_before_name: Bool,
+) {
+  clause = aside.before + chart.point(pick) + aside.after
+  name = if is_before_name { "{clause} Edda from the sea" } else { "Edda from the sea{clause}" }
+  expect guide.read(chart.book(), "[[character a: {name}]]") fails Mistake { line: 1, .. }
+}
+
+test "any mark that hides or converts something is refused in single brackets" (
+  chart: Table,
+  pick: Pick,
+  cited: Cited,
+) {
+  point = chart.point(pick)
+  for mark in [
+    "spoiler {point}",
+    "/spoiler",
+    "ref {chart.reference(cited)}",
+    "character a from {point}: Edda",
+    "character a: Edda from {point}",
+    "name a",
+    "Name A",
+  ] {
+    source = "See [{mark}].\n[[character a: A]]"
+    expect guide.read(chart.book(), source) fails Mistake { line: 1, .. }
+  }
+}
+
+test "words that only resemble a mark are printed" {
+  name = each("the man from London", "Ann from End Cottage", "the monk from Chapter House")
+  line = each("[name withheld]", "[ref needed]", "[ref 12]", "[character note: kind]")
+  expect handout_at("1", "{line}\n[[character a: {name}]]")
+    == "{line}\n\n## Characters\n\n- **{name}**\n"
 }
