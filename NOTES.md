@@ -44,8 +44,8 @@ Spoiler marks:
   one is refused.
 - A passage that has a block's opening fence can't be closed inside that block. If a block's closing
   fence is hidden, one is printed before the next heading.
-- `[spoiler`, `[/spoiler` and `]]` outside a mark are refused as typos, and so is a character with a
-  `from` in single brackets. Write `\[` and `\]` for them.
+- `[spoiler`, `[/spoiler` and `]]` outside a mark are refused as typos. So, in single brackets, are
+  a reference, a name and a character with a `from`. Write `\[` and `\]` for them.
 
 The printed guide:
 - A level 1 heading on the first line is the title. The contents and the characters come before the
@@ -63,6 +63,7 @@ The printed guide:
 Characters:
 - A character goes by the name from the latest chapter, or on a tie the one written last. The list
   keeps their earlier names and descriptions.
+- A name that begins with `from`, or ends with `from POINT`, is refused as a misplaced `from`.
 - An entry lists each earlier name once. Names with no point count as a chapter before the first.
 - Partway through a chapter, the list goes by the names known so far. So a reader between the two
   halves of a swap sees one entry, and then two again.

@@ -4,6 +4,7 @@ import ./book { Book, Point, is_point }
 import ./lookup
 import ./notation
 import ./references { Reference }
+import ./typos
 
 pub const deepest_level = 6
 pub type Level = Int where 1 <= it <= deepest_level
@@ -206,6 +207,10 @@ fn check_characters(pieces: [Piece]) {
       fail Mistake { line, cause: :markup(:unknown_character) }
     }
 
+    if part is :text(text) and typos.has_name_in_single_brackets(ids, text) {
+      fail Mistake { line, cause: :markup(:broken_brackets) }
+    }
+
     if part is :character(character) {
       if content_line == line {
         fail Mistake { line, cause: :markup(:character_shares_line) }
@@ -242,7 +247,10 @@ fn read_line(book: Book, source: Str, edit fence: Text?) -> List<Token> {
     invariant every token in tokens { is_token_in_book(token, book) }
 
     (text, after_brackets) = rest.cut_text("[[")
-    if has_broken_mark(text) or has_broken_character(book, text) { fail Problem.broken_brackets }
+    if typos.has_broken_mark(text) or typos.has_point_in_single_brackets(book, text) {
+      fail Problem.broken_brackets
+    }
+
     if has_begun {
       add_text(edit tokens, text)
     } else if not text.is_blank() {
@@ -323,24 +331,6 @@ pub fn follow_fence(edit fence: Text?, text: Str) {
 }
 
 const fence_marks = ascii_set("`~")
-
-// A mark that lost a bracket would otherwise be printed, along with what it was meant to hide.
-fn has_broken_mark(text: Str) -> Bool {
-  if text.contains("]]") { return true }
-  if not text.has('[') { return false }
-  plain = unicode.words(text.lower_ascii().replace("\\[", "")).join("")
-  plain.contains("[spoiler") or plain.contains("[/spoiler")
-}
-
-// A link's text may begin with "character", so only a whole mark with a point counts as a typo.
-fn has_broken_character(book: Book, text: Str) -> Bool {
-  if not text.has('[') { return false }
-  plain = text.replace("\\[", "")
-  plain.split('[').list()[1..].any(rest => {
-    token = read_mark(book, rest.cut(']').0) catch _ { return false }
-    token is :part(:character(character)) and character.from is not none
-  })
-}
 
 // In "##The killer [[spoiler ch 9]]", the mark would hide what follows it, and not the title.
 fn has_broken_heading(tokens: [Token]) -> Bool {
@@ -469,7 +459,7 @@ fn read_mark(book: Book, mark: Str) -> Token {
     is_token_in_book(result, book) and result is not :part(:blank | :heading(_) | :ornament(_))
   }
 
-  if has_broken_mark(mark) { fail Problem.broken_brackets }
+  if typos.has_broken_mark(mark) { fail Problem.broken_brackets }
   words = unicode.words(mark)
   keyword = words.first() else fail Problem.unknown_mark
   argument = words[1..].join(" ")
@@ -486,7 +476,7 @@ fn read_mark(book: Book, mark: Str) -> Token {
 fn read_character(book: Book, text: Str) -> Character {
   (head, some(name)) = text.cut_text(": ") else fail Problem.bad_character
   (id, after_id) = head.cut(' ')
-  if id.is_empty() { fail Problem.bad_character }
+  if id.is_empty() or typos.has_from(book, name) { fail Problem.bad_character }
 
   var from: Point? = none
   if after_id is some(clause) {

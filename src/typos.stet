@@ -1,0 +1,68 @@
+// Spots text that was meant to be a mark. It would otherwise be printed, along with what it was
+// meant to hide.
+import unicode
+import ./book { Book }
+import ./lookup
+import ./notation
+
+pub fn has_broken_mark(text: Str) -> Bool {
+  if text.contains("]]") { return true }
+  if not text.has('[') { return false }
+  plain = unicode.words(text.lower_ascii().replace("\\[", "")).join("")
+  plain.contains("[spoiler") or plain.contains("[/spoiler")
+}
+
+// A link's text may begin like a mark, so only a whole mark with a point counts.
+pub fn has_point_in_single_brackets(book: Book, text: Str) -> Bool {
+  in_brackets(text).any(mark => match mark.cut(' ') {
+    ("character", some(rest)) =>
+      rest.cut_text(": ") is (head, some(name)) and (has_from(book, head) or has_from(book, name))
+    ("ref", some(rest)) => is_reference(book, rest)
+    else => false
+  })
+}
+
+fn is_reference(book: Book, text: Str) -> Bool {
+  _ = lookup.reference(book, text) catch _ { return false }
+  true
+}
+
+pub fn has_name_in_single_brackets(ids: Set<Text>, text: Str) -> Bool {
+  in_brackets(text)
+    .any(mark => mark.strip_prefix("name ") is some(id) and ids.has(notation.key(id)))
+}
+
+// Returns the words inside each pair of brackets, in lower case.
+fn in_brackets(text: Str) -> List<Text> {
+  if not text.has('[') { return [] }
+  plain = text.lower_ascii().replace("\\[", "")
+  plain.split('[').list()[1..].map(rest => unicode.words(rest.cut(']').0).join(" "))
+}
+
+// Whether the text begins with "from", or ends with "from POINT".
+pub fn has_from(book: Book, text: Str) -> Bool {
+  plain = text.lower_ascii()
+  if plain.trim_start_chars(punctuation).starts_with("from ") { return true }
+
+  var rest: Str = plain
+  while rest.cut_text("from ") is (_, some(after)) {
+    if is_like_point(book, after) or is_like_point(book, after.trim_end_chars(punctuation)) {
+      return true
+    }
+
+    rest = after
+  }
+
+  false
+}
+
+const punctuation = ascii_set("().,;: ")
+
+// "ch 33" is meant as a point even if there's no such chapter, and "Chapter House" isn't.
+fn is_like_point(book: Book, text: Str) -> Bool {
+  _ = lookup.point(book, text) catch problem {
+    return problem is not :unknown_edition | :not_a_point and text.bytes.any(c => c.is_digit())
+  }
+
+  true
+}
