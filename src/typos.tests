@@ -59,3 +59,21 @@ test "words that only resemble a mark are printed" {
   expect handout_at("1", "{line}\n[[character a: {name}]]")
     == "{line}\n\n## Characters\n\n- **{name}**\n"
 }
+
+test "an invisible character doesn't give away a hidden heading" {
+  source = each(
+    "a\n\u{feff}## Edda [[spoiler ch 3]]",
+    "a\n\u{200b}## Edda\n[[spoiler ch 3]]b[[/spoiler]]",
+    "a\n##\u{a0}Edda\n[[spoiler ch 3]]b[[/spoiler]]",
+  )
+  expect handout_at("1", source) fails Mistake { line: 2, .. }
+}
+
+test "a guide in UTF-16 isn't printed whole" {
+  wide = "[[spoiler ch 3]]Edda".char_list().map(c => "{c}\u{0}").join("")
+  expect handout_at("1", wide) fails Mistake { line: 1, .. }
+}
+
+test "a carriage return ends a line" {
+  expect handout_at("1", "a\r\r## Edda [[spoiler ch 3]]\rb") == "a\n"
+}
