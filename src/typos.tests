@@ -1,4 +1,5 @@
 // Checks that a slip which a librarian could make, and might not see, never prints a secret.
+import ./drafts { Draft }
 import ./guide
 import ./markup { Mistake }
 import ./tables { Cited, Pick, Table }
@@ -76,4 +77,52 @@ test "a guide in UTF-16 isn't printed whole" {
 
 test "a carriage return ends a line" {
   expect handout_at("1", "a\r\r## Edda [[spoiler ch 3]]\rb") == "a\n"
+}
+
+const ways_to_hide: List<Text> = [
+  "[[spoiler ch 3]]Edda[[/spoiler]]",
+  "## Edda [[spoiler ch 3]]\nEdda",
+  "[[spoiler ch 3]]## Edda[[/spoiler]]\nEdda",
+  "[[spoiler ch 3]]\n\n## Edda\nEdda",
+  "a [[spoiler ch 3]]\n## Edda\nEdda",
+  "## Edda\n\n**1.** [[spoiler ch 3]]Edda[[/spoiler]]",
+  "[[spoiler ch 3]]\n~~~\n# Edda\n~~~\nEdda",
+  "~~~\na\n~~~\n## Edda\n[[spoiler ch 3]]Edda",
+  "## Edda\n[[character a from ch 3: Edda]] Edda",
+]
+
+fn expect_refused_or_hidden(source: Str) {
+  printed = handout_at("1", "Welcome.\n{source}") catch Mistake { .. } { return }
+  expect printed.starts_with("Welcome.\n") and not printed.contains("Edda")
+}
+
+test "an invisible character anywhere in a guide is refused, or shows nothing more" {
+  source = each(ways_to_hide)
+  unseen = each("\u{feff}", "\u{200b}", "\u{200f}", "\u{2060}", "\u{ad}", "\u{0}")
+  for at in 0..=source.size {
+    expect_refused_or_hidden(source[..at] + unseen + source[at..])
+  }
+}
+
+test "an odd kind of space anywhere in a guide is refused, or shows nothing more" {
+  source = each(ways_to_hide)
+  space = each("\t", "\u{a0}", "\u{202f}", "\u{3000}")
+  for at in 0..source.size {
+    if source[at] == ' ' {
+      expect_refused_or_hidden(source[..at] + space + source[at + 1..])
+    }
+  }
+}
+
+test "invisible characters and odd spaces among words are printed as they are" {
+  line = "a\u{200c}b\u{a0}? ❤\u{fe0f} [[name a]]\u{200f}"
+  expect handout_at("1", "{line}\n[[character a: A\u{200c}B]]")
+    .starts_with(line.replace("[[name a]]", "A\u{200c}B") + "\n")
+}
+
+test "how lines end makes no difference" (draft: Draft) {
+  source = draft.source()
+  for ending in ["\r\n", "\r", "\r\r\n"] {
+    expect handout_at("ch 3", source.replace("\n", ending)) == handout_at("ch 3", source)
+  }
 }
