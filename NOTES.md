@@ -46,6 +46,8 @@ Spoiler marks:
   fence is hidden, one is printed before the next heading.
 - `[spoiler`, `[/spoiler` and `]]` outside a mark are refused as typos. So, in single brackets, are
   a reference, a name and a character with a `from`. Write `\[` and `\]` for them.
+- A line is refused if an invisible character or an odd space keeps something in it from being a
+  heading, a mark, a label or a fence. Lines end with LF, CR LF or CR.
 
 The printed guide:
 - A level 1 heading on the first line is the title. The contents and the characters come before the

@@ -46,7 +46,7 @@ pub fn Part.is_content(self) -> Bool {
 }
 
 pub fn Part.is_space(self) -> Bool {
-  self is :blank or (self is :filler(text) and text.is_blank())
+  self is :blank or (self is :filler(text) and typos.looks_blank(text))
 }
 
 pub data Piece { line: Int, part: Part }
@@ -77,6 +77,7 @@ pub table Problem       | message: Str {
   nothing_to_close      | "no spoiler mark is open in this section (to hide several sections, mark each one)"
   closed_in_block       | "a passage that has the start of a ``` or ~~~ block has to have its end too"
   broken_heading        | "a marked heading needs one to six # and a space, outside any ``` or ~~~ block (for a plain #, write \\#)"
+  invisible_character   | "an invisible character or an odd space changes what this line means (retype it, and save as UTF-8)"
   bad_character         | "expected [[character ID: NAME]] or [[character ID from POINT: NAME]]"
   character_shares_line | "a character's mark has to begin its line"
   description_runs_on   | "a character's description has to fit on one line, with a blank line before other text"
@@ -107,7 +108,7 @@ pub fn read(book: Book, text: Str) -> Markup {
   claim if succeeds { do_characters_lead(result.pieces, result.pieces.size) }
 
   var pieces = List<Piece>(), marks = List<Mark>(), fence: Text? = none, fence_at: Size? = none
-  for index, source in text.trim_prefix("\u{feff}").lines() {
+  for index, source in split_lines(text) {
     invariant are_lines(pieces) and are_labels_wordless(marks, pieces)
     invariant every piece in pieces { piece.line <= index }
 
@@ -116,7 +117,7 @@ pub fn read(book: Book, text: Str) -> Markup {
 
     line = index + 1
     was_outside = fence is none
-    tokens = read_line(book, source, edit fence) catch e {
+    tokens = read_line_as_seen(book, source, edit fence) catch e {
       fail match e {
         Problem(problem) => Mistake { line, cause: :markup(problem) }
         lookup.Problem(problem) => Mistake { line, cause: :point(problem) }
@@ -178,6 +179,11 @@ pub fn read(book: Book, text: Str) -> Markup {
   Markup { pieces, marks }
 }
 
+// In Markdown, a carriage return ends a line even without a line feed.
+fn split_lines(text: Str) -> List<Str> {
+  text.trim_prefix("\u{feff}").lines().flat_map(line => line.trim_suffix("\r").split('\r').list())
+}
+
 fn check_characters(pieces: [Piece]) {
   proved require are_lines(pieces)
   claim if succeeds { do_characters_lead(pieces, pieces.size) }
@@ -229,6 +235,31 @@ fn check_characters(pieces: [Piece]) {
   }
 }
 
+// Refuses a line that isn't what it looks like, such as a heading with a no-break space after
+// its #.
+fn read_line_as_seen(book: Book, source: Str, edit fence: Text?) -> List<Token> {
+  var seen_fence = copy fence
+  tokens = read_line(book, source, edit fence)
+  seen = typos.as_seen(source)
+  if seen != source
+      and (shape(read_line(book, seen, edit seen_fence)) != shape(tokens) or seen_fence != fence) {
+    fail Problem.invisible_character
+  }
+
+  tokens
+}
+
+// Returns a line's tokens without their wording and spacing.
+fn shape(tokens: [Token]) -> List<Token> {
+  tokens.filter_map(token => match token {
+    :part(part) if part is :indent(_) or part.is_space() => none
+    :part(:text(_)) => Token.part(:text(""))
+    :part(:name(_, _) | :character(_)) => Token.part(:name("", is_capitalized: false))
+    :part(:filler(_) | :ornament(_)) => Token.part(:filler(""))
+    else => token
+  })
+}
+
 fn read_line(book: Book, source: Str, edit fence: Text?) -> List<Token> {
   claim if succeeds {
     every token in result { is_token_in_book(token, book) }
@@ -236,7 +267,7 @@ fn read_line(book: Book, source: Str, edit fence: Text?) -> List<Token> {
 
   claim if succeeds { is_line(result) }
 
-  if unicode.trim(source).is_empty() { return [:part(:blank)] }
+  if typos.looks_blank(source) { return [:part(:blank)] }
 
   var tokens = List<Token>(), rest = source.trim_start(), has_begun = false
   indent = source[..source.size - rest.size]
@@ -449,7 +480,7 @@ fn keep_as_ornament(edit tokens: List<Token>) {
 
   for at in 0..tokens.size {
     :part(:filler(text)) = tokens[at] else continue
-    if unicode.trim(text).is_empty() { continue }
+    if typos.looks_blank(text) { continue }
     tokens[at] = :part(:ornament(text))
   }
 }

@@ -15,6 +15,7 @@ table Slip        | text: Str                                     | cause: Cause
   lost_both       | "[character a from ch 3: Edda]"               | :markup(:broken_brackets)
   misspelled      | "[[spoler ch 3]]Edda did it"                  | :markup(:unknown_mark)
   cramped_heading | "##Edda did it [[spoiler ch 3]]"              | :markup(:broken_heading)
+  split_brackets  | "[\u{200b}[name a]\u{200b}]"                  | :markup(:invisible_character)
   lost_from       | "[[character a ch 3: Edda]]"                  | :markup(:bad_character)
   late_character  | "Meet [[character a from ch 3: Edda]]"        | :markup(:character_shares_line)
   wrapped         | "[[character a from ch 3: Edda]] She\ndid it" | :markup(:description_runs_on)

@@ -5,6 +5,24 @@ import ./book { Book }
 import ./lookup
 import ./notation
 
+// Returns the text as a librarian sees it, with no invisible characters and no odd spaces.
+pub fn as_seen(text: Str) -> Text {
+  var seen = ""
+  for c in text.chars {
+    if c.is_space() {
+      seen.push(if c == '\t' { '\t' } else { ' ' })
+    } else if not is_invisible(c) {
+      seen.push_char(c)
+    }
+  }
+
+  seen
+}
+
+pub fn looks_blank(text: Str) -> Bool { text.chars.all(c => c.is_space() or is_invisible(c)) }
+
+fn is_invisible(c: Char) -> Bool { c < ' ' or unicode.is_default_ignorable(c) }
+
 pub fn has_broken_mark(text: Str) -> Bool {
   if text.contains("]]") { return true }
   if not text.has('[') { return false }
