@@ -126,3 +126,10 @@ test "how lines end makes no difference" (draft: Draft) {
     expect handout_at("ch 3", source.replace("\n", ending)) == handout_at("ch 3", source)
   }
 }
+
+test "the end of a secret description isn't printed when it's a number" {
+  expect handout_at("1", "[[character a from ch 3: Edda]] She died in\n1984.") fails Mistake {
+    line: 2,
+    ..,
+  }
+}
