@@ -133,3 +133,15 @@ test "the end of a secret description isn't printed when it's a number" {
     ..,
   }
 }
+
+test "a secret description is refused or hidden wherever it wraps, however it's marked" {
+  character = each(
+    "[[character a from ch 3: A]]",
+    "[[spoiler ch 3]][[character a: A]][[/spoiler]]",
+    "[[spoiler ch 3]]\n[[character a: A]][[/spoiler]]",
+    "[[spoiler ch 3]][[character a: A]]",
+  )
+  ending = each("it", "1984", "1984.", "(1984)", "**7.**", "K.", "U.S.", "é.", "[[name a]]")
+  source = "{character} She hid\n{each("", "  ")}{ending}"
+  expect (handout_at("1", source) catch Mistake { .. } { "" }) == ""
+}
