@@ -175,7 +175,7 @@ pub fn read(book: Book, text: Str) -> Markup {
     }
   }
 
-  check_characters(pieces)
+  check_characters(pieces, marks)
   Markup { pieces, marks }
 }
 
@@ -184,7 +184,7 @@ fn split_lines(text: Str) -> List<Str> {
   text.trim_prefix("\u{feff}").lines().flat_map(line => line.trim_suffix("\r").split('\r').list())
 }
 
-fn check_characters(pieces: [Piece]) {
+fn check_characters(pieces: [Piece], marks: [Mark]) {
   proved require are_lines(pieces)
   claim if succeeds { do_characters_lead(pieces, pieces.size) }
 
@@ -193,6 +193,7 @@ fn check_characters(pieces: [Piece]) {
     if piece.part is :character(character) { ids.add(character.id) }
   }
 
+  closing_lines = Set.of(marks.filter_map(mark => if mark is :close(it) { it.line } else { none }))
   var character_line: Int? = none, content_line: Int? = none, secret_line: Int? = none
   for at, Piece { line, part } in pieces {
     invariant every done in 0..at {
@@ -203,8 +204,8 @@ fn check_characters(pieces: [Piece]) {
       every later in at..pieces.size { last <= pieces[later].line }
     }
 
-    // The end of a wrapped description, such as "U.S.", can look like labels.
-    if secret_line == line - 1 and part is :ornament(text) and text.chars.any(unicode.is_letter) {
+    // The end of a wrapped description, such as "U.S." or "1984.", can look like labels.
+    if secret_line == line - 1 and part is :ornament(text) and has_letter_or_digit(text) {
       fail Mistake { line, cause: :markup(:description_runs_on) }
     }
 
@@ -223,7 +224,7 @@ fn check_characters(pieces: [Piece]) {
       }
 
       character_line = line
-      if character.from is not none { secret_line = line }
+      if character.from is not none or closing_lines.has(line) { secret_line = line }
     }
 
     // The second line of a wrapped description would be outside the character's `from`.
