@@ -79,3 +79,7 @@ test "code within a line doesn't open a block" {
 test "a mark on a heading isn't reported as unclosed" {
   expect read(sample_book(), "## A [[spoiler ch 1]]\na").unclosed_marks().is_empty()
 }
+
+test "an empty passage before the # hides its heading" {
+  expect words_at_start("## A|a|[[spoiler ch 1]][[/spoiler]]## B|b|## C|c") == "A a C c"
+}
