@@ -195,6 +195,27 @@ pub proof fn a_forgotten_closing_mark_shows_nothing(
   }
 }
 
+// Wherever it's closed, a mark on a heading's line hides the heading and all of its section.
+pub proof fn a_mark_on_a_heading_hides_its_section(
+  spoilers: [Spoiler],
+  marked: Markup,
+  index: Size,
+  later: Size,
+) {
+  require are_spoilers_of_marks(spoilers, marked)
+  require index < marked.marks.size, later < marked.pieces.size
+  require markup.are_labels_wordless(marked.marks, marked.pieces)
+  claim if marked.marks[index] is :open(opening)
+      and opening.is_on_heading
+      and opening.at <= later
+      and marked.pieces[opening.at].part is :heading(_)
+      and runs_to(marked.pieces, opening.at, later) {
+    any spoiler in spoilers {
+      spoiler.point == opening.point and spoiler.from <= later < spoiler.to
+    }
+  }
+}
+
 // An unclosed mark reaches through the rest of the section that it's in. If it's on a heading or
 // just above one, it reaches through that heading's section.
 spec fn reaches_if_unclosed(pieces: [Piece], opening: Opening, later: Int) -> Bool {
