@@ -75,8 +75,8 @@ is on a later page of the same edition, or has begun a chapter that comes wholly
 
 **What a mark covers.** A closing mark closes the latest mark that's still open. A closed mark covers
 just the text up to there, with the section of any heading and the description of any character in
-it. An unclosed one covers just the rest of its section and of any heading just below it, or if it's
-on a heading, that heading's section. A `from` covers the rest of its line. *Only tested:* finding
+it. An unclosed one covers just the rest of its section and of any heading just below it. A mark on a
+heading covers that heading's section. A `from` covers the rest of its line. *Only tested:* finding
 the marks, headings and fences, moving a mark around a label or a pair, and that a guide with no
 mistakes is accepted.
 

@@ -32,10 +32,12 @@ pub fn pair_marks(marked: Markup) -> List<Spoiler> {
 
     :open(opening) = mark else continue
     var spoiler = Spoiler { point: opening.point, from: opening.at, to: limits[index] }
-    if closers[index] is some(closer) and marked.marks[closer] is :close(closing) {
-      spoiler.to = end_if_closed(marked.pieces, section_ends, opening.at, closing.at)
-    } else if not opening.is_on_heading {
-      spoiler.unclosed_on_line = opening.line
+    if not opening.is_on_heading {
+      if closers[index] is some(closer) and marked.marks[closer] is :close(closing) {
+        spoiler.to = end_if_closed(marked.pieces, section_ends, opening.at, closing.at)
+      } else {
+        spoiler.unclosed_on_line = opening.line
+      }
     }
 
     spoilers.push(spoiler)
@@ -311,11 +313,13 @@ spec fn is_spoiler_of(spoiler: Spoiler, marked: Markup, closers: [Size?], index:
     and spoiler.from == opening.at
     and every later in 0..marked.pieces.size {
       (later < spoiler.to)
-        == if closers[index] is some(closer) and marked.marks.get(closer) is some(:close(closing)) {
-          reaches_if_closed(marked.pieces, opening.at, closing.at, later)
-        } else {
-          reaches_if_unclosed(marked.pieces, opening, later)
-        }
+        == if not opening.is_on_heading
+            and closers[index] is some(closer)
+            and marked.marks.get(closer) is some(:close(closing)) {
+              reaches_if_closed(marked.pieces, opening.at, closing.at, later)
+            } else {
+              reaches_if_unclosed(marked.pieces, opening, later)
+            }
     }
 }
 
