@@ -146,14 +146,15 @@ test "a mark doesn't take the passage before it for a label" {
   expect handout_at("ch 2", "[[spoiler ch 1]]K.[[/spoiler]][[spoiler ch 3]]\nb") == "K.\n"
 }
 
-// These two are the open questions in NOTES.md.
+// This is an open question in NOTES.md.
 test "a passage that looks like a label waits for the hidden words in its section" {
   source = "## A\n[[spoiler ch 1]]K.[[/spoiler]]\n[[spoiler ch 3]]b[[/spoiler]]"
   expect handout_at("ch 2", source) == ""
   expect handout_at("end", source).ends_with("## A\n\nK.\nb\n")
 }
 
-test "a heading below a passage isn't the title, even while that's hidden" {
-  expect handout_at("1", "[[spoiler ch 3]]a[[/spoiler]]\n# T\nb")
-    == "# Contents\n\n- T\n\n# T\n\nb\n"
+test "a heading is the title while all above it is hidden" {
+  source = "[[spoiler ch 3]]a[[/spoiler]]\n# T\nb"
+  expect handout_at("1", source) == "# T\n\nb\n"
+  expect handout_at("end", source) == "a\n\n# Contents\n\n- T\n\n# T\n\nb\n"
 }
