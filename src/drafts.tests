@@ -241,3 +241,26 @@ test "reading further only adds to what's printed" (draft: Draft) {
     }
   }
 }
+
+test "a hidden passage or character above a guide leaves its contents and characters alone" (
+  draft: Draft,
+  level: Level,
+  secret: Secret,
+  hidden: Inners,
+) {
+  var writer = Writer { changed: [] }
+
+  // Below the first line, even a title waits until there's something to read under it.
+  source = "{"#".repeat(level)} Title\nWelcome.\n{draft.source()}"
+  for above in [
+    writer.twist(:closed, secret, hidden),
+    "[[character a from {secret.point}: BOB]]",
+    "#### Twist [[spoiler {secret.point}]]",
+    "#### Twist\n{marked(secret, "Why?")}",
+  ] {
+    for stop in 0..secret.first_stop {
+      expect divide(handout_at("{above}\n{source}", stop))[1..]
+        == divide(handout_at(source, stop))[1..]
+    }
+  }
+}
