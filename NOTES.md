@@ -5,9 +5,6 @@
   once it's passed, it waits until there are other words to show on its line, or in its section if
   it has a line to itself. Showing it sooner could give away a heading. This is an
   exception to rule 2, and to rule 4, since the words that it waits for may be hidden.
-- **Is a level 1 heading the title if only hidden text is above it?** Today it isn't, for any reader,
-  so the contents list it. That's an exception to rule 4, since someone who knows how titles work
-  could tell that something is above it.
 
 ## Rules that must always hold
 1. I never see a passage or a name from a point that I may not have read, whichever edition the
@@ -50,7 +47,8 @@ Spoiler marks:
   heading, a mark, a label or a fence. Lines end with LF, CR LF or CR.
 
 The printed guide:
-- A level 1 heading on the first line is the title. The contents and the characters come before the
+- A level 1 heading is the title if the reader gets nothing from above it. One on the guide's first
+  line is printed even if all under it is hidden. The contents and the characters come before the
   first other heading, or last if there's none, and each is left out if it's empty.
 - A heading is left out while all that was written under it is hidden. One that was written with
   nothing under it is printed. A block's fences, with any label such as `text`, count as nothing.

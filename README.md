@@ -82,10 +82,11 @@ mistakes is accepted.
 
 **What's hidden.** Trimming keeps, in order, exactly the text for which every mark that covers it is
 passed. Two guides that trim alike give the same handout. A heading that introduces something is kept
-exactly when there's something left to read under it, and the contents are made from just the
-headings that are kept, apart from the title. *Only tested:* how those parts are put together, and
-that changing hidden text doesn't change how the rest is read, such as which heading is the title and
-which ones introduce something. The two open questions in NOTES.md are cases where it does.
+exactly when there's something left to read under it, and the step that makes the contents lists just
+the headings that it's given. *Only tested:* that it's given the kept headings, apart from the title,
+how the other parts are put together, and that changing hidden text doesn't change how the rest is
+read, such as which headings introduce something. The first question in NOTES.md is a case where it
+does.
 
 **Reading further.** The handout has the words of every safe line of text and every kept heading, and
 every name that the reader has learned. It still has them at any later position in the same edition,

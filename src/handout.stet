@@ -37,10 +37,10 @@ fn lay_out(book: Book, edition: Size, safe: [Piece]) -> Text {
 
   known = cast.gather(safe)
   (body, described) = divide(safe, Wording { book, edition, cast: known })
-  (at, level) = first_section(body) else (body.size, 2)
+  (at, level) = first_section(body, safe) else (body.size, 2)
   characters = section("Characters", level, known.list(described))
   spec listed = characters
-  front = section("Contents", level, outline.contents(body)) + characters
+  front = section("Contents", level, outline.contents(body[at..])) + characters
   all_lines = body[..at] + front + body[at..]
   prove every line in listed { all_lines.has(line) }
   lines.to_text(all_lines)
@@ -91,9 +91,14 @@ fn divide(safe: [Piece], wording: Wording) -> (List<Line>, List<(Character, Text
   (outline.drop_emptied_sections(text_lines), described)
 }
 
-fn first_section(body: [Line]) -> (Size, Level)? {
+// Skips the title. That goes by what this reader has above it, since hidden text mustn't count.
+fn first_section(body: [Line], safe: [Piece]) -> (Size, Level)? {
   for at, line in body {
-    if line.kind is :heading(heading) and heading.role is not :title { return (at, heading.level) }
+    :heading(heading) = line.kind else continue
+    is_title = heading.level == 1
+      and body[..at].all(above => above.kind is :blank)
+      and not safe.any(piece => piece.line < line.number and piece.part is :character(_))
+    if not is_title { return (at, heading.level) }
   }
 
   none

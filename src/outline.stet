@@ -68,15 +68,15 @@ fn find_content(all_lines: [Line]) -> List<Bool> {
   has_content
 }
 
-// Returns a nested list of the headings, apart from the guide's title.
+// Returns a nested list of the headings.
 pub fn contents(kept: [Line]) -> List<Text> {
-  spec listed = kept.filter(line => is_listed(line))
+  spec listed = kept.filter(line => line.kind is :heading(_))
   claim result.size == listed.size
   claim every at, line in listed { is_entry(result[at], line) }
 
   var entries = List<Text>(), path = List<Level>()
   for line in kept {
-    if line.kind is :heading(heading) and heading.role is not :title {
+    if line.kind is :heading(heading) {
       path.retain(level => level < heading.level)
       entries.push("  ".repeat(path.size) + "- {line.text}")
       path.push(heading.level)
@@ -84,10 +84,6 @@ pub fn contents(kept: [Line]) -> List<Text> {
   }
 
   entries
-}
-
-spec fn is_listed(line: Line) -> Bool {
-  line.kind is :heading(heading) and heading.role is not :title
 }
 
 spec fn is_entry(entry: [u8], line: Line) -> Bool {
