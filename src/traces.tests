@@ -158,3 +158,8 @@ test "a heading is the title while all above it is hidden" {
   expect handout_at("1", source) == "# T\n\nb\n"
   expect handout_at("end", source) == "a\n\n# Contents\n\n- T\n\n# T\n\nb\n"
 }
+
+test "a hidden passage leaves no gap inside a description's brackets" {
+  source = "[[character a: A]] The pilot (a widow [[spoiler ch 3]]and a thief[[/spoiler]])."
+  expect handout_at("1", source) == "## Characters\n\n- **A**: The pilot (a widow).\n"
+}
