@@ -379,3 +379,21 @@ test "a line reads as if its hidden passages had never been written" (sentence: 
     }
   }
 }
+
+test "a remark in brackets reads as if its hidden passages had never been written" (
+  words: Sentence,
+  kept_at: u8,
+  has_stop: Bool,
+) {
+  var sentence: List<Passages> = copy words
+  sentence.insert(Int(kept_at) % (words.size + 1), [])
+  dropped = if has_stop { "" } else { "." }
+  for after in ["", ".", ", too", " too", "—so"] {
+    source = "[[character ann: Ann]] So ({written_sentence(sentence).trim_suffix(dropped)}){after}"
+    for stop in 0..stops.size {
+      text = expected_sentence(sentence, stop) else panic("one word has no mark")
+      expect handout_at(source, stop)
+        == "## Characters\n\n- **Ann**: So ({text.trim_suffix(dropped)}){after}\n"
+    }
+  }
+}
