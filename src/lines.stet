@@ -130,12 +130,14 @@ fn add_after_mark(edit text: Text, more: Str) {
   proof trimming_keeps_ink(text)
   proof trimming_keeps_ink(more)
   if more.starts_with(" ") or begins_with_stop(more) { text.truncate(text.trim_end().size) }
-  text.add(if text.is_empty() { more.trim_start() } else { more })
+  text.add(if text.is_empty() or text.ends_with("(") { more.trim_start() } else { more })
   proof joining_hides_nothing(old text, more, text)
 }
 
 fn begins_with_stop(text: Str) -> Bool {
-  text.get(0) is some('.' | ',' | ';' | ':' | '!' | '?' | ')') and text.get(1) is none | some(' ')
+  text.starts_with(")")
+    or (text.get(0) is some('.' | ',' | ';' | ':' | '!' | '?')
+      and text.get(1) is none | some(' ' | ')'))
 }
 
 // Puts one blank line around each heading and between paragraphs, however many the pieces had, so
