@@ -163,3 +163,12 @@ test "a hidden passage leaves no gap inside a description's brackets" {
   source = "[[character a: A]] The pilot (a widow [[spoiler ch 3]]and a thief[[/spoiler]])."
   expect handout_at("1", source) == "## Characters\n\n- **A**: The pilot (a widow).\n"
 }
+
+test "a block in a list doesn't end an unclosed mark" {
+  expect handout_at("1", "a [[spoiler ch 3]]\n- ```\n  # Edda\n  ```\ndid it") == "a\n"
+}
+
+test "neither a block in a list nor a centered divider gives away a later heading" {
+  above = each("1. ```\n   a\n   ```\n", "a\n\n        ~~~\n")
+  expect handout_at("1", "{above}## Twist\n[[spoiler ch 3]]b[[/spoiler]]") == above
+}
