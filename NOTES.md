@@ -40,7 +40,8 @@ Spoiler marks:
 - Only `#` lines outside fenced blocks are headings. A marked line that begins with `#` and isn't
   one is refused.
 - A passage that has a block's opening fence can't be closed inside that block. If a block's closing
-  fence is hidden, one is printed before the next heading.
+  fence is hidden, one is printed before the next heading. A block whose fence follows a bullet, or
+  is four or more spaces in, just ends at the first line that isn't indented.
 - `[spoiler`, `[/spoiler` and `]]` outside a mark are refused as typos. So, in single brackets, are
   a reference, a name and a character with a `from`. Write `\[` and `\]` for them.
 - A line is refused if an invisible character or an odd space keeps something in it from being a

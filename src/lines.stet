@@ -1,6 +1,7 @@
 // Joins the pieces of a trimmed guide into lines, and closes the gaps that hidden pieces left.
 import ./book { Book }
 import ./cast { Cast }
+import ./fences { Fence }
 import ./ink { ink_of, joining_hides_nothing, shows, trimming_keeps_ink }
 import ./markup { Character, Heading, Part, Piece, are_lines, do_characters_lead }
 import ./references
@@ -145,7 +146,7 @@ fn begins_with_stop(text: Str) -> Bool {
 pub fn to_text(lines: [Line]) -> Text {
   claim every line in lines { line.kind is :blank or shows(result, line.text) }
 
-  var text = "", needs_gap = false, fence: Text? = none
+  var text = "", needs_gap = false, fence: Fence? = none
   for line in lines {
     if line.kind is :blank {
       needs_gap = true
@@ -154,9 +155,9 @@ pub fn to_text(lines: [Line]) -> Text {
 
     // A block's closing fence may be hidden, and then all that follows would be taken as code.
     if line.kind is not :heading(_) {
-      markup.follow_fence(edit fence, line.text.trim_start())
-    } else if fence.take() is some(unclosed) {
-      ink.add(edit text, "{unclosed}\n")
+      fences.follow(edit fence, line.text)
+    } else if fence.take() is some(unclosed) and unclosed.closer() is some(closer) {
+      ink.add(edit text, "{closer}\n")
     }
 
     if not text.is_empty() and (needs_gap or line.kind is :heading(_)) { ink.add(edit text, "\n") }

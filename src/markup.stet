@@ -1,6 +1,7 @@
 // Splits a guide into the pieces that may be printed and the spoiler marks that lie between them.
 import unicode
 import ./book { Book, Point, is_point }
+import ./fences { Fence }
 import ./lookup
 import ./notation
 import ./references { Reference }
@@ -107,7 +108,7 @@ pub fn read(book: Book, text: Str) -> Markup {
 
   claim if succeeds { do_characters_lead(result.pieces, result.pieces.size) }
 
-  var pieces = List<Piece>(), marks = List<Mark>(), fence: Text? = none, fence_at: Size? = none
+  var pieces = List<Piece>(), marks = List<Mark>(), fence: Fence? = none, fence_at: Size? = none
   for index, source in split_lines(text) {
     invariant are_lines(pieces) and are_labels_wordless(marks, pieces)
     invariant every piece in pieces { piece.line <= index }
@@ -116,7 +117,7 @@ pub fn read(book: Book, text: Str) -> Markup {
     invariant are_marks_in_book(marks, book) and are_pieces_in_book(pieces, book)
 
     line = index + 1
-    was_outside = fence is none
+    fence_before = copy fence
     tokens = read_line_as_seen(book, source, edit fence) catch e {
       fail match e {
         Problem(problem) => Mistake { line, cause: :markup(problem) }
@@ -126,12 +127,12 @@ pub fn read(book: Book, text: Str) -> Markup {
 
     line_start = pieces.size
     is_on_heading = tokens.any(token => token is :part(:heading(_)))
-    is_fence = was_outside != (fence is none)
+    is_fence = fence != fence_before and (fence is not none or fences.holds(fence_before, source))
     is_bare_label = not is_fence and not has_content(tokens)
 
     // A heading counts as content, so a mark can't be moved for both reasons.
     prove not (is_on_heading and is_bare_label)
-    var takes_label = false
+    var takes_label = false, changes_block = fence != fence_before
     for done, token in tokens {
       invariant are_lines(pieces) and are_labels_wordless(marks, pieces)
       invariant are_marks_in_book(marks, book) and are_pieces_in_book(pieces, book)  // as above
@@ -147,8 +148,9 @@ pub fn read(book: Book, text: Str) -> Markup {
 
       match token {
         :part(part) => {
-          if is_fence and part is not :indent(_) {
-            fence_at = if was_outside { fence_at else pieces.size } else { none }
+          if changes_block and part is not :indent(_) {
+            fence_at = if fence is none { none } else { pieces.size }
+            changes_block = false
           }
 
           // A new piece disturbs none of those that are there.
@@ -238,7 +240,7 @@ fn check_characters(pieces: [Piece], marks: [Mark]) {
 
 // Refuses a line that isn't what it looks like, such as a heading with a no-break space after
 // its #.
-fn read_line_as_seen(book: Book, source: Str, edit fence: Text?) -> List<Token> {
+fn read_line_as_seen(book: Book, source: Str, edit fence: Fence?) -> List<Token> {
   var seen_fence = copy fence
   tokens = read_line(book, source, edit fence)
   seen = typos.as_seen(source)
@@ -261,7 +263,7 @@ fn shape(tokens: [Token]) -> List<Token> {
   })
 }
 
-fn read_line(book: Book, source: Str, edit fence: Text?) -> List<Token> {
+fn read_line(book: Book, source: Str, edit fence: Fence?) -> List<Token> {
   claim if succeeds {
     every token in result { is_token_in_book(token, book) }
   }
@@ -314,16 +316,16 @@ fn has_content(tokens: [Token]) -> Bool {
 }
 
 // Adds a line's first text, which only spoiler marks may come before.
-fn begin_line(edit tokens: List<Token>, indent: Str, text: Str, edit fence: Text?) {
+fn begin_line(edit tokens: List<Token>, indent: Str, text: Str, edit fence: Fence?) {
   claim if has_no_parts(old tokens) { is_text_line(tokens) }
 
-  can_be_heading = fence is none and indent.size < 4 and not indent.has('\t')
+  was_outside = not fences.holds(fence, indent + text)
+  fences.follow(edit fence, indent + text)
+  can_be_heading = was_outside and indent.size < 4 and not indent.has('\t')
   if can_be_heading and read_heading(text) is some((level, title)) {
     tokens.push(:part(:heading(Heading { level })))
     add_text(edit tokens, title)
   } else {
-    was_outside = fence is none
-    follow_fence(edit fence, text)
     if not indent.is_empty() { tokens.push(:part(:indent(indent))) }
 
     // The label in "```text" isn't something to read, so it mustn't keep a heading in view.
@@ -351,18 +353,6 @@ fn read_heading(text: Str) -> (Level, Str)? {
     none
   }
 }
-
-// Opens or closes a block of verbatim text, in which a line that begins with # isn't a heading.
-pub fn follow_fence(edit fence: Text?, text: Str) {
-  if fence is some(opening) {
-    if text.starts_with(opening) and text.trim_chars(fence_marks).is_blank() { fence = none }
-  } else if text.starts_with("```") or text.starts_with("~~~") {
-    label = text.trim_start_chars(fence_marks)
-    if not label.has('`') { fence = text[..text.size - label.size] }
-  }
-}
-
-const fence_marks = ascii_set("`~")
 
 // In "##The killer [[spoiler ch 9]]", the mark would hide what follows it, and not the title.
 fn has_broken_heading(tokens: [Token]) -> Bool {

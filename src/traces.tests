@@ -139,7 +139,7 @@ test "a hidden fence can't turn the headings after it into text for everyone" {
 }
 
 test "an indented block is followed like any other" {
-  expect handout_at("1", "  ~~~\na [[spoiler ch 3]]b\n  ~~~\n## B").starts_with("  ~~~\na\n~~~\n")
+  expect handout_at("1", "  ~~~\na [[spoiler ch 3]]b\n  ~~~\n## B").starts_with("  ~~~\na\n  ~~~\n")
 }
 
 test "a mark doesn't take the passage before it for a label" {
