@@ -1,3 +1,5 @@
+import ./chapter_table
+import ./guide
 import ./samples { audio, large_print, paperback, sample_book }
 
 fn position(edition: Str, text: Str) -> Position { reader(sample_book(), edition, text).position }
@@ -46,4 +48,16 @@ test "a reference can be a range" {
   expect reference(sample_book(), "large print 4-6") fails :before_start
   expect reference(sample_book(), "paperback 5-71") fails :after_end
   expect reference(sample_book(), "paperback 5-") fails :not_a_page
+}
+
+test "a chapter's label can have a colon, even in a character's mark" {
+  novel = chapter_table.read("chapter,paperback\nInterlude,1\n2,11\nInterlude: Anna,31\nend,70")
+  whole = guide.read(novel, "[[character a from ch Interlude: Anna: the thief]]")
+  expect whole.trim(novel, reader(novel, "paperback", "12")).is_empty()
+}
+
+test "a table can say \"page\" in a heading, and \"Chapter\" in a label" {
+  novel = chapter_table.read("chapter,Kindle page\nChapter 1,1\nChapter 2,11\nend,70")
+  expect point(novel, "Kindle page 12") == :place(0, 12)
+  expect point(novel, each("Chapter 2", "ch 2")) == :chapter(1)
 }
