@@ -61,3 +61,36 @@ test "a table can say \"page\" in a heading, and \"Chapter\" in a label" {
   expect point(novel, "Kindle page 12") == :place(0, 12)
   expect point(novel, each("Chapter 2", "ch 2")) == :chapter(1)
 }
+
+table Word | written: Str {
+  plain    | "Part"
+  colon    | "Part:"
+  number   | "2"
+  chapter  | "Chapter"
+  page     | "page"
+  p        | "p."
+  from     | "from"
+  end      | "end"
+}
+
+type Words = List<Word> where 1 <= it.size <= 3
+
+test "every chapter and edition that a table accepts can be named, and isn't taken for another" (
+  labels: [Words; 2],
+  names: [Words; 2],
+) {
+  [first, second] = labels.map(words => words.map(word => word.written).join(" ")) else panic("two")
+  editions = names.map(words => words.map(word => word.written).join(" "))
+  csv = "chapter,{editions.join(",")}\n{first},1,1\n{second},5,5\nend,9,9"
+  novel = chapter_table.read(csv) catch _ { return }
+  for at in 0..2 {
+    for (written, meant) in [
+      ("ch {novel.chapters[at]}", Point.chapter(at)),
+      ("{editions[at]} 7", Point.place(at, 7)),
+    ] {
+      for mark in ["[[spoiler {written}]]", "[[character a from {written}: Dr: Who]]"] {
+        expect guide.read(novel, mark).spoilers.map(spoiler => spoiler.point) == [meant]
+      }
+    }
+  }
+}
