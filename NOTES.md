@@ -26,6 +26,7 @@ Positions and the table:
   can't. Only `--at end` passes the last page or the last second.
 - Every cell of the table has to be filled. Pages and seconds go up to 999,999,999.
 - Editions, chapters and character IDs match whatever their case, and a hyphen can stand for a space.
+  `ch 2` also finds a row labeled `Chapter 2`.
 
 Spoiler marks:
 - An unclosed mark hides until its point is passed, as if it were closed where its section ends. The

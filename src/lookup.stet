@@ -29,7 +29,7 @@ pub fn reader(book: Book, edition_name: Str, position_text: Str) -> Reader {
     :chapter(find_chapter(book, label))
   } else {
     (before, place) = split_place(position_text)
-    if not before.is_empty() { fail not_a_place(book.editions[edition]) }
+    if not without_page_word(before).is_empty() { fail not_a_place(book.editions[edition]) }
     :place(find_place(book.editions[edition], place))
   }
 
@@ -61,21 +61,26 @@ pub fn reference(book: Book, text: Str) -> Reference {
 }
 
 fn split_edition(book: Book, text: Str) -> (Size, Text) {
-  (edition_name, place) = split_place(text)
+  (before, place) = split_place(text)
+
+  // An edition's own name may end in "page".
+  is_name = book.editions.any(edition => notation.key(edition.name) == notation.key(before))
+  edition_name: Str = if is_name { before } else { without_page_word(before) }
   if edition_name.is_empty() { fail Problem.not_a_point }
   (find_edition(book, edition_name), place)
 }
 
-// Splits "large print p. 57" into "large print" and "57".
+// Splits "large print p. 57" into "large print p." and "57".
 fn split_place(text: Str) -> (Text, Text) {
   var words = unicode.words(text)
   place = words.pop() else ""
-  if words.last() is some(word)
-      and notation.key(word) is "p" | "p." | "pp" | "pp." | "page" | "pages" {
-    _ = words.pop()
-  }
-
   (words.join(" "), place.trim_prefix("pp.").trim_prefix("p."))
+}
+
+fn without_page_word(text: Str) -> Str {
+  word = text.cut_last(' ').1 else text
+  is_page_word = notation.key(word) is "p" | "p." | "pp" | "pp." | "page" | "pages"
+  if is_page_word { text.trim_suffix(word).trim_end() } else { text }
 }
 
 fn find_edition(book: Book, name: Str) -> Size {
@@ -84,9 +89,13 @@ fn find_edition(book: Book, name: Str) -> Size {
     else fail Problem.unknown_edition
 }
 
+// A table may label chapter 2 "Chapter 2".
 fn find_chapter(book: Book, label: Str) -> Size {
   wanted = notation.key(label)
   book.chapters.find_where(chapter => notation.key(chapter) == wanted)
+    else book.chapters.find_where(
+      chapter => notation.chapter_label(notation.key(chapter)) == wanted
+    )
     else fail Problem.unknown_chapter
 }
 

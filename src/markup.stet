@@ -496,15 +496,26 @@ fn read_mark(book: Book, mark: Str) -> Token {
 }
 
 fn read_character(book: Book, text: Str) -> Character {
-  (head, some(name)) = text.cut_text(": ") else fail Problem.bad_character
-  (id, after_id) = head.cut(' ')
-  if id.is_empty() or typos.has_from(book, name) { fail Problem.bad_character }
+  parts = text.split_text(": ")
+  (id, after_id) = parts[0].cut(' ')
+  if parts.size < 2 or id.is_empty() { fail Problem.bad_character }
 
-  var from: Point? = none
+  var from: Point? = none, name_at = 1
   if after_id is some(clause) {
-    from = lookup.point(book, clause.strip_prefix("from ") else fail Problem.bad_character)
+    first = clause.strip_prefix("from ") else fail Problem.bad_character
+
+    // A chapter's label or an edition's name may have a colon too, so the longest point is taken.
+    written = [first] + parts[1..]
+    for at in 2..parts.size {
+      _ = lookup.point(book, written[..at].join(": ")) catch _ { continue }
+      name_at = at
+    }
+
+    from = lookup.point(book, written[..name_at].join(": "))
   }
 
+  name = parts[name_at..].join(": ")
+  if typos.has_from(book, name) { fail Problem.bad_character }
   Character { id: notation.key(id), name, from }
 }
 
