@@ -230,3 +230,8 @@ test "a label among characters doesn't bring out the heading above a hidden ques
   source = "## A\n[[character a: A]]\n\n[[spoiler ch 1]]1.[[/spoiler]]\n### Why? [[spoiler ch 3]]"
   expect handout_at("ch 2", source) == "## Characters\n\n- **A**\n"
 }
+
+test "a name is the same however its accents were typed" {
+  source = "[[character a: Zoë]]\n[[character b: the ghost]]\n[[character b from ch 1: Zoe\u{308}]]"
+  expect handout_at("end", source) == "## Characters\n\n- **Zoë** (earlier: the ghost)\n"
+}
