@@ -516,7 +516,7 @@ fn read_character(book: Book, text: Str) -> Character {
 
   name = parts[name_at..].join(": ")
   if typos.has_from(book, name) { fail Problem.bad_character }
-  Character { id: notation.key(id), name, from }
+  Character { id: notation.key(id), name: unicode.nfc(name), from }
 }
 
 pub spec fn are_marks_in_book(marks: [Mark], book: Book) -> Bool {
