@@ -106,8 +106,9 @@ only those who share one, and it never separates two who are already one person.
 is joined and when, and which name each goes by.
 
 **Mistakes.** No handout is printed unless both files were read without a mistake being found, and
-`show` then prints just the handout for the edition and position that you gave. *Only tested:* that
-each kind of mistake is found, and that its message has just the file's name, the line and the kind.
+`show` then prints just the handout for the files, edition and position that you gave. *Only tested:*
+that each kind of mistake is found, and that its message has just the file's name, the line and the
+kind.
 
 The tests compare whole handouts with a model, on generated guides and tables, for readers of each
 edition. On rougher generated guides, they change the hidden passages and expect the same handout,

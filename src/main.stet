@@ -81,6 +81,7 @@ fn check_report(whole: Guide, file: cli.File) -> Text {
 fn run(command: Command) {
   // Nothing is printed unless both files were read without a mistake.
   claim before io.with_stdout { chapter_table.read returned _ and guide.read returned _ }
+  claim never uses Stdout except [io.with_stdout]
 
   // A reader gets their handout and nothing else.
   claim if succeeds and command is :show(_, _, show) {
@@ -91,6 +92,20 @@ fn run(command: Command) {
           written_for == reader and io.printed() == text.bytes
         }
     }
+  }
+
+  // That handout is made from the two files that they named, just as those were read.
+  claim before handout.write(novel, _, whole) {
+    command is :show(guide_file, table_file, _)
+      and (any io.read_text(path, _) returned text {
+        path == table_file.path()
+          and any chapter_table.read(given) returned made { given == text and made == novel }
+      })
+      and any io.read_text(path, _) returned text {
+        path == guide_file.path() and any guide.read(of, given) returned made {
+          of == novel and given == text and made == whole
+        }
+      }
   }
 
   output = match command {

@@ -47,6 +47,13 @@ pub fn Part.is_content(self) -> Bool {
 }
 
 pub fn Part.is_space(self) -> Bool {
+  // The claims about what an unclosed mark covers call this, to say which heading is just below it.
+  claim if self is :blank or (self is :filler(text) and text.chars.all(c => c.is_space())) {
+    result
+  }
+
+  claim if result { self is :blank | :filler(_) }
+
   self is :blank or (self is :filler(text) and typos.looks_blank(text))
 }
 
