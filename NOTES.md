@@ -4,7 +4,24 @@
 - **Is a passage that's only `K.` or `1984.` a label?** In a section that has words, it is. So even
   once it's passed, it waits until there are other words to show on its line, or in its section if
   it has a line to itself. Showing it sooner could give away a heading. This is an
-  exception to rule 2, and to rule 4, since the words that it waits for may be hidden.
+  exception to rule 2, and to rule 4, since the words that it waits for may be hidden. Under a
+  heading that otherwise has just characters, such a line is never printed unless it has its own
+  mark. Instead, any marked passage with a letter or a digit could count as words.
+- **Should a reference beside a hidden question go with it?** Today
+  `1. [[spoiler ch 3]]Why?[[/spoiler]] ([[ref paperback 40]])` gives every reader "1. (p. 40)" and
+  the heading above it. Instead, a line left with only labels and references could be dropped.
+- **Should more things that look like headings or marks be refused?** Every reader gets a title
+  that's underlined with `===`, or quoted as `> ## Title`, even with a mark after it. An unindented
+  `~~~` divider opens a block, as in Markdown, so they get the headings after it too.
+  `{{spoiler ch 3}}` hides nothing. Refusing these would also refuse some valid Markdown.
+- **Should two names from one chapter go by their pages?** Today the one written last wins, so a
+  name from page 12 that's written below one from page 15 ends up as the character's name.
+- **Is everyone who shares a new name one person?** Today they are. Someone introduced as "the
+  Captain" joins whoever was renamed that chapters ago, and renaming a third character "a stranger"
+  joins both strangers. Instead, an unmasking could give the other's ID.
+- **Should a gap be closed beside quotes and stars too?** It's closed only at a stop or a round
+  bracket, so `“the pilot [[spoiler ch 3]]and thief[[/spoiler]]”` gives `“the pilot ”`, an exception
+  to rule 4. A `"` or a `*` may open or close, so closing that gap could run words together.
 
 ## Rules that must always hold
 1. I never see a passage or a name from a point that I may not have read, whichever edition the

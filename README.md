@@ -15,7 +15,8 @@ time or chapter that you're on and haven't finished, or `end`. `check` is for li
 for mistakes, and lists the spoiler marks that aren't closed.
 
 The exit code is 1 for a mistake in either file, 2 for a bad argument or a file that can't be read,
-and 3 if output was lost. A mistake is reported by its line, and none of the guide is printed.
+and 3 if output was lost, or 141 if that was to a closed pipe. A mistake is reported by its line, and
+none of the guide is printed.
 
 ## The chapter table
 It's a CSV file with a column for each edition, which gives the page or the time (H:MM:SS) at which
@@ -53,8 +54,8 @@ the mark: `[[spoiler ch 3]]Q1. Why?[[/spoiler]]`.
 If a passage opens and closes on one line, a pair of `(` and `)`, `*` and `*`, or `_` and `_` directly
 on either side of its marks is hidden and shown with it, and so is each further pair directly outside
 that one. Other punctuation outside the marks is printed, and can show that something is hidden, so
-put it inside: `The pilot[[spoiler ch 3]], “the thief”[[/spoiler]].` A character's description is left
-out if it has no letter or digit.
+put it inside, with the space before it: `The pilot[[spoiler ch 3]], “the thief”[[/spoiler]].`
+A character's description is left out if it has no letter or digit.
 
 A character who is renamed to another's name shares that one's entry. If they still share it once all
 of that chapter's names are in, they're one person from then on, and a later name for either is the
@@ -113,6 +114,6 @@ kind.
 The tests compare whole handouts with a model, on generated guides and tables, for readers of each
 edition. On rougher generated guides, they change the hidden passages and expect the same handout,
 and they expect each later handout to add to the one before. They also put each kind of mistake into
-generated guides and tables.
+generated guides and tables, and invisible characters at every place in some sample guides.
 
 Checked on every run: each edition's chapters are in order, and every mark names a point in the book.
