@@ -88,4 +88,5 @@ Characters:
   halves of a swap sees one entry, and then two again.
 - `[[name ID]]` prints "someone" until the reader has met the character.
 - A description takes one line, and ordinary text can't follow on the next. After a character with
-  a `from` or a closing mark on their line, nor can a line of just labels, such as `U.S.` or `1984.`.
+  a `from` or a closing mark on their line, nor can a line of just labels, such as `U.S.` or
+  `1984.`.
