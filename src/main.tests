@@ -1,6 +1,6 @@
 // These tests run the real main on a simulated machine.
 import server/scenarios { CommandResult, run_command, start_command, write_file }
-import ./samples { sample_table }
+import ./samples { sample_table, short_table }
 
 const sample_guide = """
   Who rang the bell?
@@ -10,6 +10,12 @@ const sample_guide = """
 pub fn with_files(source: Str, csv: Str, scene: fn()) {
   files = [("guide.md", source), ("book.csv", csv)]
   scenarios.run(main, autostart: false, files: files.map(x => (x.0, x.1.bytes)), scene)
+}
+
+pub fn expect_shown(source: Str, options: Str, stdout: Str) {
+  with_files(source, short_table, () => {
+    expect run_command("show guide.md book.csv {options}") == CommandResult { stdout }
+  })
 }
 
 fn with_tool(scene: fn()) { with_files(sample_guide, sample_table, scene) }

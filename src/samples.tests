@@ -32,3 +32,13 @@ pub const sample_table = """
   Epilogue,61,101,2:00:00
   end,70,120,2:20:00
   """
+
+// The table in the owner's examples.
+pub const short_table = """
+  chapter,paperback,audio
+  1,1,0:00:00
+  2,11,0:20:00
+  3,31,1:00:00
+  4,51,1:40:00
+  end,70,2:20:00
+  """
