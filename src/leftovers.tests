@@ -1,6 +1,7 @@
 // Checks what becomes of the references, labels and punctuation beside a hidden passage.
 import server/scenarios
 import ./main { expect_shown }
+import ./model { Secret, handout_at, stops }
 
 const cited = """
   # Guide
@@ -75,4 +76,74 @@ test "a reference comes out with its question" with scenarios {
 
       """,
   )
+}
+
+table Bit   | written: Str           | printed: Str {
+  word      | "see"                  | "see"
+  reference | "[[ref paperback 21]]" | "about p. 36"
+  number    | "**1.**"               | "**1.**"
+  letter    | "(b)"                  | "(b)"
+  bullet    | "-"                    | "-"
+  left      | "("                    | "("
+  right     | ")"                    | ")"
+  colon     | ":"                    | ":"
+  quote     | "“"                    | "“"
+}
+
+type Span = bit(Bit) | passage(Secret, Bit) | nested(outer: Secret, inner: Secret, Bit)
+type Spans = List<Span> where it.size <= 3
+
+// A passage that has words on the line above or below, and perhaps nothing on this one.
+data Wrapped { secret: Secret, here: Bit? }
+
+// A line with a reference outside its passages.
+data Question { above: Wrapped?, before: Spans, after: Spans, below: Wrapped?, is_closed: Bool }
+
+// Some of a guide, and what it comes to for a reader who has passed all of these secrets.
+data Stretch { secrets: List<Secret>, written: Text, printed: Text }
+
+fn marked(secrets: [Secret], written: Str, printed: Str) -> Stretch {
+  opening = secrets.map(secret => "[[spoiler {secret.point}]]").join("")
+  Stretch { secrets, written: opening + written + "[[/spoiler]]".repeat(secrets.size), printed }
+}
+
+fn Question.stretches(self) -> List<Stretch> {
+  var stretches = (@before + [Span.bit(:reference)] + @after).map(span => match span {
+    :bit(bit) => marked([], bit.written, bit.printed)
+    :passage(secret, bit) => marked([secret], bit.written, bit.printed)
+    :nested(outer, inner, bit) => marked([outer, inner], bit.written, bit.printed)
+  })
+
+  if @above is some(Wrapped { secret, here }) {
+    stretches.insert(
+      0,
+      marked([secret], "Who\n{here?.written else ""}", "Who{here?.printed else ""}"),
+    )
+  }
+
+  if @below is some(Wrapped { secret, here }) {
+    var last = marked([secret], "{here?.written else ""}\nwhy", "{here?.printed else ""}why")
+    if not @is_closed { last.written = last.written.replace("[[/spoiler]]", "") }
+    stretches.push(last)
+  }
+
+  stretches
+}
+
+fn without_spacing(text: Str) -> Text { text.replace(" ", "").replace("\n", "") }
+
+test "a line and its heading come out with the first of its passages, unless it has other words" (
+  question: Question,
+) {
+  stretches = question.stretches()
+  source = "## Twist\n" + stretches.map(stretch => stretch.written).join(" ")
+  is_marked = stretches.any(stretch => not stretch.secrets.is_empty())
+  for stop in 0..stops.size {
+    given = stretches.filter(stretch => stretch.secrets.all(secret => secret.first_stop <= stop))
+    is_out = not is_marked
+      or given.any(stretch => not stretch.secrets.is_empty() or stretch.printed == Bit.word.printed)
+    whole = "## Contents - Twist ## Twist " + given.map(stretch => stretch.printed).join(" ")
+    expect without_spacing(handout_at(source, stop))
+      == if is_out { without_spacing(whole) } else { "" }
+  }
 }
