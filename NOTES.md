@@ -33,6 +33,8 @@
 6. A reference sends me to the right chapter of my own edition.
 7. A mistake in a mark or in the table stops the command, and its message gives nothing away.
 8. Two characters are never joined by anything that I haven't read.
+9. A reference beside a hidden question never brings out its heading, and I get it once I get the
+   question.
 
 ## Other rules that a user would notice
 Positions and the table:
@@ -73,6 +75,7 @@ The printed guide:
   nothing under it is printed. A block's fences, with any label such as `text`, count as nothing.
 - A line that's left with only bullets, labels or punctuation is dropped, and runs of blank lines
   become one. Questions aren't renumbered, so that every reader's question 4 is the same.
+- A passage that holds nothing but hidden ones doesn't bring out the references beside it.
 - A heading with only characters under it is left out, since they move to the list.
 - In a section with no words but its characters', a marked passage such as `1984.` or `K.` isn't
   taken for a label, and the heading waits for it.

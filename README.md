@@ -51,6 +51,11 @@ and several may follow one another, as in `**1.**`, `(b)` or `- 2) a.`. Anything
 or `ii.`, is ordinary text that every reader gets, along with its heading. Put such a label inside
 the mark: `[[spoiler ch 3]]Q1. Why?[[/spoiler]]`.
 
+It takes the references beside it too, as in `1. [[spoiler ch 3]]Why?[[/spoiler]] ([[ref ch 3]])`. A
+line of text is dropped, and keeps no heading, while all the passages that open or close on it are
+hidden and the rest of it is only references, labels and punctuation. But a word such as "see" outside
+the marks, or a reference on an unmarked line, goes to everyone, along with its heading.
+
 If a passage opens and closes on one line, a pair of `(` and `)`, `*` and `*`, or `_` and `_` directly
 on either side of its marks is hidden and shown with it, and so is each further pair directly outside
 that one. Other punctuation outside the marks is printed, and can show that something is hidden, so
@@ -82,7 +87,9 @@ the marks, headings and fences, moving a mark around a label or a pair, and that
 mistakes is accepted.
 
 **What's hidden.** Trimming keeps, in order, exactly the text for which every mark that covers it is
-passed. Two guides that trim alike give the same handout. A heading that introduces something is kept
+passed, less the lines that hidden passages leave with only references, labels and punctuation. A
+reference on such a line keeps no heading, and comes out with any word of a passage beside it.
+Two guides that trim alike give the same handout. A heading that introduces something is kept
 exactly when there's something left to read under it, and the step that makes the contents lists just
 the headings that it's given. *Only tested:* that it's given the kept headings, apart from the title,
 how the other parts are put together, and that changing hidden text doesn't change how the rest is

@@ -87,12 +87,76 @@ pub fn Guide.trim(self, book: Book, reader: Reader) -> List<Piece> {
 
   hiding = @spoilers.filter(spoiler => not book.has_passed(reader, spoiler.point))
   is_hidden = coverage(hiding, @pieces.size)
+  emptied = @emptied_lines(book, reader, is_hidden)
   var safe = List<Piece>()
   for at, piece in @pieces {
-    if not is_hidden[at] { safe.push(piece) }
+    is_leftover = piece.part.is_content() and emptied.has(piece.line)
+    if not is_hidden[at] and not is_leftover { safe.push(piece) }
   }
 
   safe
+}
+
+// Returns the lines that hidden passages leave with just references, labels and punctuation.
+fn Guide.emptied_lines(self, book: Book, reader: Reader, is_hidden: [Bool]) -> Set<Int> {
+  proved require is_reader(book, reader), are_in_book(@spoilers, book)
+  proved require is_hidden.size == @pieces.size,
+    every at in 0..@pieces.size { is_hidden[at] != is_safe(@spoilers, book, reader, at) }
+  claim every line: Int { result.has(line) == is_emptied(self, book, reader, line) }
+
+  next_shown = find_next_shown(@pieces, is_hidden)
+  var waiting = Set<Int>(), wanted = Set<Int>()
+  for done, spoiler in @spoilers {
+    invariant every line: Int {
+      waiting.has(line) == any each in @spoilers[..done] {
+        each.mark_lines.has(line) and not is_behind(book, reader, each.point)
+      }
+    }
+
+    invariant every line: Int {
+      wanted.has(line) == any each in @spoilers[..done] {
+        each.mark_lines.has(line) and has_shown(@pieces, is_hidden, each.from, each.to)
+      }
+    }
+
+    if not book.has_passed(reader, spoiler.point) { waiting.extend(spoiler.mark_lines) }
+    if next_shown.get(spoiler.from) is some(next) and next < min(spoiler.to, @pieces.size) {
+      wanted.extend(spoiler.mark_lines)
+    }
+  }
+
+  spec of_passages = wanted
+  for at, piece in @pieces {
+    invariant every line: Int {
+      wanted.has(line)
+        == (of_passages.has(line) or any done in 0..at {
+          @pieces[done].line == line and not is_hidden[done] and @pieces[done].part.stands_alone()
+        })
+    }
+
+    if not is_hidden[at] and piece.part.stands_alone() { wanted.add(piece.line) }
+  }
+
+  waiting.difference(wanted)
+}
+
+// Returns, for each piece, the first from there on that's neither hidden nor space, or else the
+// guide's end.
+fn find_next_shown(pieces: [Piece], is_hidden: [Bool]) -> List<Size> {
+  require is_hidden.size == pieces.size
+  claim result.size == pieces.size
+  claim every at, next in result { is_next_shown(pieces, is_hidden, at, next) }
+
+  var found: List<Size> = List.filled(pieces.size, 0), next = pieces.size
+  for at in reverse 0..pieces.size {
+    invariant is_next_shown(pieces, is_hidden, at, next)
+    invariant every done in at..pieces.size { is_next_shown(pieces, is_hidden, done, found[done]) }
+
+    if not is_hidden[at] and not pieces[at].part.is_space() { next = at }
+    found[at] = next
+  }
+
+  found
 }
 
 pub proof fn a_safe_piece_stays_safe(
@@ -105,6 +169,53 @@ pub proof fn a_safe_piece_stays_safe(
   require is_reader(book, earlier), is_reader(book, later), is_no_further(book, earlier, later)
   require are_in_book(spoilers, book)
   claim if is_safe(spoilers, book, earlier, at) { is_safe(spoilers, book, later, at) }
+}
+
+pub proof fn a_reference_goes_with_its_question(
+  whole: Guide,
+  book: Book,
+  reader: Reader,
+  question: Spoiler,
+  at: Size,
+) {
+  require is_reader(book, reader), are_in_book(whole.spoilers, book), whole.spoilers.has(question)
+  require at < whole.pieces.size, whole.pieces[at].part is :reference(_)
+  require question.mark_lines.has(whole.pieces[at].line)
+
+  spec pieces = whole.pieces
+  spec line = pieces[at].line
+  spec kept = safe_pieces(whole, book, reader, pieces.size)
+  spec are_all_hidden = every spoiler in whole.spoilers {
+    if spoiler.mark_lines.has(line) { not is_behind(book, reader, spoiler.point) }
+  }
+
+  spec has_no_other_words = every other, piece in pieces {
+    if piece.line == line and is_safe(whole.spoilers, book, reader, other) {
+      piece.part is :reference(_) | :filler(_) | :indent(_)
+    }
+  }
+
+  // Nothing is left on the line that could keep a heading.
+  claim if are_all_hidden and has_no_other_words {
+    every piece in kept { piece.line != line or not reading.is_reading(piece, kept) }
+  }
+
+  // Any word of the question brings it out, unless it's inside a mark that isn't passed.
+  claim every word, piece in pieces {
+    if question.from <= word < question.to
+        and piece.part is :text(_)
+        and is_safe(whole.spoilers, book, reader, word)
+        and is_safe(whole.spoilers, book, reader, at) {
+      kept.has(pieces[at])
+    }
+  }
+}
+
+pub proof fn a_finished_reader_loses_nothing(whole: Guide, book: Book, reader: Reader) {
+  require reader.position is :end
+  claim every piece in whole.pieces {
+    safe_pieces(whole, book, reader, whole.pieces.size).has(piece)
+  }
 }
 
 // Reading further takes nothing out of the text: no passage, and no heading.
@@ -129,7 +240,7 @@ pub proof fn a_printed_piece_stays_printed(
 
   prove every at in 0..whole.pieces.size {
     every other in 0..whole.pieces.size {
-      if is_safe(whole.spoilers, book, earlier, at) {
+      if is_kept(whole, book, earlier, at) {
         leaves_in_place(whole.pieces[other], whole.pieces[at], few)
       }
     }
@@ -201,23 +312,62 @@ spec fn is_safe(spoilers: [Spoiler], book: Book, reader: Reader, at: Int) -> Boo
   }
 }
 
-// The safe ones among the guide's first `count` pieces.
+// The reader has nothing of the passages that open or close on this line, is waiting for one of
+// them, and has nothing else there that could stand alone.
+spec fn is_emptied(whole: Guide, book: Book, reader: Reader, line: Int) -> Bool {
+  (any spoiler in whole.spoilers {
+    spoiler.mark_lines.has(line) and not is_behind(book, reader, spoiler.point)
+  })
+    and every at in 0..whole.pieces.size {
+      if is_safe(whole.spoilers, book, reader, at) { not brings_out(whole, at, line) }
+    }
+}
+
+spec fn brings_out(whole: Guide, at: Int, line: Int) -> Bool {
+  piece = whole.pieces.get(at) else return false
+  (piece.line == line and piece.part.stands_alone())
+    or (not piece.part.is_space() and any spoiler in whole.spoilers {
+      spoiler.mark_lines.has(line) and spoiler.from <= at < spoiler.to
+    })
+}
+
+spec fn has_shown(pieces: [Piece], is_hidden: [Bool], from: Int, to: Int) -> Bool {
+  any at in from..to { is_shown(pieces, is_hidden, at) }
+}
+
+spec fn is_shown(pieces: [Piece], is_hidden: [Bool], at: Int) -> Bool {
+  0 <= at < pieces.size == is_hidden.size and not is_hidden[at] and not pieces[at].part.is_space()
+}
+
+spec fn is_next_shown(pieces: [Piece], is_hidden: [Bool], from: Int, next: Int) -> Bool {
+  from <= next
+    and (next == pieces.size or is_shown(pieces, is_hidden, next))
+    and not has_shown(pieces, is_hidden, from, next)
+}
+
+spec fn is_kept(whole: Guide, book: Book, reader: Reader, at: Int) -> Bool {
+  whole.pieces.get(at) is some(piece)
+    and is_safe(whole.spoilers, book, reader, at)
+    and not (piece.part.is_content() and is_emptied(whole, book, reader, piece.line))
+}
+
+// The kept ones among the guide's first `count` pieces.
 spec fn safe_pieces(whole: Guide, book: Book, reader: Reader, count: Int) -> [Piece] {
   claim every piece in result {
     any at in 0..min(count, whole.pieces.size) {
-      piece == whole.pieces[at] and is_safe(whole.spoilers, book, reader, at)
+      piece == whole.pieces[at] and is_kept(whole, book, reader, at)
     }
   }
 
   claim every at in 0..count {
-    if count <= whole.pieces.size and is_safe(whole.spoilers, book, reader, at) {
+    if count <= whole.pieces.size and is_kept(whole, book, reader, at) {
       result.has(whole.pieces[at])
     }
   }
 
   if count <= 0 or count > whole.pieces.size { return [] }
   earlier = safe_pieces(whole, book, reader, count - 1)
-  if is_safe(whole.spoilers, book, reader, count - 1) {
+  if is_kept(whole, book, reader, count - 1) {
     earlier + [whole.pieces[count - 1]]
   } else {
     earlier
@@ -233,7 +383,7 @@ proof fn a_safe_piece_keeps_its_place(
   other: Int,
 ) {
   require 0 <= at < whole.pieces.size, 0 <= other < whole.pieces.size
-  require is_safe(whole.spoilers, book, reader, at)
+  require is_kept(whole, book, reader, at)
   decreases whole.pieces.size - other
 
   spec pieces = whole.pieces

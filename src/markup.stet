@@ -46,6 +46,15 @@ pub fn Part.is_content(self) -> Bool {
   }
 }
 
+// Whether this is more than a reference, labels and punctuation.
+pub fn Part.stands_alone(self) -> Bool {
+  match self {
+    :heading(_) | :character(_) | :name(_, _) => true
+    :text(text) => not is_labels_among(text, c => not is_letter_or_digit(c))
+    :reference(_) | :blank | :indent(_) | :filler(_) | :ornament(_) => false
+  }
+}
+
 pub fn Part.is_space(self) -> Bool {
   // The claims about what an unclosed mark covers call this, to say which heading is just below it.
   claim if self is :blank or (self is :filler(text) and text.chars.all(c => c.is_space())) {
@@ -369,16 +378,18 @@ fn has_broken_heading(tokens: [Token]) -> Bool {
     and unicode.trim(text).starts_with("#")
 }
 
-fn has_words(text: Str) -> Bool { has_letter_or_digit(text) and not is_only_labels(text) }
-
-pub fn has_letter_or_digit(text: Str) -> Bool {
-  text.chars.any(c => unicode.is_letter(c) or unicode.is_digit(c))
+fn has_words(text: Str) -> Bool {
+  has_letter_or_digit(text) and not is_labels_among(text, c => c.is_space())
 }
+
+pub fn has_letter_or_digit(text: Str) -> Bool { text.chars.any(c => is_letter_or_digit(c)) }
+
+fn is_letter_or_digit(c: Char) -> Bool { unicode.is_letter(c) or unicode.is_digit(c) }
 
 type LabelSoFar = nothing | number | letter
 
 // A label is a number or one letter, and then "." or ")", as in "**1.**", "(b)" or "- 2) a.".
-fn is_only_labels(text: Str) -> Bool {
+fn is_labels_among(text: Str, is_separator: fn(Char) -> Bool) -> Bool {
   var so_far = LabelSoFar.nothing
   for c in text.chars {
     match c {
@@ -386,7 +397,7 @@ fn is_only_labels(text: Str) -> Bool {
       '0'..='9' if so_far is not :letter => so_far = :number
       'a'..='z' | 'A'..='Z' if so_far is :nothing => so_far = :letter
       '.' | ')' if so_far is not :nothing => so_far = :nothing
-      else => if not c.is_space() or so_far is not :nothing { return false }
+      else => if not is_separator(c) or so_far is not :nothing { return false }
     }
   }
 

@@ -8,6 +8,7 @@ pub data Spoiler {
   point: Point,
   from: Size,
   to: Size,
+  mark_lines: List<Int> = [],     // where it opens and closes
   unclosed_on_line: Int? = none,  // none for a mark on a heading too, which needs no closing
 }
 
@@ -31,10 +32,17 @@ pub fn pair_marks(marked: Markup) -> List<Spoiler> {
     }
 
     :open(opening) = mark else continue
-    var spoiler = Spoiler { point: opening.point, from: opening.at, to: limits[index] }
+    var spoiler = Spoiler {
+      point: opening.point,
+      from: opening.at,
+      to: limits[index],
+      mark_lines: [opening.line],
+    }
+
     if not opening.is_on_heading {
       if closers[index] is some(closer) and marked.marks[closer] is :close(closing) {
         spoiler.to = end_if_closed(marked.pieces, section_ends, opening.at, closing.at)
+        spoiler.mark_lines.push(closing.line)
       } else {
         spoiler.unclosed_on_line = opening.line
       }
@@ -311,6 +319,13 @@ spec fn is_spoiler_of(spoiler: Spoiler, marked: Markup, closers: [Size?], index:
     and marked.marks[index] is :open(opening)
     and spoiler.point == opening.point
     and spoiler.from == opening.at
+    and (if not opening.is_on_heading
+        and closers[index] is some(own)
+        and marked.marks.get(own) is some(:close(end)) {
+          spoiler.mark_lines == [opening.line, end.line]
+        } else {
+          spoiler.mark_lines == [opening.line]
+        })
     and every later in 0..marked.pieces.size {
       (later < spoiler.to)
         == if not opening.is_on_heading
@@ -347,6 +362,7 @@ spec fn is_spoiler_of_character(spoiler: Spoiler, pieces: [Piece]) -> Bool {
   spoiler.from < pieces.size
     and pieces[spoiler.from].part is :character(character)
     and character.from == spoiler.point
+    and spoiler.mark_lines.is_empty()
     and every later in 0..pieces.size {
       (later < spoiler.to) == line_runs_to(pieces, spoiler.from, later)
     }
