@@ -18,6 +18,16 @@ pub fn expect_shown(source: Str, options: Str, stdout: Str) {
   })
 }
 
+pub fn expect_mistake_on(line: Int, source: Str) {
+  with_files(source, short_table, () => {
+    for command in ["check", "show --edition paperback --at 5"] {
+      outcome = run_command("{command} guide.md book.csv")
+      expect outcome.exit_code == 1 and outcome.stdout == ""
+      expect outcome.stderr.starts_with("sofar: guide.md:{line}: ")
+    }
+  })
+}
+
 fn with_tool(scene: fn()) { with_files(sample_guide, sample_table, scene) }
 
 fn refusal(exit_code: u8, message: Str) -> CommandResult {
