@@ -58,12 +58,16 @@ Spoiler marks:
   be left empty. A `*` or `_` that's in the pairs of two passages goes with the first.
 - Text before the first heading is a section. The title's section is usually the whole guide.
 - Only `#` lines outside fenced blocks are headings. A marked line that begins with `#` and isn't
-  one is refused.
+  one is refused, and so is a marked heading after a list number, as in `1. ## Title`.
+- Spoiler marks and spaces on an underline don't stop it from being refused. A character's
+  description counts as words above one, but labels, references and `[[name ID]]` alone don't.
+- A block that's fenced inside a quote may show any kind of heading. It ends with its quote.
 - A passage that has a block's opening fence can't be closed inside that block. If a block's closing
   fence is hidden, one is printed before the next heading. A block whose fence follows a bullet, or
   is four or more spaces in, just ends at the first line that isn't indented.
 - `[spoiler`, `[/spoiler` and `]]` outside a mark are refused as typos. So, in single brackets, are
-  a reference, a name and a character with a `from`. Write `\[` and `\]` for them.
+  a reference, a name and a character with a `from`. Write `\[` and `\]` for them. `{spoiler` and
+  `{/spoiler` are refused wherever `[spoiler` is, and `\{` is plain text.
 - A line is refused if an invisible character or an odd space keeps something in it from being a
   heading, a mark, a label or a fence. Lines end with LF, CR LF or CR.
 

@@ -42,6 +42,10 @@ or `end`. See [example/guide.md](example/guide.md).
 | `[[character ID from POINT: NAME]] description` | The same, once the reader is past the point. Repeat an ID to change the character's name. |
 | `[[name ID]]`, `[[Name ID]]` | Prints the name that the reader knows, as written or with a capital. |
 
+Markdown's other headings couldn't be hidden, so outside fenced blocks they're refused, marked or not:
+- A line of three or more `=`, or `-`, directly under words. For a rule, put a blank line above it.
+- One to six `#` and a space, with only `>` or bullets before them. For a plain `#`, write `\#`.
+
 A passage marked with a page of the reader's own edition appears on the next page. One marked in
 another edition appears when that chapter is over.
 

@@ -129,6 +129,7 @@ fn Writer.twist(edit self, marking: Marking, secret: Secret, lines: [Inner]) -> 
   var text = "{@new_word()}\n"
   for line in lines {
     text += match line {
+      :line(:rule, bits) => "\n---{@bits(bits)}\n\n"  // Directly under words, it'd be an underline.
       :line(lead, bits) => "{lead.written()}{@bits(bits)}\n\n"
       :block(bits) => "~~~text\n## {@new_word()}\n{@bits(bits)}\n~~~\n"
       :subheading(bits) => if marking is :on_heading { "### {@bits(bits)}\n" } else { "" }
@@ -251,7 +252,7 @@ test "a hidden passage or character above a guide leaves its contents and charac
   var writer = Writer { changed: [] }
 
   // Below the first line, even a title waits until there's something to read under it.
-  source = "{"#".repeat(level)} Title\nWelcome.\n{draft.source()}"
+  source = "{"#".repeat(level)} Title\nWelcome.\n\n{draft.source()}"
   for above in [
     writer.twist(:closed, secret, hidden),
     "[[character a from {secret.point}: BOB]]",

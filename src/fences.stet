@@ -40,7 +40,7 @@ fn read_opening(line: Str) -> Fence? {
 const digits = ascii_set("0123456789")
 const gaps = ascii_set(" \t")
 
-fn after_bullet(text: Str) -> Str? {
+pub fn after_bullet(text: Str) -> Str? {
   gap = try text.find_in(gaps)
   word = text[..gap]
   is_number = word.size > 1 and word.trim_start_chars(digits) is "." | ")"

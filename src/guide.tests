@@ -40,7 +40,7 @@ test "a mark on a heading or just above it hides that whole section" {
 }
 
 test "a mark is still just above a heading with a space after it, or a label before it" {
-  line = each("", "--- ", "> ", "3. ") + "[[spoiler ch 1]]" + each("", " ", "\u{a0}")
+  line = each("", "|--- ", "*** ", "> ", "3. ") + "[[spoiler ch 1]]" + each("", " ", "\u{a0}")
   expect words_at_start("## A|a|{line}|## B|b|## C|c") == "A a C c"
   expect words_at_start("## A|a [[spoiler ch 1]] |## B|b|## C|c") == "A a C c"
   expect words_at_start("## A|a|[[spoiler ch 1]]1984.|## B|b") == "A a B b"

@@ -1,7 +1,6 @@
 // Checks that a heading or a mark is refused if it's in a style that would hide nothing.
 import server/scenarios
 import ./main { expect_mistake_on }
-import ./markup { Mistake }
 import ./traces { handout_at }
 
 test "an underlined heading is refused" with scenarios {
@@ -17,7 +16,7 @@ test "a mark in curly brackets is refused" with scenarios {
 }
 
 fn refused_line(source: Str) -> Int? {
-  _ = handout_at("1", source) catch Mistake(mistake) { return mistake.line }
+  _ = handout_at("1", source) catch markup.Mistake(mistake) { return mistake.line }
   none
 }
 
@@ -68,6 +67,18 @@ test "any heading in quotes or lists is refused, marked or not" (
 ) {
   lead = containers.map(container => container.lead).join("")
   expect_refused_however_marked(lead + "#".repeat(level) + if has_tab { "\tE" } else { " E" })
+}
+
+test "a heading after a list number is refused only if it's marked" {
+  lead = each("1. ", "> 12) ", "1. - ")
+  expect refused_line("{lead}## Edda [[spoiler ch 3]]") == 1
+  expect refused_line("{lead}# of bells?") is none
+  expect refused_line("• ## Edda") == 1
+}
+
+test "a quoted block goes on past a lone mark or an empty line of its quote" {
+  gap = each("[[spoiler ch 3]]", "[[spoiler ch 3]] ", ">")
+  expect refused_line("> - ```\n{gap}\n>   # a\n>   ```\n> # Edda") == 5
 }
 
 test "a block may show any kind of heading, whatever it's inside" (containers: Containers) {

@@ -2,6 +2,7 @@
 import unicode
 import ./book { Book, Point, is_point }
 import ./fences { Fence }
+import ./lookalikes
 import ./lookup
 import ./notation
 import ./references { Reference }
@@ -90,10 +91,13 @@ pub data Markup { pieces: List<Piece>, marks: List<Mark> }
 // A reader sees these messages, so they never quote the guide.
 pub table Problem       | message: Str {
   broken_brackets       | "a mark needs [[ before it and ]] after it, on one line"
+  curly_brackets        | "a spoiler mark needs [[ and ]] in place of curly brackets (for a plain \{, write \\\{)"
   unknown_mark          | "this isn't one of the marks that a guide can have"
   nothing_to_close      | "no spoiler mark is open in this section (to hide several sections, mark each one)"
   closed_in_block       | "a passage that has the start of a ``` or ~~~ block has to have its end too"
   broken_heading        | "a marked heading needs one to six # and a space, outside any ``` or ~~~ block (for a plain #, write \\#)"
+  underlined_heading    | "a heading needs # before it in place of an underline (for a rule, put a blank line above this one)"
+  nested_heading        | "a heading has to begin its line, with no >, bullet or number before it (for a plain #, write \\#)"
   invisible_character   | "an invisible character or an odd space changes what this line means (retype it, and save as UTF-8)"
   bad_character         | "expected [[character ID: NAME]] or [[character ID from POINT: NAME]]"
   character_shares_line | "a character's mark has to begin its line"
@@ -111,7 +115,7 @@ pub fn Mistake.message(self) -> Str {
   }
 }
 
-type Token = part(Part) | open(Point) | close
+pub type Token = part(Part) | open(Point) | close
 
 pub fn read(book: Book, text: Str) -> Markup {
   claim if succeeds {
@@ -125,6 +129,7 @@ pub fn read(book: Book, text: Str) -> Markup {
   claim if succeeds { do_characters_lead(result.pieces, result.pieces.size) }
 
   var pieces = List<Piece>(), marks = List<Mark>(), fence: Fence? = none, fence_at: Size? = none
+  var checker = lookalikes.Checker()
   for index, source in split_lines(text) {
     invariant are_lines(pieces) and are_labels_wordless(marks, pieces)
     invariant every piece in pieces { piece.line <= index }
@@ -141,9 +146,14 @@ pub fn read(book: Book, text: Str) -> Markup {
       }
     }
 
+    is_in_block = fences.holds(fence_before, source)
+    checker.check(tokens, is_in_block) catch problem {
+      fail Mistake { line, cause: :markup(problem) }
+    }
+
     line_start = pieces.size
     is_on_heading = tokens.any(token => token is :part(:heading(_)))
-    is_fence = fence != fence_before and (fence is not none or fences.holds(fence_before, source))
+    is_fence = fence != fence_before and (fence is not none or is_in_block)
     is_bare_label = not is_fence and not has_content(tokens)
 
     // A heading counts as content, so a mark can't be moved for both reasons.
@@ -297,6 +307,7 @@ fn read_line(book: Book, source: Str, edit fence: Fence?) -> List<Token> {
     invariant every token in tokens { is_token_in_book(token, book) }
 
     (text, after_brackets) = rest.cut_text("[[")
+    if typos.has_curly_mark(text) { fail Problem.curly_brackets }
     if typos.has_broken_mark(text) or typos.has_point_in_single_brackets(book, text) {
       fail Problem.broken_brackets
     }
@@ -361,7 +372,7 @@ fn add_text(edit tokens: List<Token>, text: Str) {
 }
 
 // Returns the level and the title of a heading such as "## Chapter 1".
-fn read_heading(text: Str) -> (Level, Str)? {
+pub fn read_heading(text: Str) -> (Level, Str)? {
   title = text.trim_start_chars("#")
   if title.get(0) is none | some(' ' | '\t') {
     (try Level.of(text.size - title.size), title)
@@ -499,6 +510,7 @@ fn read_mark(book: Book, mark: Str) -> Token {
     is_token_in_book(result, book) and result is not :part(:blank | :heading(_) | :ornament(_))
   }
 
+  if typos.has_curly_mark(mark) { fail Problem.curly_brackets }
   if typos.has_broken_mark(mark) { fail Problem.broken_brackets }
   words = unicode.words(mark)
   keyword = words.first() else fail Problem.unknown_mark

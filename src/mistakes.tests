@@ -13,8 +13,11 @@ table Slip        | text: Str                                     | cause: Cause
   lost_opener     | "[spoiler ch 3]]Edda did it"                  | :markup(:broken_brackets)
   lost_closer     | "[[spoiler ch 3] Edda did it"                 | :markup(:broken_brackets)
   lost_both       | "[character a from ch 3: Edda]"               | :markup(:broken_brackets)
+  curly           | "\{\{spoiler ch 3}}Edda did it"               | :markup(:curly_brackets)
   misspelled      | "[[spoler ch 3]]Edda did it"                  | :markup(:unknown_mark)
   cramped_heading | "##Edda did it [[spoiler ch 3]]"              | :markup(:broken_heading)
+  underlined      | "Edda did it\n==="                            | :markup(:underlined_heading)
+  quoted_heading  | "> ## Edda did it"                            | :markup(:nested_heading)
   split_brackets  | "[\u{200b}[name a]\u{200b}]"                  | :markup(:invisible_character)
   lost_from       | "[[character a ch 3: Edda]]"                  | :markup(:bad_character)
   late_character  | "Meet [[character a from ch 3: Edda]]"        | :markup(:character_shares_line)
@@ -49,8 +52,9 @@ test "a mistake anywhere in a guide stops the command, and gives only its line a
   source = draft.source()
   lines = source.lines()
 
-  // A closing mark would be no mistake inside a passage or a block, so those two go at the top.
-  at = if slip is :stray_close | :half_a_block { 0 } else { Int(choice) % (lines.size + 1) }
+  // These would be no mistake inside a passage or a block, so they go at the top.
+  needs_top = slip is :stray_close | :half_a_block | :underlined | :quoted_heading
+  at = if needs_top { 0 } else { Int(choice) % (lines.size + 1) }
   above = lines[..at].join("\n") + "\n\n" + slip.text
   below = (if slip is :half_a_block { "\n~~~\n" } else { "\n\n" }) + lines[at..].join("\n")
   mistake = Mistake { line: above.lines().size, cause: slip.cause }

@@ -302,7 +302,7 @@ test "a heading waits for one of the passages under it, whatever they hold" (
     source += written_labels(labels) + opening(secret) + answer.written() + closing(secret) + "\n"
   }
 
-  if has_rule { source += "---" }
+  if has_rule { source += "\n---" }
 
   for stop in 0..stops.size {
     passed = answers.count(((_, _, secret)) => secret.first_stop <= stop)

@@ -23,11 +23,14 @@ pub fn looks_blank(text: Str) -> Bool { text.chars.all(c => c.is_space() or is_i
 
 fn is_invisible(c: Char) -> Bool { c < ' ' or unicode.is_default_ignorable(c) }
 
-pub fn has_broken_mark(text: Str) -> Bool {
-  if text.contains("]]") { return true }
-  if not text.has('[') { return false }
-  plain = unicode.words(text.lower_ascii().replace("\\[", "")).join("")
-  plain.contains("[spoiler") or plain.contains("[/spoiler")
+pub fn has_broken_mark(text: Str) -> Bool { text.contains("]]") or has_spoiler_after("[", text) }
+
+pub fn has_curly_mark(text: Str) -> Bool { has_spoiler_after("\{", text) }
+
+fn has_spoiler_after(bracket: Str, text: Str) -> Bool {
+  if not text.contains(bracket) { return false }
+  plain = unicode.words(text.lower_ascii().replace("\\{bracket}", "")).join("")
+  plain.contains("{bracket}spoiler") or plain.contains("{bracket}/spoiler")
 }
 
 // A link's text may begin like a mark, so only a whole mark with a point counts.
