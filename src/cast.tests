@@ -1,4 +1,6 @@
 // Checks who is one person with whom, on generated casts in which names are often shared.
+import server/scenarios
+import ./main { expect_mistake_on }
 import ./model { Secret, handout_at, indexes, stops, word }
 
 type Id = a | b | c
@@ -101,4 +103,15 @@ test "names that haven't been read make no difference" (names: [Name; 3], later:
     expect whole_handout(mentions, stop)
       == handout_at(source_of(mentions, known_at(mentions, stop)), stop)
   }
+}
+
+test "a name can't be written below one from a later page of its chapter" with scenarios {
+  source = """
+    [[character r from paperback 20: Tomas Reed]]
+    [[character r from paperback 12: the ringer]]
+
+    Who is [[name r]]?
+
+    """
+  expect_mistake_on(2, source)
 }
