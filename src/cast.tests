@@ -2,6 +2,7 @@
 import server/scenarios
 import ./main { expect_mistake_on }
 import ./model { Secret, handout_at, indexes, stops, word }
+import ./traces { refused_line }
 
 type Id = a | b | c
 type Name = ann | bob | cy
@@ -114,4 +115,75 @@ test "a name can't be written below one from a later page of its chapter" with s
 
     """
   expect_mistake_on(2, source)
+}
+
+// `rank` orders the points of one edition within a chapter. A whole chapter has no edition.
+table When    | point: Str       | chapter: Int | edition: Str | rank: Int {
+  first       | "ch 1"           | 1            | ""           | 3
+  early_page  | "paperback 12"   | 2            | "paperback"  | 1
+  late_page   | "paperback 30"   | 2            | "paperback"  | 2
+  large_page  | "large print 49" | 2            | "large"      | 1
+  early_time  | "audio 0:20:00"  | 2            | "audio"      | 1
+  late_time   | "audio 0:20:01"  | 2            | "audio"      | 2
+  second      | "ch 2"           | 2            | ""           | 3
+  shared_page | "large print 50" | 3            | "large"      | 1
+  last_page   | "paperback 70"   | 4            | "paperback"  | 1
+  epilogue    | "ch Epilogue"    | 4            | ""           | 3
+  end         | "end"            | 4            | ""           | 3
+}
+
+data Naming { is_first_id: Bool, name: Name, when: When }
+type Namings = List<Naming> where it.size <= 5
+
+fn Naming.id(self) -> Str {
+  if @is_first_id { "a" } else { "b" }
+}
+
+// Whether the book is sure to give the same character this name after the other.
+fn Naming.replaces(self, other: Naming) -> Bool {
+  (one, two) = (@when, other.when)
+  is_later = one.chapter > two.chapter
+    or (one.chapter == two.chapter
+      and one.rank > two.rank
+      and (one.edition == "" or one.edition == two.edition))
+  is_later and @id() == other.id() and @name != other.name
+}
+
+fn expect_refused_or_latest(namings: [Naming]) {
+  source = namings
+    .map(it => "[[character {it.id()} from {it.when.point}: {it.name} {it.id()}]]\n")
+    .join("")
+  for at, naming in namings {
+    if namings[..at].any(
+      above => above.replaces(naming) and above.when.chapter == naming.when.chapter
+    ) {
+      expect refused_line(source) == at + 1
+      return
+    }
+  }
+
+  last = handout_at(source, stops.size - 1)
+  latest = namings.filter(naming => not namings.any(other => other.replaces(naming)))
+  for id in namings.map(naming => naming.id()) {
+    expect latest.any(naming => naming.id() == id and last.contains("**{naming.name} {id}**"))
+  }
+}
+
+test "a character ends with a name that no other replaces, or the line at fault is refused" (
+  namings: Namings,
+) {
+  expect_refused_or_latest(namings)
+}
+
+test "two names are put in order from any two points, whatever is written between them" {
+  (one, two) = (each(When.all), each(When.all))
+  for between in When.all {
+    expect_refused_or_latest(
+      [(Name.ann, one), (Name.ann, between), (Name.bob, two)].map(((name, when)) => Naming {
+        is_first_id: true,
+        name,
+        when,
+      })
+    )
+  }
 }

@@ -1,7 +1,7 @@
 // Checks that a heading or a mark is refused if it's in a style that would hide nothing.
 import server/scenarios
 import ./main { expect_mistake_on }
-import ./traces { handout_at }
+import ./traces { handout_at, refused_line }
 
 test "an underlined heading is refused" with scenarios {
   expect_mistake_on(4, "# Guide\n\nAnn is the killer [[spoiler ch 3]]\n---\n\nWhy?\n")
@@ -13,11 +13,6 @@ test "a quoted heading is refused" with scenarios {
 
 test "a mark in curly brackets is refused" with scenarios {
   expect_mistake_on(5, "# Guide\n\n## Questions\n\n\{\{spoiler ch 3}}Ann is the killer\n")
-}
-
-fn refused_line(source: Str) -> Int? {
-  _ = handout_at("1", source) catch markup.Mistake(mistake) { return mistake.line }
-  none
 }
 
 // What may come before a heading in Markdown, and before the lines that continue it.
