@@ -88,7 +88,8 @@ The printed guide:
 
 Characters:
 - A character goes by the name from the latest chapter, or on a tie the one written last. The list
-  keeps their earlier names and descriptions.
+  keeps their earlier names and descriptions. A page that two chapters share counts as the later one,
+  both here and in refusing names that are out of order.
 - A name that begins with `from`, or ends with `from POINT`, is refused as a misplaced `from`.
 - An entry lists each earlier name once. Names with no point count as a chapter before the first.
 - Partway through a chapter, the list goes by the names known so far. So a reader between the two

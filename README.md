@@ -66,6 +66,11 @@ that one. Other punctuation outside the marks is printed, and can show that some
 put it inside, with the space before it: `The pilot[[spoiler ch 3]], “the thief”[[/spoiler]].`
 A character's description is left out if it has no letter or digit.
 
+Write a character's names from one chapter in the order of the book. A line is refused if one above
+gives the same ID a different name, with a `from` that's later in that chapter. That's a greater page
+or time in the same edition, or the whole chapter (`ch 2`, or `end` for the last) against any page or
+time in it. Other ties go by written order.
+
 A character who is renamed to another's name shares that one's entry. If they still share it once all
 of that chapter's names are in, they're one person from then on, and a later name for either is the
 name of both. Two who swap names within a chapter stay two people, and so do two who were only

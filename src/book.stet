@@ -53,6 +53,16 @@ pub fn Book.chapter_of(self, point: Point) -> Size {
   }
 }
 
+// Compares two points in one chapter. A whole chapter stands for its end, and places in different
+// editions have no order.
+pub fn Point.is_later_in_chapter(self, other: Point) -> Bool {
+  :place(other_edition, other_place) = other else return false
+  match self {
+    :chapter(_) => true
+    :place(edition, place) => edition == other_edition and place > other_place
+  }
+}
+
 fn Book.chapters_read(self, reader: Reader) -> Size {
   match reader.position {
     :chapter(chapter) => chapter

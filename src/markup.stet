@@ -102,6 +102,7 @@ pub table Problem       | message: Str {
   bad_character         | "expected [[character ID: NAME]] or [[character ID from POINT: NAME]]"
   character_shares_line | "a character's mark has to begin its line"
   description_runs_on   | "a character's description has to fit on one line, with a blank line before other text"
+  names_out_of_order    | "this character has a name from later in the same chapter on a line above (move this line above that one)"
   unknown_character     | "no character has this ID"
 }
 
@@ -204,6 +205,7 @@ pub fn read(book: Book, text: Str) -> Markup {
   }
 
   check_characters(pieces, marks)
+  check_order_of_names(book, pieces)
   Markup { pieces, marks }
 }
 
@@ -261,6 +263,20 @@ fn check_characters(pieces: [Piece], marks: [Mark]) {
     }
 
     content_line = line
+  }
+}
+
+// Names from one chapter go by their written order, so that mustn't go against the book's.
+fn check_order_of_names(book: Book, pieces: [Piece]) {
+  var by_id_and_chapter = Map<(Text, Size), List<(Point, Text)>>()
+  for Piece { line, part } in pieces {
+    :character(Character { id, name, from: some(from), .. }) = part else continue
+    edit above = by_id_and_chapter.get_or_insert((id, book.chapter_of(from)), [])
+    if above.any(((point, other_name)) => point.is_later_in_chapter(from) and other_name != name) {
+      fail Mistake { line, cause: :markup(:names_out_of_order) }
+    }
+
+    above.push((from, name))
   }
 }
 

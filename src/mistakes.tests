@@ -22,6 +22,7 @@ table Slip        | text: Str                                     | cause: Cause
   lost_from       | "[[character a ch 3: Edda]]"                  | :markup(:bad_character)
   late_character  | "Meet [[character a from ch 3: Edda]]"        | :markup(:character_shares_line)
   wrapped         | "[[character a from ch 3: Edda]] She\ndid it" | :markup(:description_runs_on)
+  misordered      | "[[character e from end: Edda]]\n[[character e from audio 2:00:00: E]]" | :markup(:names_out_of_order)
   unknown_id      | "[[name killer]]"                             | :markup(:unknown_character)
   stray_close     | "Edda did it[[/spoiler]]"                     | :markup(:nothing_to_close)
   half_a_block    | "[[spoiler ch 3]]~~~\nEdda[[/spoiler]]"       | :markup(:closed_in_block)

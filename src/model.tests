@@ -4,6 +4,7 @@ import ./handout
 import ./lookup
 import ./samples { sample_book }
 import ./tables { Cited, Pick, Table }
+import ./traces { refused_line }
 
 // A reader goes through the large print edition, stopping at these positions.
 pub const stops: List<Text> = [
@@ -263,13 +264,31 @@ test "the whole handout matches the model's" (items: Items) {
 }
 
 test "the whole handout matches the model's, in any table and for a reader of any edition" (
-  items: Items,
+  drawn: Items,
   chart: Table,
   picks: [Pick; 5],
   cited: Cited,
 ) {
   marks = Marks { points: picks.map(pick => chart.point(pick)), reference: chart.reference(cited) }
   novel = chart.book()
+
+  // A name below a later one has to be refused, and the guide goes on without it.
+  var items = List<Item>()
+  for item in drawn {
+    is_out_of_order = item is :character(person, some(secret))
+      and items.any(
+        above => above is :character(same, some(other))
+          and same == person
+          and chart.is_later_in_chapter(picks[Int(other)], picks[Int(secret)])
+      )
+    if is_out_of_order {
+      expect refused_line(marks.source(items + [item]), novel)
+        == marks.source(items).count("\n") + 1
+    } else {
+      items.push(item)
+    }
+  }
+
   whole = guide.read(novel, marks.source(items))
   chapters = picks.map(pick => chart.chapters_through(pick))
   for edition in 0..3 {

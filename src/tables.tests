@@ -124,6 +124,13 @@ pub fn Table.chapters_through(self, pick: Pick) -> Int {
   }
 }
 
+pub fn Table.is_later_in_chapter(self, one: Pick, other: Pick) -> Bool {
+  :place(other_spot) = other else return false
+  if @chapters_through(one) != @chapters_through(other) { return false }
+  :place(spot) = one else return true
+  @locate(spot).0 == @locate(other_spot).0 and @locate(spot).1 > @locate(other_spot).1
+}
+
 pub fn Table.has_passed(self, stop: Stop, pick: Pick) -> Bool {
   if @chapters_through(pick) <= stop.chapters_read { return true }
   :place(spot) = pick else return false
