@@ -1,5 +1,6 @@
 import server/scenarios
 import ./main { expect_shown }
+import ./traces { handout_at }
 
 const closed_headings = """
   # Guide
@@ -52,4 +53,30 @@ test "the contents leave out a heading's closing #" with scenarios {
 
       """,
   )
+}
+
+table Ending | written: Str {
+  word       | "town"
+  note       | "C#"
+  notes      | "é##"
+  number     | "#1"
+  escaped    | `\#`
+}
+
+type Title = List<Ending> where it.size <= 3
+type Run = Int where 0 <= it <= 8
+
+test "a heading is listed by its title and printed as written, however it's closed" (
+  words: Title,
+  level: Level,
+  run: Run,
+) {
+  title = words.map(word => word.written).join(" # ")
+  for gap in [" ", "  ", "\t"] {
+    heading = "#".repeat(level) + " " + (title + gap + "#".repeat(run)).trim()
+    for after in ["", " ", " [[spoiler ch 1]]"] {
+      expect handout_at("end", "a\n{heading}{after}\nb")
+        == "a\n\n{"#".repeat(level)} Contents\n\n- {title}\n\n{heading}\n\nb\n"
+    }
+  }
 }
