@@ -75,6 +75,8 @@ The printed guide:
 - A level 1 heading is the title if the reader gets nothing from above it. One on the guide's first
   line is printed even if all under it is hidden. The contents and the characters come before the
   first other heading, or last if there's none, and each is left out if it's empty.
+- The contents leave out a heading's closing run of `#`, if a space or a tab comes before it. The
+  heading itself keeps it.
 - A heading is left out while all that was written under it is hidden. One that was written with
   nothing under it is printed. A block's fences, with any label such as `text`, count as nothing.
 - A line that's left with only bullets, labels or punctuation is dropped, and runs of blank lines

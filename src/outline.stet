@@ -78,7 +78,7 @@ pub fn contents(kept: [Line]) -> List<Text> {
   for line in kept {
     if line.kind is :heading(heading) {
       path.retain(level => level < heading.level)
-      entries.push("  ".repeat(path.size) + "- {line.text}")
+      entries.push("  ".repeat(path.size) + "- {without_closing_run(line.text)}")
       path.push(heading.level)
     }
   }
@@ -86,8 +86,19 @@ pub fn contents(kept: [Line]) -> List<Text> {
   entries
 }
 
+// In "## The town ##", the last two # close the heading. The one in "C#" is part of its title.
+fn without_closing_run(text: Str) -> Str {
+  // The claim on the contents calls this, and would be silent on any words that it left out.
+  claim appears_at(text, result, 0)
+  claim every at in result.size..text.size { text[at] == '#' or text[at].is_space() }
+
+  before = text.trim_end_chars("#")
+  if before.bytes.last() is none | some(' ' | '\t') { before.trim_end() } else { text }
+}
+
 spec fn is_entry(entry: [u8], line: Line) -> Bool {
-  appears_at(entry, line.text, entry.size - line.text.size)
+  title = without_closing_run(line.text)
+  appears_at(entry, title, entry.size - title.size)
 }
 
 // Prose is always printed, and a heading is if there's something to read in its section.
