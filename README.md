@@ -97,19 +97,23 @@ mistakes is accepted.
 
 **What's hidden.** Trimming keeps, in order, exactly the text for which every mark that covers it is
 passed, less the lines that hidden passages leave with only references, labels and punctuation. A
-reference on such a line keeps no heading, and comes out with any word of a passage beside it.
-Two guides that trim alike give the same handout. A heading that introduces something is kept
-exactly when there's something left to read under it, and the step that makes the contents lists just
-the headings that it's given. *Only tested:* that it's given the kept headings, apart from the title,
-how the other parts are put together, and that changing hidden text doesn't change how the rest is
-read, such as which headings introduce something. The first question in NOTES.md is a case where it
-does.
+reference on such a line keeps no heading. It comes out with any word of a passage beside it, unless
+another mark hides it, and a reader who has finished loses nothing to trimming. Two guides that trim
+alike give the same handout. A heading that introduces something is kept exactly when there's
+something left to read under it. *Only tested:* telling words from labels and punctuation, and that
+changing hidden text doesn't change how the rest is read, such as which headings introduce something.
+A passage that's only a label, such as `K.`, is a case where it does.
+
+**The contents.** In the lines that make up the handout, the contents have one entry for each heading
+that the reader is given from the guide, in order, apart from the title. They have no others. Each
+ends with its heading's text, less nothing but `#` and spaces at its end. *Only tested:* which `#`
+close a heading, how entries are indented, and that printing those lines adds nothing to the contents.
 
 **Reading further.** The handout has the words of every safe line of text and every kept heading, and
 every name that the reader has learned. It still has them at any later position in the same edition,
 with `[[name ID]]` as the reader then knows it. *Only tested:* their order, telling words from labels,
-the labels, punctuation and rules around them, and that the contents and the descriptions reach the
-handout and stay in it.
+the labels, punctuation and rules around them, and that the descriptions reach the handout and stay
+in it.
 
 **References.** A page, a time or a range in the text is printed as translated from the edition that
 the mark names to the reader's. Each end is in the same chapter as the original, and a chapter's start

@@ -35,28 +35,40 @@ fn lay_out(book: Book, edition: Size, safe: [Piece]) -> Text {
   proved require are_lines(safe), do_characters_lead(safe, safe.size)
   claim is_complete(result, book, edition, safe)
 
+  // In the lines that become the handout, the contents list just the headings, less the title.
+  claim any divide(_, _) returned (body, _) {
+    is_text_of(body, safe) and any lines.to_text(page) returned text {
+      text == result and any at in 0..body.size + 1 { has_lists_at(page, body, safe, at) }
+    }
+  }
+
   known = cast.gather(safe)
   (body, described) = divide(safe, Wording { book, edition, cast: known })
   (at, level) = first_section(body, safe) else (body.size, 2)
-  characters = section("Characters", level, known.list(described))
+  entries = known.list(described)
+  characters = section("Characters", level, entries)
   spec listed = characters
   front = section("Contents", level, outline.contents(body[at..])) + characters
+  spec lists = front
   all_lines = body[..at] + front + body[at..]
   prove every line in listed { all_lines.has(line) }
-  lines.to_text(all_lines)
+  prove every line in body { all_lines.has(line) }
+  prove has_lists_at(all_lines, body, safe, at) by {
+    prove are_lists(lists, body[at..].filter(line => line.kind is :heading(_)))
+    prove all_lines[at..at + lists.size] == lists
+  }
+
+  printed = lines.to_text(all_lines)
+  proof names_reach_the_page(printed, safe, described, entries)
+  proof words_reach_the_page(printed, safe, body, Wording { book, edition, cast: known })
+  printed
 }
 
 // Returns the lines of the text, and each character with their description.
 fn divide(safe: [Piece], wording: Wording) -> (List<Line>, List<(Character, Text)>) {
   proved require are_lines(safe), do_characters_lead(safe, safe.size)
   claim every line in result.0 { lines.has_its_words(line, safe, wording) }
-  claim every piece in safe {
-    if piece.part.is_content() {
-      is_in_text(piece, safe)
-        == any line in result.0 { line.number == piece.line and line.kind is not :blank }
-    }
-  }
-
+  claim is_text_of(result.0, safe)
   claim every piece in safe {
     if piece.part is :character(character) {
       any each in result.1 { each.0 == character }
@@ -93,6 +105,8 @@ fn divide(safe: [Piece], wording: Wording) -> (List<Line>, List<(Character, Text
 
 // Skips the title. That goes by what this reader has above it, since hidden text mustn't count.
 fn first_section(body: [Line], safe: [Piece]) -> (Size, Level)? {
+  claim has_just_title_above(body, safe, if result is some((at, _)) { at } else { body.size })
+
   for at, line in body {
     :heading(heading) = line.kind else continue
     is_title = heading.level == 1
@@ -127,6 +141,92 @@ pub spec fn is_complete(text: [u8], book: Book, edition: Size, safe: [Piece]) ->
         }
       }
     }
+}
+
+// The body has a line for just the words and headings that belong in the text.
+spec fn is_text_of(body: [Line], safe: [Piece]) -> Bool {
+  every piece in safe {
+    if piece.part.is_content() {
+      is_in_text(piece, safe)
+        == any line in body { line.number == piece.line and line.kind is not :blank }
+    }
+  }
+}
+
+// The page is the body with the lists put in at this line, and only the title isn't listed.
+spec fn has_lists_at(page: [Line], body: [Line], safe: [Piece], at: Int) -> Bool {
+  opaque
+  end = at + page.size - body.size
+  0 <= at <= end <= page.size
+    and page[..at] == body[..at]
+    and page[end..] == body[at..]
+    and has_just_title_above(body, safe, at)
+    and are_lists(page[at..end], body[at..].filter(line => line.kind is :heading(_)))
+}
+
+spec fn has_just_title_above(body: [Line], safe: [Piece], first: Int) -> Bool {
+  every at, line in body {
+    if line.kind is :heading(_) { (at < first) == is_title_at(body, safe, at) }
+  }
+}
+
+// A level 1 heading is the title if the reader gets no line and no character from above it.
+spec fn is_title_at(body: [Line], safe: [Piece], at: Int) -> Bool {
+  body.get(at) is some(line)
+    and line.kind is :heading(heading)
+    and heading.level == 1
+    and (every above in 0..at { body[above].kind is :blank })
+    and every piece in safe {
+      if piece.part is :character(_) { line.number <= piece.line }
+    }
+}
+
+// The contents have an entry for each heading, in order, and end where the characters begin.
+spec fn are_lists(front: [Line], headings: [Line]) -> Bool {
+  end = if headings.size == 0 { 0 } else { headings.size + 1 }
+  end <= front.size
+    and is_list(front[..end], "Contents")
+    and is_list(front[end..], "Characters")
+    and every at, heading in headings { outline.is_entry(front[at + 1].text, heading) }
+}
+
+spec fn is_list(list: [Line], title: Text) -> Bool {
+  every at, line in list {
+    if at == 0 { line.kind is :heading(_) and line.text == title } else { line.kind is :prose }
+  }
+}
+
+proof fn names_reach_the_page(
+  text: [u8],
+  safe: [Piece],
+  described: [(Character, Text)],
+  entries: [Text],
+) {
+  require every piece in safe {
+    if piece.part is :character(character) {
+      any each in described { each.0 == character }
+    }
+  }
+
+  require every each in described {
+    any entry in entries { shows(entry, each.0.name) }
+  }
+
+  require every entry in entries { shows(text, entry) }
+  claim every piece in safe {
+    if piece.part is :character(character) { shows(text, character.name) }
+  }
+}
+
+proof fn words_reach_the_page(text: [u8], safe: [Piece], body: [Line], wording: Wording) {
+  require every line in body {
+    lines.has_its_words(line, safe, wording) and (line.kind is :blank or shows(text, line.text))
+  }
+
+  require is_text_of(body, safe)
+  claim every piece in safe {
+    if is_in_text(piece, safe) { lines.shows_part(text, piece.part, wording) }
+  }
 }
 
 proof fn lines_agree_with_pieces(safe: [Piece], joined: [Line], text_lines: [Line]) {

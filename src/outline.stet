@@ -96,7 +96,7 @@ fn without_closing_run(text: Str) -> Str {
   if before.bytes.last() is none | some(' ' | '\t') { before.trim_end() } else { text }
 }
 
-spec fn is_entry(entry: [u8], line: Line) -> Bool {
+pub spec fn is_entry(entry: [u8], line: Line) -> Bool {
   title = without_closing_run(line.text)
   appears_at(entry, title, entry.size - title.size)
 }

@@ -80,3 +80,25 @@ test "a heading is listed by its title and printed as written, however it's clos
     }
   }
 }
+
+test "the contents have neither the title nor a dropped heading" with scenarios {
+  source = """
+    [[spoiler end]]Thanks for finishing.[[/spoiler]]
+
+    # Guide
+
+    ## The town
+
+    Would you live there?
+
+    ### The fire
+
+    [[spoiler ch 3]]Who set it?[[/spoiler]]
+
+    """
+  expect_shown(
+    source,
+    "--edition paperback --at 5",
+    "# Guide\n\n## Contents\n\n- The town\n\n## The town\n\nWould you live there?\n",
+  )
+}
