@@ -1,40 +1,22 @@
 # Notes
 
-## Open questions about the spec
-- **Is a passage that's only `K.` or `1984.` a label?** In a section that has words, it is. So even
-  once it's passed, it waits until there are other words to show on its line, or in its section if
-  it has a line to itself. Showing it sooner could give away a heading. This is an
-  exception to rule 2, and to rule 4, since the words that it waits for may be hidden. Under a
-  heading that otherwise has just characters, such a line is never printed unless it has its own
-  mark. Instead, any marked passage with a letter or a digit could count as words.
-- **Should a reference beside a hidden question go with it?** Today
-  `1. [[spoiler ch 3]]Why?[[/spoiler]] ([[ref paperback 40]])` gives every reader "1. (p. 40)" and
-  the heading above it. Instead, a line left with only labels and references could be dropped.
-- **Should more things that look like headings or marks be refused?** Every reader gets a title
-  that's underlined with `===`, or quoted as `> ## Title`, even with a mark after it. An unindented
-  `~~~` divider opens a block, as in Markdown, so they get the headings after it too.
-  `{{spoiler ch 3}}` hides nothing. Refusing these would also refuse some valid Markdown.
-- **Should two names from one chapter go by their pages?** Today the one written last wins, so a
-  name from page 12 that's written below one from page 15 ends up as the character's name.
-- **Is everyone who shares a new name one person?** Today they are. Someone introduced as "the
-  Captain" joins whoever was renamed that chapters ago, and renaming a third character "a stranger"
-  joins both strangers. Instead, an unmasking could give the other's ID.
-- **Should a gap be closed beside quotes and stars too?** It's closed only at a stop or a round
-  bracket, so `“the pilot [[spoiler ch 3]]and thief[[/spoiler]]”` gives `“the pilot ”`, an exception
-  to rule 4. A `"` or a `*` may open or close, so closing that gap could run words together.
-
 ## Rules that must always hold
 1. I never see a passage or a name from a point that I may not have read, whichever edition the
    librarian used to mark it.
-2. I see every passage that the table shows I've passed, and all of them once I've finished.
+2. I see every passage that the table shows I've passed, and all of them once I've finished. But a
+   passage that's only `K.` or `1984.` is a label. In a section that has words, it waits until there
+   are words to show on its line, or in its section if it has a line to itself.
 3. Reading further never takes away something that I was shown.
-4. A hidden passage leaves no trace in the contents or the character list.
+4. A hidden passage leaves no trace in the contents or the character list. But a passed label such
+   as `K.` may be waiting for hidden words, and its heading with it. And in a description, no gap is
+   closed beside quotes or stars.
 5. If a librarian forgets to close a spoiler mark, the rest of its section is still hidden from me.
 6. A reference sends me to the right chapter of my own edition.
 7. A mistake in a mark or in the table stops the command, and its message gives nothing away.
 8. Two characters are never joined by anything that I haven't read.
 9. A reference beside a hidden question never brings out its heading, and I get it once I get the
    question.
+10. The contents list just the headings that I'm given, apart from the title.
 
 ## Other rules that a user would notice
 Positions and the table:
@@ -81,10 +63,11 @@ The printed guide:
   nothing under it is printed. A block's fences, with any label such as `text`, count as nothing.
 - A line that's left with only bullets, labels or punctuation is dropped, and runs of blank lines
   become one. Questions aren't renumbered, so that every reader's question 4 is the same.
-- A passage that holds nothing but hidden ones doesn't bring out the references beside it.
+- A passage that holds nothing but hidden ones doesn't bring out the references beside it. Anything
+  else in a passed passage does, even a label or a reference, if it opens or closes on their line.
 - A heading with only characters under it is left out, since they move to the list.
 - In a section with no words but its characters', a marked passage such as `1984.` or `K.` isn't
-  taken for a label, and the heading waits for it.
+  taken for a label, and the heading waits for it. Among characters, an unmarked one is left out.
 - A reference is printed even if it points ahead of the reader. An estimate is rounded back, and
   begins with "about".
 

@@ -46,6 +46,9 @@ Markdown's other headings couldn't be hidden, so outside fenced blocks they're r
 - A line of three or more `=`, or `-`, directly under words. For a rule, put a blank line above it.
 - One to six `#` and a space, with only `>` or bullets before them. For a plain `#`, write `\#`.
 
+An unindented `~~~` opens a block, as in Markdown, and nothing in a block is a heading. So for a
+divider, use `***`.
+
 A passage marked with a page of the reader's own edition appears on the next page. One marked in
 another edition appears when that chapter is over.
 
@@ -53,7 +56,8 @@ A hidden question takes its label with it. A label is a number, or one letter fr
 case, followed by `.` or `)`. Bullets, `>`, `(`, `*` and `_` around or within it make no difference,
 and several may follow one another, as in `**1.**`, `(b)` or `- 2) a.`. Anything else, such as `Q1.`
 or `ii.`, is ordinary text that every reader gets, along with its heading. Put such a label inside
-the mark: `[[spoiler ch 3]]Q1. Why?[[/spoiler]]`.
+the mark: `[[spoiler ch 3]]Q1. Why?[[/spoiler]]`. A passage that's only `K.` or `1984.` is a label
+too, and may wait for the words around it, so give it a word: `In 1984.`
 
 It takes the references beside it too, as in `1. [[spoiler ch 3]]Why?[[/spoiler]] ([[ref ch 3]])`. A
 line of text is dropped, and keeps no heading, while all the passages that open or close on it are
@@ -64,6 +68,8 @@ If a passage opens and closes on one line, a pair of `(` and `)`, `*` and `*`, o
 on either side of its marks is hidden and shown with it, and so is each further pair directly outside
 that one. Other punctuation outside the marks is printed, and can show that something is hidden, so
 put it inside, with the space before it: `The pilot[[spoiler ch 3]], “the thief”[[/spoiler]].`
+No gap is closed beside quotes or stars, so there too the space belongs inside the mark:
+`“the pilot[[spoiler ch 3]] and thief[[/spoiler]]”`.
 A character's description is left out if it has no letter or digit.
 
 Write a character's names from one chapter in the order of the book. A line is refused if one above
@@ -75,7 +81,8 @@ A character who is renamed to another's name shares that one's entry. If they st
 of that chapter's names are in, they're one person from then on, and a later name for either is the
 name of both. Two who swap names within a chapter stay two people, and so do two who were only
 introduced alike. If one is unmasked as another, and either is renamed again in that same chapter,
-you have to rename both.
+you have to rename both. Everyone who shares a new name is one person, so different people need
+different names.
 
 ## What's proved, and what's tested
 Each paragraph gives what's proved, and then where the proof stops.

@@ -235,3 +235,13 @@ test "a name is the same however its accents were typed" {
   source = "[[character a: Zoë]]\n[[character b: the ghost]]\n[[character b from ch 1: Zoe\u{308}]]"
   expect handout_at("end", source) == "## Characters\n\n- **Zoë** (earlier: the ghost)\n"
 }
+
+test "everyone who shares a new name is one person" {
+  source = """
+    [[character a: a stranger]]
+    [[character b: a stranger]]
+    [[character c: Tom]]
+    [[character c from ch 1: a stranger]]
+    """
+  expect handout_at("end", source) == "## Characters\n\n- **a stranger** (earlier: Tom)\n"
+}

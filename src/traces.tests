@@ -152,7 +152,7 @@ test "a mark doesn't take the passage before it for a label" {
   expect handout_at("ch 2", "[[spoiler ch 1]]K.[[/spoiler]][[spoiler ch 3]]\nb") == "K.\n"
 }
 
-// This is an open question in NOTES.md.
+// Rules 2 and 4 in NOTES.md allow for this.
 test "a passage that looks like a label waits for the hidden words in its section" {
   source = "## A\n[[spoiler ch 1]]K.[[/spoiler]]\n[[spoiler ch 3]]b[[/spoiler]]"
   expect handout_at("ch 2", source) == ""
@@ -177,4 +177,14 @@ test "a block in a list doesn't end an unclosed mark" {
 test "neither a block in a list nor a centered divider gives away a later heading" {
   above = each("1. ```\n   a\n   ```\n", "a\n\n        ~~~\n")
   expect handout_at("1", "{above}## Twist\n[[spoiler ch 3]]b[[/spoiler]]") == above
+}
+
+test "an unindented ~~~ opens a block, in which nothing is a heading" {
+  expect handout_at("1", "a\n\n~~~\n## B\n[[spoiler ch 3]]b[[/spoiler]]") == "a\n\n~~~\n## B\n"
+}
+
+test "beside quotes or stars, a space goes only if it's inside the mark" {
+  (left, right) = each(("“", "”"), ("\"", "\""), ("*", "*"))
+  expect hidden_and_shown("{left}a <b>{right}").0 == "{left}a {right}"
+  expect hidden_and_shown("{left}a< b>{right}") == ("{left}a{right}", "{left}a b{right}")
 }
