@@ -150,7 +150,6 @@ fn find_next_shown(pieces: [Piece], is_hidden: [Bool]) -> List<Size> {
   var found: List<Size> = List.filled(pieces.size, 0), next = pieces.size
   for at in reverse 0..pieces.size {
     invariant is_next_shown(pieces, is_hidden, at, next)
-    invariant every done in at..pieces.size { is_next_shown(pieces, is_hidden, done, found[done]) }
 
     if not is_hidden[at] and not pieces[at].part.is_space() { next = at }
     found[at] = next

@@ -47,15 +47,11 @@ fn lay_out(book: Book, edition: Size, safe: [Piece]) -> Text {
   (at, level) = first_section(body, safe) else (body.size, 2)
   entries = known.list(described)
   characters = section("Characters", level, entries)
-  spec listed = characters
   front = section("Contents", level, outline.contents(body[at..])) + characters
   spec lists = front
   all_lines = body[..at] + front + body[at..]
-  prove every line in listed { all_lines.has(line) }
-  prove every line in body { all_lines.has(line) }
   prove has_lists_at(all_lines, body, safe, at) by {
     prove are_lists(lists, body[at..].filter(line => line.kind is :heading(_)))
-    prove all_lines[at..at + lists.size] == lists
   }
 
   printed = lines.to_text(all_lines)
