@@ -47,3 +47,20 @@ test "$(grep -c '^- Topic' out)" = 10000
 test "$(grep -cF '**a.** (*Why?*)' out)" = 10000
 test "$(grep -c '^- \*\*' out)" = 1
 test "$(grep '^- \*\*Last' out | grep -oF 'Kind.' | grep -c .)" = 2000
+
+# As large again, with a reference beside each question, 2,000 names for one character in a single
+# chapter, and 20,000 unclosed marks in one section.
+awk 'BEGIN {
+  for (i = 0; i < 2000; i++) print "[[character c from paperback " int(i / 200) + 1 ": Name" i "]]"
+  for (i = 0; i < 20000; i++) {
+    print "## Topic " i " ##"
+    print "1. [[spoiler ch " (i % 2 ? 1 : 300) "]]Why?[[/spoiler]] ([[ref paperback 5]])"
+  }
+  print "## The end"
+  for (i = 0; i < 20000; i++) print "[[ref paperback 5]] [[spoiler end]]Why?"
+}' > guide.md
+
+"$PROGRAM" show guide.md book.csv --edition paperback --at 'ch 2' > out
+test "$(grep -c '^- Topic [0-9]*$' out)" = 10000
+test "$(grep -cF 'p. 5' out)" = 10000
+test "$(grep -c '^- \*\*Name1999' out)" = 1
