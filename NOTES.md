@@ -15,7 +15,7 @@
 7. A mistake in a mark or in the table stops the command, and its message gives nothing away.
 8. Two characters are never joined by anything that I haven't read.
 9. A reference beside a hidden question never brings out its heading, and I get it once I get the
-   question.
+   question. README.md gives the limits.
 10. The contents list just the headings that I'm given, apart from the title.
 
 ## Other rules that a user would notice
@@ -63,8 +63,8 @@ The printed guide:
   nothing under it is printed. A block's fences, with any label such as `text`, count as nothing.
 - A line that's left with only bullets, labels or punctuation is dropped, and runs of blank lines
   become one. Questions aren't renumbered, so that every reader's question 4 is the same.
-- A passage that holds nothing but hidden ones doesn't bring out the references beside it. Anything
-  else in a passed passage does, even a label or a reference, if it opens or closes on their line.
+- A passage that holds nothing but hidden ones doesn't bring out the references beside it. A
+  `[[name ID]]` outside the marks does, like any word.
 - A heading with only characters under it is left out, since they move to the list.
 - In a section with no words but its characters', a marked passage such as `1984.` or `K.` isn't
   taken for a label, and the heading waits for it. Among characters, an unmarked one is left out.

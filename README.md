@@ -62,7 +62,9 @@ too, and may wait for the words around it, so give it a word: `In 1984.`
 It takes the references beside it too, as in `1. [[spoiler ch 3]]Why?[[/spoiler]] ([[ref ch 3]])`. A
 line of text is dropped, and keeps no heading, while all the passages that open or close on it are
 hidden and the rest of it is only references, labels and punctuation. But a word such as "see" outside
-the marks, or a reference on an unmarked line, goes to everyone, along with its heading.
+the marks, or a reference on an unmarked line, goes to everyone, along with its heading. And any
+passage that opens or closes on the line can bring it out, so give the marks around a whole group of
+questions their own lines.
 
 If a passage opens and closes on one line, a pair of `(` and `)`, `*` and `*`, or `_` and `_` directly
 on either side of its marks is hidden and shown with it, and so is each further pair directly outside
@@ -140,7 +142,8 @@ kind.
 
 The tests compare whole handouts with a model, on generated guides and tables, for readers of each
 edition. On rougher generated guides, they change the hidden passages and expect the same handout,
-and they expect each later handout to add to the one before. They also put each kind of mistake into
+and they expect each later handout to add to the one before. They put references around generated
+passages, and write a character's names in every order. They also put each kind of mistake into
 generated guides and tables, and invisible characters at every place in some sample guides.
 
 Checked on every run: each edition's chapters are in order, and every mark names a point in the book.
