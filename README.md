@@ -118,7 +118,7 @@ that the reader is given from the guide, in order, apart from the title. They ha
 ends with its heading's text, less nothing but `#` and spaces at its end. *Only tested:* which `#`
 close a heading, how entries are indented, and that printing those lines adds nothing to the contents.
 
-**Reading further.** The handout has the words of every safe line of text and every kept heading, and
+**Reading further.** The handout has the words of every kept line of text and every kept heading, and
 every name that the reader has learned. It still has them at any later position in the same edition,
 with `[[name ID]]` as the reader then knows it. *Only tested:* their order, telling words from labels,
 the labels, punctuation and rules around them, and that the descriptions reach the handout and stay
