@@ -3,20 +3,26 @@
 ## Rules that must always hold
 1. I never see a passage or a name from a point that I may not have read, whichever edition the
    librarian used to mark it.
-2. I see every passage that the table shows I've passed, and all of them once I've finished. But a
-   passage that's only `K.` or `1984.` is a label. In a section that has words, it waits until there
-   are words to show on its line, or in its section if it has a line to itself.
+2. From `show`, I see every passage that the table shows I've passed, and all of them once I've
+   finished. But a passage that's only `K.` or `1984.` is a label. In a section that has words, it
+   waits until there are words to show on its line, or in its section if it has a line to itself.
 3. Reading further never takes away something that I was shown.
 4. A hidden passage leaves no trace in the contents or the character list. But a passed label such
    as `K.` may be waiting for hidden words, and its heading with it. And in a description, no gap is
    closed beside quotes or stars.
 5. If a librarian forgets to close a spoiler mark, the rest of its section is still hidden from me.
 6. A reference sends me to the right chapter of my own edition.
-7. A mistake in a mark or in the table stops the command, and its message gives nothing away.
+7. A mistake in a mark, the table or the roster stops the command, and its message gives nothing
+   away.
 8. Two characters are never joined by anything that I haven't read.
 9. A reference beside a hidden question never brings out its heading, and I get it once I get the
    question. README.md gives the limits.
-10. The contents list just the headings that I'm given, apart from the title.
+10. The contents list just the guide's headings that I'm given, apart from the title.
+11. At a meeting, I get every passage that all of us have passed, with rule 2's exception for labels,
+    and no passage or name that `show` would hide from any one of us.
+12. When someone reads further or leaves the roster, the handout loses no passage.
+13. The handout never tells who's behind. The readers' names, and the order of their rows, make no
+    difference to it.
 
 ## Other rules that a user would notice
 Positions and the table:
@@ -83,3 +89,12 @@ Characters:
 - A description takes one line, and ordinary text can't follow on the next. After a character with
   a `from` or a closing mark on their line, nor can a line of just labels, such as `U.S.` or
   `1984.`.
+
+Meetings:
+- A passage can be missing from a meeting's handout even though its chapter is nearly over for
+  everyone, since a page in one edition passes nothing in another until the chapter ends.
+- A reader who gave no position still has their edition in the references.
+- A roster has to be valid CSV, but spaces may come around a quoted cell.
+- In a roster, any run of spaces or line breaks inside a cell counts as one space. `progress` prints
+  � for a control character in a name, so that a name can't rewrite the librarian's terminal.
+- `meet` reads the table, the roster and then the guide, and stops at the first that has a problem.
