@@ -1,9 +1,8 @@
 // Reads the table of chapter starts. It's a CSV file with a column for each edition, a row for each
 // chapter, and a last row that gives each edition's last page or running time.
-import csv
-import unicode
 import ./book { Book, Edition, Start, Unit }
 import ./notation
+import ./sheet { Row }
 
 // The messages quote no cells, since a chapter's label may give something away.
 pub table Problem   | message: Str {
@@ -20,20 +19,18 @@ pub table Problem   | message: Str {
 
 pub data Mistake { line: Int, problem: Problem }
 
-type Row { line: Int, cells: List<Text> }
-
-fn Row.mistake(self, problem: Problem) -> Mistake { Mistake { line: @line, problem } }
+fn mistake_in(row: Row, problem: Problem) -> Mistake { Mistake { line: row.line, problem } }
 
 pub fn read(text: Str) -> Book {
-  rows = read_rows(text)
+  rows = sheet.read_rows(text) catch e { fail Mistake { line: e.line, problem: :not_csv } }
   header = rows.first() else fail Mistake { line: 1, problem: :no_editions }
   check_header(header)
   if rows.first_where(row => row.cells.size != header.cells.size) is some(row) {
-    fail row.mistake(:wrong_cell_count)
+    fail mistake_in(row, :wrong_cell_count)
   }
 
   end_row = rows[rows.size - 1]
-  if rows.size < 3 or notation.key(end_row.cells[0]) != "end" { fail end_row.mistake(:no_end) }
+  if rows.size < 3 or notation.key(end_row.cells[0]) != "end" { fail mistake_in(end_row, :no_end) }
   chapter_rows = rows[1..rows.size - 1]
   chapters = read_labels(chapter_rows)
 
@@ -45,26 +42,15 @@ pub fn read(text: Str) -> Book {
   Book { chapters, editions }
 }
 
-// Leaves out rows of empty cells, which spreadsheets often add.
-fn read_rows(text: Str) -> List<Row> {
-  var reader = csv.reader(text, ','), rows = List<Row>()
-  while (reader.next() catch e { fail Mistake { line: e.line, problem: :not_csv } }) {
-    cells: List<Text> = reader.row.map(cell => unicode.words(cell).join(" "))
-    if cells.any(cell => not cell.is_empty()) { rows.push(Row { line: reader.line, cells }) }
-  }
-
-  rows
-}
-
 fn check_header(header: Row) {
   if header.cells.size < 2 or notation.key(header.cells[0]) != "chapter" {
-    fail header.mistake(:no_editions)
+    fail mistake_in(header, :no_editions)
   }
 
   var taken = Set.of([notation.key("")])
   for name in header.cells[1..] {
     if not taken.add(notation.key(name)) or notation.chapter_label(name) is not none {
-      fail header.mistake(:bad_edition_name)
+      fail mistake_in(header, :bad_edition_name)
     }
   }
 }
@@ -72,7 +58,7 @@ fn check_header(header: Row) {
 fn read_labels(rows: [Row]) -> List<Text> {
   var taken = Set.of([notation.key(""), notation.key("end")])
   for row in rows {
-    if not taken.add(notation.key(row.cells[0])) { fail row.mistake(:bad_chapter_label) }
+    if not taken.add(notation.key(row.cells[0])) { fail mistake_in(row, :bad_chapter_label) }
   }
 
   rows.map(row => row.cells[0])
@@ -82,16 +68,16 @@ fn read_edition(name: Str, column: Size, chapter_rows: [Row], end_row: Row) -> E
   unit: Unit = if chapter_rows[0].cells[column].has(':') { :seconds } else { :pages }
   var starts = List<Start>()
   for row in chapter_rows {
-    start = read_start(unit, row.cells[column]) else fail row.mistake(:bad_place)
+    start = read_start(unit, row.cells[column]) else fail mistake_in(row, :bad_place)
     if starts.last() is some(above) and not above.is_before(start) {
-      fail row.mistake(:out_of_order)
+      fail mistake_in(row, :out_of_order)
     }
 
     starts.push(start)
   }
 
-  last = notation.read_place(unit, end_row.cells[column]) else fail end_row.mistake(:bad_place)
-  if starts.any(start => start.place > last) { fail end_row.mistake(:ends_early) }
+  last = notation.read_place(unit, end_row.cells[column]) else fail mistake_in(end_row, :bad_place)
+  if starts.any(start => start.place > last) { fail mistake_in(end_row, :ends_early) }
   Edition { name, unit, starts, last }
 }
 
