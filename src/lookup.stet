@@ -83,7 +83,7 @@ fn without_page_word(text: Str) -> Str {
   if is_page_word { text.trim_suffix(word).trim_end() } else { text }
 }
 
-fn find_edition(book: Book, name: Str) -> Size {
+pub fn find_edition(book: Book, name: Str) -> Size {
   wanted = notation.key(name)
   book.editions.find_where(edition => notation.key(edition.name) == wanted)
     else fail Problem.unknown_edition
