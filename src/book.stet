@@ -63,7 +63,8 @@ pub fn Point.is_later_in_chapter(self, other: Point) -> Bool {
   }
 }
 
-fn Book.chapters_read(self, reader: Reader) -> Size {
+// Returns how many chapters the reader has finished.
+pub fn Book.chapters_read(self, reader: Reader) -> Size {
   match reader.position {
     :chapter(chapter) => chapter
     :place(place) => @editions[reader.edition].starts.find_last_where(

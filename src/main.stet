@@ -1,4 +1,4 @@
-// The command itself, which reads the arguments and the two files, and prints the result.
+// The command itself, which reads the arguments and the files, and prints the result.
 import cli
 import io
 import system
@@ -7,12 +7,16 @@ import ./chapter_table
 import ./guide { Guide }
 import ./handout
 import ./lookup
+import ./progress
+import ./roster { Member }
 
 // Trims a book discussion guide to what a reader has reached.
 type Command =
   | show(guide: cli.File, chapters: cli.File, Show)  // print the guide as far as it's safe
   // for librarians: look for mistakes and unclosed marks
   | check(guide: cli.File, chapters: cli.File)
+  // for librarians: list how far each reader on a roster has got
+  | progress(chapters: cli.File, roster: cli.File)
 
 data Show {
   edition: Text,  // your edition, as the chapter table names it
@@ -50,6 +54,11 @@ fn read_guide(novel: Book, file: cli.File) -> Guide {
   guide.read(novel, text) catch mistake { fail mistake_at(file, mistake.line, mistake.message()) }
 }
 
+fn read_roster(novel: Book, file: cli.File) -> List<Member> {
+  text = read_text(file)
+  roster.read(novel, text) catch mistake { fail mistake_at(file, mistake.line, mistake.message()) }
+}
+
 fn find_reader(novel: Book, show: Show) -> Reader {
   lookup.reader(novel, show.edition, show.at) catch problem {
     message = if problem is :unknown_edition {
@@ -79,8 +88,13 @@ fn check_report(whole: Guide, file: cli.File) -> Text {
 }
 
 fn run(command: Command) {
-  // Nothing is printed unless both files were read without a mistake.
-  claim before io.with_stdout { chapter_table.read returned _ and guide.read returned _ }
+  // Nothing is printed unless all of the command's files were read without a mistake.
+  claim before io.with_stdout {
+    chapter_table.read returned _
+      and (command is :progress(_, _) or guide.read returned _)
+      and (command is :show(_, _, _) | :check(_, _) or roster.read returned _)
+  }
+
   claim never uses Stdout except [io.with_stdout]
 
   // A reader gets their handout and nothing else.
@@ -115,6 +129,10 @@ fn run(command: Command) {
     }
     :check(guide_file, table_file) =>
       check_report(read_guide(read_book(table_file), guide_file), guide_file)
+    :progress(table_file, roster_file) => {
+      novel = read_book(table_file)
+      progress.report(novel, read_roster(novel, roster_file))
+    }
   }
 
   io.with_stdout(add => add(output)) catch e {

@@ -12,6 +12,16 @@ pub fn with_files(source: Str, csv: Str, scene: fn()) {
   scenarios.run(main, autostart: false, files: files.map(x => (x.0, x.1.bytes)), scene)
 }
 
+pub fn run_with_roster(command: Str, source: Str, csv: Str, rows: Str) -> CommandResult {
+  var outcome = CommandResult {}
+  with_files(source, csv, () => {
+    write_file("roster.csv", rows)
+    outcome = run_command("{command} book.csv roster.csv")
+  })
+
+  outcome
+}
+
 pub fn expect_shown(source: Str, options: Str, stdout: Str) {
   with_files(source, short_table, () => {
     expect run_command("show guide.md book.csv {options}") == CommandResult { stdout }

@@ -42,3 +42,13 @@ pub const short_table = """
   4,51,1:40:00
   end,70,2:20:00
   """
+
+// The table in the owner's examples of meetings.
+pub const group_table = """
+  chapter,paperback,Large Print,audio
+  1,1,1,0:00:00
+  2,11,21,0:20:00
+  3,31,61+,1:00:00
+  4,51,101,1:40:00
+  end,70,140,2:20:00
+  """

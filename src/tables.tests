@@ -91,6 +91,28 @@ pub fn Stop.reader(self, novel: Book) -> Reader {
   lookup.reader(novel, edition_names[@edition], @written)
 }
 
+// A reader on a roster. `stop` wraps around to fit their edition, and is none if they haven't said.
+pub data Seat { edition: Few, stop: u8? }
+pub type Seats = List<Seat> where 1 <= it.size <= 4
+
+pub fn Table.seated(self, seats: [Seat]) -> List<Stop> {
+  seats.map(seat => {
+    edition = seat.edition % 3
+    stops = @stops(edition)
+    seat.stop.map(at => stops[Int(at) % stops.size])
+      else Stop { edition, written: "", chapters_read: 0 }
+  })
+}
+
+pub fn roster_of(stops: [Stop]) -> Text {
+  var text = "name,edition,at\n"
+  for at, stop in stops {
+    text += "reader{at},{edition_names[stop.edition]},{stop.written}\n"
+  }
+
+  text
+}
+
 fn Table.locate(self, spot: Spot) -> (Int, Int) {
   edition = spot.edition % 3
   (first, last) = @spans(edition)[spot.chapter % @chapter_count()]
@@ -183,13 +205,16 @@ fn Table.printed_places(self, spot: Spot, more: Int, own: Int) -> Text {
   if is_top { range } else { "about {range}" }
 }
 
+pub fn chapter_name(chapter: Int) -> Text {
+  "{if chapter is 1 | 2 { "chapter " } else { "" }}{chapter_labels[chapter]}"
+}
+
 pub fn Table.printed(self, cited: Cited, own: Int) -> Text {
   match cited {
     :chapter(number) => {
       chapter = number % @chapter_count()
       start = @spans(own)[chapter].0
-      title = if chapter is 1 | 2 { "chapter " } else { "" }
-      "{title}{chapter_labels[chapter]} ({@printed_range(own, start, start)})"
+      "{chapter_name(chapter)} ({@printed_range(own, start, start)})"
     }
     :place(spot) => @printed_places(spot, 0, own)
     :range(spot, more) => @printed_places(spot, more, own)

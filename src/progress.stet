@@ -1,0 +1,31 @@
+// Says how far readers have got.
+import printf
+import ./book { Book, Reader }
+import ./notation
+import ./roster { Member }
+
+// Returns a line for each member, beginning with those who hold the handout back.
+pub fn report(book: Book, members: [Member]) -> Text {
+  in_order =
+    members.sorted_by(member => (member.position is not none, book.chapters_read(member.reader())))
+  in_order.map(member => line_for(book, member)).join("")
+}
+
+fn line_for(book: Book, member: Member) -> Text {
+  status = if member.position is none {
+    "no position given"
+  } else {
+    last_finished(book, member.reader()).map(part => "finished {part}") else "no chapter finished"
+  }
+
+  // Anyone may have written on a sign-up sheet, and this goes to a terminal.
+  name = printf.replace_control_chars(member.name)
+  "{name} ({book.editions[member.edition].name}): {status}\n"
+}
+
+// Returns "the book", or a chapter such as "chapter 2" or "Prologue".
+fn last_finished(book: Book, reader: Reader) -> Text? {
+  count = book.chapters_read(reader)
+  if count == book.chapters.size { return "the book" }
+  if count == 0 { none } else { notation.chapter_text(book.chapters[count - 1]) }
+}
