@@ -10,9 +10,11 @@ import ./reading { is_in_text }
 
 pub fn write(book: Book, reader: Reader, whole: Guide) -> Text {
   proved require is_reader(book, reader), are_in_book(whole.spoilers, book)
-  claim if whole.trim(book, reader) returns safe { is_complete(result, book, reader.edition, safe) }
+  claim if whole.trim(book, reader) returns safe {
+    is_complete(result, book, [reader.edition], safe)
+  }
 
-  lay_out(book, reader.edition, whole.trim(book, reader))
+  lay_out(book, [reader.edition], whole.trim(book, reader))
 }
 
 pub proof fn hidden_pieces_make_no_difference(
@@ -31,9 +33,9 @@ pub proof fn hidden_pieces_make_no_difference(
 
 // The contents and the characters go after the title and the introduction, ahead of the first
 // section.
-fn lay_out(book: Book, edition: Size, safe: [Piece]) -> Text {
+fn lay_out(book: Book, editions: [Size], safe: [Piece]) -> Text {
   proved require are_lines(safe), do_characters_lead(safe, safe.size)
-  claim is_complete(result, book, edition, safe)
+  claim is_complete(result, book, editions, safe)
 
   // In the lines that become the handout, the contents list just the headings, less the title.
   claim any divide(_, _) returned (body, _) {
@@ -43,7 +45,7 @@ fn lay_out(book: Book, edition: Size, safe: [Piece]) -> Text {
   }
 
   known = cast.gather(safe)
-  (body, described) = divide(safe, Wording { book, edition, cast: known })
+  (body, described) = divide(safe, Wording { book, editions, cast: known })
   (at, level) = first_section(body, safe) else (body.size, 2)
   entries = known.list(described)
   characters = section("Characters", level, entries)
@@ -56,7 +58,7 @@ fn lay_out(book: Book, edition: Size, safe: [Piece]) -> Text {
 
   printed = lines.to_text(all_lines)
   proof names_reach_the_page(printed, safe, described, entries)
-  proof words_reach_the_page(printed, safe, body, Wording { book, edition, cast: known })
+  proof words_reach_the_page(printed, safe, body, Wording { book, editions, cast: known })
   printed
 }
 
@@ -126,14 +128,14 @@ fn section(title: Str, level: Level, entries: [Text]) -> List<Line> {
 
 // Whether a handout has all the words that belong in its text, as this reader should get them, and
 // every name that a character has had so far.
-pub spec fn is_complete(text: [u8], book: Book, edition: Size, safe: [Piece]) -> Bool {
+pub spec fn is_complete(text: [u8], book: Book, editions: [Size], safe: [Piece]) -> Bool {
   (every piece in safe {
     if piece.part is :character(character) { shows(text, character.name) }
   })
     and if safe.size <= 1 << 48 and cast.gather(safe) returns known {
       every piece in safe {
         if is_in_text(piece, safe) {
-          lines.shows_part(text, piece.part, Wording { book, edition, cast: known })
+          lines.shows_part(text, piece.part, Wording { book, editions, cast: known })
         }
       }
     }

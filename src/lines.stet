@@ -12,19 +12,20 @@ pub type Kind = blank | heading(Heading) | character(Character) | ornament | pro
 // line in the guide, if it came from there.
 pub data Line { kind: Kind, text: Text = "", number: Int = 0 }
 
-// What the marks in a line stand for, for one reader.
-pub data Wording { book: read Book, edition: Size, cast: read Cast }
+// What the marks in a line stand for, for one reader or a meeting.
+pub data Wording { book: read Book, editions: [Size], cast: read Cast }
 
 // Returns what a reference or a name stands for, and none for any other part.
 fn Wording.of_mark(self, part: Part) -> Text? {
-  claim if part is :reference(reference) and @edition < @book.editions.size {
-    result == references.describe(@book, reference, @edition)
+  claim if part is :reference(reference)
+      and every each in @editions { each < @book.editions.size } {
+    result == references.describe(@book, reference, @editions)
   }
 
   claim if part is :name(id, is_capitalized) { result == @cast.name_of(id, is_capitalized) }
 
   match part {
-    :reference(reference) => references.describe(@book, reference, @edition)
+    :reference(reference) => references.describe(@book, reference, @editions)
     :name(id, is_capitalized) => @cast.name_of(id, is_capitalized)
     else => none
   }

@@ -1,20 +1,46 @@
-// Translates references into the reader's edition.
+// Translates references into the readers' editions.
 import ./book { Book, Edition, Place, Start }
 import ./notation
 
 // A chapter, or the places from `first` to `last` in one edition, which may be just one.
 pub type Reference = chapter(Size) | places(edition: Size, first: Place, last: Place)
 
-// Returns text such as "p. 57", "about pp. 84–86", "about 1:02:03" or "chapter 3 (p. 31)".
-pub fn describe(book: Book, reference: Reference, edition: Size) -> Text {
+// Returns text such as "p. 57" or "chapter 3 (p. 31)", or for several editions,
+// "chapter 3 (p. 31 in paperback / 1:00:00 in audio)".
+pub fn describe(book: Book, reference: Reference, editions: [Size]) -> Text {
+  require every edition in editions { edition < book.editions.size }
+  claim if list_places(book, reference, editions) returns places {
+    match reference {
+      :chapter(chapter) =>
+        result == notation.chapter_text(book.chapters[chapter]) + " (" + places + ")"
+      :places(_, _, _) => result == places
+    }
+  }
+
+  places = list_places(book, reference, editions)
+  match reference {
+    :chapter(chapter) => "{notation.chapter_text(book.chapters[chapter])} ({places})"
+    :places(_, _, _) => places
+  }
+}
+
+fn list_places(book: Book, reference: Reference, editions: [Size]) -> Text {
+  require every edition in editions { edition < book.editions.size }
+  claim if editions is [only] { result == locate(book, reference, only) }
+
+  if editions is [only] { return locate(book, reference, only) }
+  editions
+    .map(edition => "{locate(book, reference, edition)} in {book.editions[edition].name}")
+    .join(" / ")
+}
+
+// Returns text such as "p. 57", "about pp. 84–86" or "about 1:02:03". For a chapter, it's the
+// start.
+fn locate(book: Book, reference: Reference, edition: Size) -> Text {
   require edition < book.editions.size
   spec unit = book.editions[edition].unit
   claim if reference is :chapter(chapter) {
-    result
-      == notation.chapter_text(book.chapters[chapter])
-        + " ("
-        + notation.place_text(unit, book.editions[edition].starts[chapter].place)
-        + ")"
+    result == notation.place_text(unit, book.editions[edition].starts[chapter].place)
   }
 
   claim if reference is :places(written_in, first, last) {
@@ -30,10 +56,7 @@ pub fn describe(book: Book, reference: Reference, edition: Size) -> Text {
 
   own = book.editions[edition]
   match reference {
-    :chapter(chapter) => {
-      start = notation.place_text(own.unit, own.starts[chapter].place)
-      "{notation.chapter_text(book.chapters[chapter])} ({start})"
-    }
+    :chapter(chapter) => notation.place_text(own.unit, own.starts[chapter].place)
     :places(written_in, first, last) => {
       own_first = own_place(book, written_in, first, edition)
       range = notation.range_text(own.unit, own_first, own_place(book, written_in, last, edition))

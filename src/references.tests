@@ -1,7 +1,7 @@
 import ./samples { audio, large_print, paperback, sample_book }
 
 fn described(reference: Reference, edition: Size) -> Text {
-  describe(sample_book(), reference, edition)
+  describe(sample_book(), reference, [edition])
 }
 
 test "the reader's own pages are left as they are" {
@@ -28,6 +28,15 @@ test "a range that fits on one page is that page" {
 test "a chapter comes with its start" {
   expect described(:chapter(1), large_print) == "chapter 2 (p. 21)"
   expect described(:chapter(3), audio) == "Epilogue (2:00:00)"
+}
+
+test "in several editions, each place is named with its edition, and a chapter is named once" {
+  expect describe(sample_book(), :places(paperback, 11, 12), [paperback, audio])
+    == "pp. 11–12 in paperback / about 0:20:00–0:22:00 in audio"
+  expect describe(sample_book(), :places(paperback, 11, 11), [large_print, audio])
+    == "p. 21 in large print / 0:20:00 in audio"
+  expect describe(sample_book(), :chapter(1), [paperback, large_print, audio])
+    == "chapter 2 (p. 11 in paperback / p. 21 in large print / 0:20:00 in audio)"
 }
 
 test "a range never comes out backward" {

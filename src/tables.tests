@@ -221,6 +221,21 @@ pub fn Table.printed(self, cited: Cited, own: Int) -> Text {
   }
 }
 
+// Puts together what each edition's reader would get alone.
+pub fn Table.printed_for_all(self, cited: Cited, editions: [Size]) -> Text {
+  if editions is [only] { return @printed(cited, only) }
+
+  var title: Text? = none, places = List<Text>()
+  for edition in editions {
+    alone = @printed(cited, edition)
+    (before, in_brackets) = alone.cut_text(" (")
+    if in_brackets is not none { title = before }
+    places.push("{in_brackets?.trim_suffix(")") else alone} in {edition_names[edition]}")
+  }
+
+  title.map(name => "{name} ({places.join(" / ")})") else places.join(" / ")
+}
+
 test "in any table, a reader has passed just the points that the model says" (
   chart: Table,
   pick: Pick,
@@ -238,6 +253,18 @@ test "in any table, a reference is worded as the model says" (chart: Table, cite
   novel = chart.book()
   reference = lookup.reference(novel, chart.reference(cited))
   for edition in 0..3 {
-    expect references.describe(novel, reference, edition) == chart.printed(cited, edition)
+    expect references.describe(novel, reference, [edition]) == chart.printed(cited, edition)
+  }
+}
+
+test "in any table, a reference for several editions is worded as the model says" (
+  chart: Table,
+  cited: Cited,
+) {
+  novel = chart.book()
+  reference = lookup.reference(novel, chart.reference(cited))
+  choices: List<List<Size>> = [[0, 1], [0, 2], [1, 2], [0, 1, 2]]
+  for editions in choices {
+    expect references.describe(novel, reference, editions) == chart.printed_for_all(cited, editions)
   }
 }
