@@ -1,11 +1,13 @@
-// Lays out what a reader is given.
+// Lays out what a reader or a meeting is given.
 import ./book { Book, Reader, is_reader }
 import ./cast
 import ./guide { Guide, are_in_book }
 import ./ink { shows }
 import ./lines { Line, Wording }
 import ./markup { Character, Heading, Level, Piece, are_lines, do_characters_lead }
+import ./meeting { are_readers }
 import ./outline
+import ./progress
 import ./reading { is_in_text }
 
 pub fn write(book: Book, reader: Reader, whole: Guide) -> Text {
@@ -14,7 +16,16 @@ pub fn write(book: Book, reader: Reader, whole: Guide) -> Text {
     is_complete(result, book, [reader.edition], safe)
   }
 
-  lay_out(book, [reader.edition], whole.trim(book, reader))
+  lay_out(book, [reader.edition], whole.trim(book, reader), notice: [])
+}
+
+// It's given no names, so that the handout can't tell who's behind.
+pub fn write_for_meeting(book: Book, readers: [Reader], whole: Guide) -> Text {
+  proved require are_readers(book, readers), are_in_book(whole.spoilers, book)
+
+  common = meeting.common_reader(book, readers)
+  notice = progress.of_everyone(book, common)
+  lay_out(book, meeting.editions(book, readers), whole.trim(book, common), [notice])
 }
 
 pub proof fn hidden_pieces_make_no_difference(
@@ -31,16 +42,16 @@ pub proof fn hidden_pieces_make_no_difference(
   }
 }
 
-// The contents and the characters go after the title and the introduction, ahead of the first
-// section.
-fn lay_out(book: Book, editions: [Size], safe: [Piece]) -> Text {
+// A meeting's notice, the contents and the characters go after the title and the introduction,
+// ahead of the first section.
+fn lay_out(book: Book, editions: [Size], safe: [Piece], notice: [Text]) -> Text {
   proved require are_lines(safe), do_characters_lead(safe, safe.size)
   claim is_complete(result, book, editions, safe)
 
   // In the lines that become the handout, the contents list just the headings, less the title.
   claim any divide(_, _) returned (body, _) {
     is_text_of(body, safe) and any lines.to_text(page) returned text {
-      text == result and any at in 0..body.size + 1 { has_lists_at(page, body, safe, at) }
+      text == result and any at in 0..body.size + 1 { has_lists_at(page, body, safe, notice, at) }
     }
   }
 
@@ -49,10 +60,11 @@ fn lay_out(book: Book, editions: [Size], safe: [Piece]) -> Text {
   (at, level) = first_section(body, safe) else (body.size, 2)
   entries = known.list(described)
   characters = section("Characters", level, entries)
-  front = section("Contents", level, outline.contents(body[at..])) + characters
-  spec lists = front
+  contents = section("Contents", level, outline.contents(body[at..]))
+  spec lists = contents + characters
+  front = section("This meeting", level, notice) + contents + characters
   all_lines = body[..at] + front + body[at..]
-  prove has_lists_at(all_lines, body, safe, at) by {
+  prove has_lists_at(all_lines, body, safe, notice, at) by {
     prove are_lists(lists, body[at..].filter(line => line.kind is :heading(_)))
   }
 
@@ -151,15 +163,19 @@ spec fn is_text_of(body: [Line], safe: [Piece]) -> Bool {
   }
 }
 
-// The page is the body with the lists put in at this line, and only the title isn't listed.
-spec fn has_lists_at(page: [Line], body: [Line], safe: [Piece], at: Int) -> Bool {
+// The page is the body with any notice and the lists put in at this line, and only the title isn't
+// listed.
+spec fn has_lists_at(page: [Line], body: [Line], safe: [Piece], notice: [Text], at: Int) -> Bool {
   opaque
+  lists_at = at + if notice.size == 0 { 0 } else { notice.size + 1 }
   end = at + page.size - body.size
-  0 <= at <= end <= page.size
+  0 <= at <= lists_at <= end <= page.size
     and page[..at] == body[..at]
     and page[end..] == body[at..]
     and has_just_title_above(body, safe, at)
-    and are_lists(page[at..end], body[at..].filter(line => line.kind is :heading(_)))
+    and is_list(page[at..lists_at], "This meeting")
+    and (every offset, text in notice { page[at + 1 + offset].text == text })
+    and are_lists(page[lists_at..end], body[at..].filter(line => line.kind is :heading(_)))
 }
 
 spec fn has_just_title_above(body: [Line], safe: [Piece], first: Int) -> Bool {

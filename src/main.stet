@@ -15,6 +15,8 @@ type Command =
   | show(guide: cli.File, chapters: cli.File, Show)  // print the guide as far as it's safe
   // for librarians: look for mistakes and unclosed marks
   | check(guide: cli.File, chapters: cli.File)
+  // print one handout that's safe for every reader on a roster
+  | meet(guide: cli.File, chapters: cli.File, roster: cli.File)
   // for librarians: list how far each reader on a roster has got
   | progress(chapters: cli.File, roster: cli.File)
 
@@ -129,6 +131,11 @@ fn run(command: Command) {
     }
     :check(guide_file, table_file) =>
       check_report(read_guide(read_book(table_file), guide_file), guide_file)
+    :meet(guide_file, table_file, roster_file) => {
+      novel = read_book(table_file)
+      readers = read_roster(novel, roster_file).map(member => member.reader())
+      handout.write_for_meeting(novel, readers, read_guide(novel, guide_file))
+    }
     :progress(table_file, roster_file) => {
       novel = read_book(table_file)
       progress.report(novel, read_roster(novel, roster_file))

@@ -23,6 +23,12 @@ fn line_for(book: Book, member: Member) -> Text {
   "{name} ({book.editions[member.edition].name}): {status}\n"
 }
 
+// Tells a meeting where to stop talking. `common` has passed just what everyone there has.
+pub fn of_everyone(book: Book, common: Reader) -> Text {
+  last_finished(book, common).map(part => "Everyone has finished {part}.")
+    else "Not everyone has finished the first chapter."
+}
+
 // Returns "the book", or a chapter such as "chapter 2" or "Prologue".
 fn last_finished(book: Book, reader: Reader) -> Text? {
   count = book.chapters_read(reader)
