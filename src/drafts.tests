@@ -1,6 +1,9 @@
 // Rough drafts: generated guides with marks, labels and fences wherever the program accepts them.
 // No model says what they should print, so these tests compare one handout with another.
+import ./book { Reader }
 import ./guide
+import ./handout
+import ./lookup
 import ./model { Secret, handout_at, indexes, stops, word }
 import ./samples { sample_book }
 
@@ -230,15 +233,73 @@ fn is_kept_in_order(earlier: Str, later: Str) -> Bool {
   found == wanted.size
 }
 
+fn expect_only_added(written: Writer, earlier: Str, further: Str) {
+  ([text, contents, characters], later) = (divide(earlier), divide(further))
+  expect is_kept_in_order(text, later[0])
+  expect is_kept_in_order(contents, later[1])
+  for shown in written.words + Name.all.map(name => "{name.written}") {
+    if characters.contains(shown) { expect later[2].contains(shown) }
+  }
+}
+
 test "reading further only adds to what's printed" (draft: Draft) {
   (written, _) = draft.write()
-  handouts = indexes(0, stops.size).map(stop => divide(handout_at(written.whole(), stop)))
+  handouts = indexes(0, stops.size).map(stop => handout_at(written.whole(), stop))
   for stop in 1..stops.size {
-    ([text, contents, characters], later) = (handouts[stop - 1], handouts[stop])
-    expect is_kept_in_order(text, later[0])
-    expect is_kept_in_order(contents, later[1])
-    for shown in written.words + Name.all.map(name => "{name.written}") {
-      if characters.contains(shown) { expect later[2].contains(shown) }
+    expect_only_added(written, handouts[stop - 1], handouts[stop])
+  }
+}
+
+// Each edition's readers, in order, who are just before and just after the secrets.
+const positions: List<(Text, List<Text>)> = [
+  ("paperback", ["1", "11", "12", "31", "61", "end"]),
+  ("large print", stops),
+  ("audio", ["0:00:00", "0:20:00", "1:00:00", "1:00:01", "2:00:00", "end"]),
+]
+
+data Attendee { edition: u8, stop: u8 }
+type Attendees = List<Attendee> where 2 <= it.size <= 3
+
+fn Attendee.reader(self, stops_further: Int = 0) -> Reader {
+  (edition, places) = positions[Int(@edition) % positions.size]
+  stop = min(Int(@stop) % places.size + stops_further, places.size - 1)
+  lookup.reader(sample_book(), edition, places[stop])
+}
+
+// Makes a reference read the same in any editions, and leaves out the meeting's own section.
+fn comparable(printed: Str) -> Text {
+  var text = "{printed}"
+  for place in ["pp. 21–40", "about pp. 36–65", "about 0:40:00–1:18:00"] {
+    text = text.replace(place, "REF")
+  }
+
+  for (edition, _) in positions { text = text.replace("REF in {edition}", "REF") }
+  text.replace(" / REF", "")
+    .split_text("\n\n")
+    .filter(
+      paragraph => not paragraph.ends_with("# This meeting")
+        and not paragraph.contains("has finished")
+    )
+    .join("\n\n")
+}
+
+test "a meeting gets no more than any reader, or than it would if one left or read on" (
+  draft: Draft,
+  attendees: Attendees,
+) {
+  (written, _) = draft.write()
+  novel = sample_book()
+  whole = guide.read(novel, written.whole())
+  readers = attendees.map(attendee => attendee.reader())
+  shared_part = comparable(handout.write_for_meeting(novel, readers, whole))
+  for at, attendee in attendees {
+    others = readers[..at] + readers[at + 1..]
+    for fuller in [
+      handout.write(novel, readers[at], whole),
+      handout.write_for_meeting(novel, others, whole),
+      handout.write_for_meeting(novel, others + [attendee.reader(stops_further: 1)], whole),
+    ] {
+      expect_only_added(written, shared_part, comparable(fuller))
     }
   }
 }

@@ -2,8 +2,9 @@
 import ./guide
 import ./handout
 import ./lookup
+import ./roster
 import ./samples { sample_book }
-import ./tables { Cited, Pick, Table }
+import ./tables { Cited, Pick, Seats, Stop, Table, chapter_name, roster_of }
 import ./traces { refused_line }
 
 // A reader goes through the large print edition, stopping at these positions.
@@ -92,8 +93,8 @@ fn closing(secret: Secret?) -> Text { secret.map(_ => "[[/spoiler]]") else "" }
 // How each secret's point is written, and the one reference that a guide makes.
 data Marks { points: List<Text>, reference: Text }
 
-// What those marks come to for one reader. `chapters` has an entry for each secret.
-data Reading { passed: List<Secret>, chapters: List<Int>, reference: Text }
+// What those marks come to for one reader or a meeting. `chapters` has an entry for each secret.
+data Reading { passed: List<Secret>, chapters: List<Int>, reference: Text, notice: List<Text> = [] }
 
 fn sample_reading(stop: Int) -> Reading {
   Reading {
@@ -238,6 +239,7 @@ fn expected_handout(items: [Item], reading: Reading) -> Text {
   }
 
   for (title, entries) in [
+    ("This meeting", reading.notice),
     ("Contents", contents),
     ("Characters", expected_characters(items, reading)),
   ] {
@@ -263,16 +265,9 @@ test "the whole handout matches the model's" (items: Items) {
   }
 }
 
-test "the whole handout matches the model's, in any table and for a reader of any edition" (
-  drawn: Items,
-  chart: Table,
-  picks: [Pick; 5],
-  cited: Cited,
-) {
-  marks = Marks { points: picks.map(pick => chart.point(pick)), reference: chart.reference(cited) }
+// A name below a later one has to be refused, and the guide goes on without it.
+fn in_order(drawn: [Item], chart: Table, picks: [Pick], marks: Marks) -> List<Item> {
   novel = chart.book()
-
-  // A name below a later one has to be refused, and the guide goes on without it.
   var items = List<Item>()
   for item in drawn {
     is_out_of_order = item is :character(person, some(secret))
@@ -289,6 +284,18 @@ test "the whole handout matches the model's, in any table and for a reader of an
     }
   }
 
+  items
+}
+
+test "the whole handout matches the model's, in any table and for a reader of any edition" (
+  drawn: Items,
+  chart: Table,
+  picks: [Pick; 5],
+  cited: Cited,
+) {
+  marks = Marks { points: picks.map(pick => chart.point(pick)), reference: chart.reference(cited) }
+  novel = chart.book()
+  items = in_order(drawn, chart, picks, marks)
   whole = guide.read(novel, marks.source(items))
   chapters = picks.map(pick => chart.chapters_through(pick))
   for edition in 0..3 {
@@ -297,6 +304,53 @@ test "the whole handout matches the model's, in any table and for a reader of an
       passed = Secret.all.filter(secret => chart.has_passed(stop, picks[Int(secret)]))
       expect handout.write(novel, stop.reader(novel), whole)
         == expected_handout(items, Reading { passed, chapters, reference })
+    }
+  }
+}
+
+fn expected_notice(chart: Table, group: [Stop]) -> Text {
+  if group.all(stop => stop.written == "end") { return "Everyone has finished the book." }
+  for chapter in reverse 0..chart.chapter_count() {
+    if group.all(stop => chart.has_passed(stop, :chapter(chapter))) {
+      return "Everyone has finished {chapter_name(chapter)}."
+    }
+  }
+
+  "Not everyone has finished the first chapter."
+}
+
+test "a meeting's handout matches the model's, whatever the readers' names and order" (
+  drawn: Items,
+  chart: Table,
+  picks: [Pick; 5],
+  cited: Cited,
+  seats: Seats,
+) {
+  marks = Marks { points: picks.map(pick => chart.point(pick)), reference: chart.reference(cited) }
+  novel = chart.book()
+  items = in_order(drawn, chart, picks, marks)
+  whole = guide.read(novel, marks.source(items))
+
+  // The readers leave one by one, since few points are passed by all of a large group.
+  everyone = chart.seated(seats)
+  for size in 1..=everyone.size {
+    group = everyone[..size]
+    editions: List<Size> = [0, 1, 2]
+    expected = expected_handout(items, Reading {
+      passed: Secret.all.filter(
+        secret => group.all(stop => chart.has_passed(stop, picks[Int(secret)]))
+      ),
+      chapters: picks.map(pick => chart.chapters_through(pick)),
+      reference: chart.printed_for_all(
+        cited,
+        editions.filter(edition => group.any(stop => stop.edition == edition)),
+      ),
+      notice: [expected_notice(chart, group)],
+    })
+
+    for rows in [roster_of(group), roster_of(group.reversed()).replace("reader", "someone")] {
+      readers = roster.read(novel, rows).map(member => member.reader())
+      expect handout.write_for_meeting(novel, readers, whole) == expected
     }
   }
 }
