@@ -65,13 +65,26 @@ pub fn Point.is_later_in_chapter(self, other: Point) -> Bool {
 
 // Returns how many chapters the reader has finished.
 pub fn Book.chapters_read(self, reader: Reader) -> Size {
-  match reader.position {
+  claim if is_reader(self, reader) {
+    result <= @chapters.size and (result == @chapters.size) == (reader.position is :end)
+  }
+
+  claim every chapter in 0..@chapters.size {
+    if is_reader(self, reader) {
+      (chapter < result) == is_behind(self, reader, :chapter(chapter))
+    }
+  }
+
+  count: Size = match reader.position {
     :chapter(chapter) => chapter
     :place(place) => @editions[reader.edition].starts.find_last_where(
       start => start.place < place or (start.place == place and not start.is_partway)
     ) else 0
     :end => @chapters.size
   }
+
+  prove if is_reader(self, reader) and count > 0 { has_begun(self, reader, count) }
+  count
 }
 
 // Whether the table shows that the reader has read all of this point.

@@ -226,13 +226,26 @@ pub proof fn a_printed_piece_stays_printed(
 ) {
   require is_reader(book, earlier), is_reader(book, later), is_no_further(book, earlier, later)
   require are_in_book(whole.spoilers, book)
+  claim gets_no_more(whole, book, earlier, later)
+
+  passing_more_takes_nothing_away(whole, book, earlier, later)
+}
+
+// The two readers needn't have the same edition.
+pub proof fn passing_more_takes_nothing_away(
+  whole: Guide,
+  book: Book,
+  earlier: Reader,
+  later: Reader,
+) {
+  require every spoiler in whole.spoilers {
+    if is_behind(book, earlier, spoiler.point) { is_behind(book, later, spoiler.point) }
+  }
+
+  claim gets_no_more(whole, book, earlier, later)
 
   spec few = safe_pieces(whole, book, earlier, whole.pieces.size)
   spec more = safe_pieces(whole, book, later, whole.pieces.size)
-  claim every piece in few {
-    more.has(piece) and if is_in_text(piece, few) { is_in_text(piece, more) }
-  }
-
   prove every at in 0..whole.pieces.size {
     if is_safe(whole.spoilers, book, earlier, at) { is_safe(whole.spoilers, book, later, at) }
   }
@@ -248,6 +261,21 @@ pub proof fn a_printed_piece_stays_printed(
   }
 
   reading.text_stays_as_a_guide_grows(few, more)
+}
+
+pub proof fn passing_the_same_trims_alike(whole: Guide, book: Book, one: Reader, other: Reader) {
+  require is_reader(book, one), is_reader(book, other), are_in_book(whole.spoilers, book)
+  require every spoiler in whole.spoilers {
+    is_behind(book, one, spoiler.point) == is_behind(book, other, spoiler.point)
+  }
+
+  claim if whole.trim(book, one) returns first and whole.trim(book, other) returns second {
+    first == second
+  }
+
+  prove every count in 0..whole.pieces.size + 1 {
+    safe_pieces(whole, book, one, count) == safe_pieces(whole, book, other, count)
+  }
 }
 
 // Says for each piece whether it's in any of the spoilers, in time that doesn't grow with nesting.
@@ -302,6 +330,16 @@ spec fn are_spoilers_of(spoilers: [Spoiler], marked: Markup, paired: Int) -> Boo
 
 pub spec fn are_in_book(spoilers: [Spoiler], book: Book) -> Bool {
   every spoiler in spoilers { is_point(book, spoiler.point) }
+}
+
+// The second reader is given every piece that the first is, and has it in the text if the first
+// does.
+pub spec fn gets_no_more(whole: Guide, book: Book, one: Reader, other: Reader) -> Bool {
+  few = safe_pieces(whole, book, one, whole.pieces.size)
+  more = safe_pieces(whole, book, other, whole.pieces.size)
+  every piece in few {
+    more.has(piece) and if is_in_text(piece, few) { is_in_text(piece, more) }
+  }
 }
 
 // A piece is safe if the reader has passed the point of every spoiler that it's in.

@@ -22,6 +22,13 @@ pub fn write(book: Book, reader: Reader, whole: Guide) -> Text {
 // It's given no names, so that the handout can't tell who's behind.
 pub fn write_for_meeting(book: Book, readers: [Reader], whole: Guide) -> Text {
   proved require are_readers(book, readers), are_in_book(whole.spoilers, book)
+  claim if meeting.common_reader(book, readers) returns common
+      and meeting.editions(book, readers) returns editions
+      and progress.of_everyone(book, common) returns notice
+      and whole.trim(book, common) returns safe
+      and lay_out(book, editions, safe, [notice]) returns text {
+    result == text and is_complete(result, book, editions, safe) and shows(result, notice)
+  }
 
   common = meeting.common_reader(book, readers)
   notice = progress.of_everyone(book, common)
@@ -42,11 +49,33 @@ pub proof fn hidden_pieces_make_no_difference(
   }
 }
 
+pub proof fn the_order_of_a_roster_makes_no_difference(
+  book: Book,
+  one: [Reader],
+  other: [Reader],
+  whole: Guide,
+) {
+  require are_readers(book, one), are_readers(book, other), are_in_book(whole.spoilers, book)
+  require every reader in one { other.has(reader) }, every reader in other { one.has(reader) }
+  claim if write_for_meeting(book, one, whole) returns first
+      and write_for_meeting(book, other, whole) returns second {
+    first == second
+  }
+
+  spec common = meeting.common_reader(book, one)
+  spec other_common = meeting.common_reader(book, other)
+  guide.passing_the_same_trims_alike(whole, book, common, other_common)
+  prove meeting.editions(book, one) == meeting.editions(book, other)
+  prove book.chapters_read(common) == book.chapters_read(other_common)
+  prove progress.of_everyone(book, common) == progress.of_everyone(book, other_common)
+}
+
 // A meeting's notice, the contents and the characters go after the title and the introduction,
 // ahead of the first section.
 fn lay_out(book: Book, editions: [Size], safe: [Piece], notice: [Text]) -> Text {
   proved require are_lines(safe), do_characters_lead(safe, safe.size)
   claim is_complete(result, book, editions, safe)
+  claim every text in notice { shows(result, text) }
 
   // In the lines that become the handout, the contents list just the headings, less the title.
   claim any divide(_, _) returned (body, _) {

@@ -124,6 +124,29 @@ fn run(command: Command) {
       }
   }
 
+  // The same goes for a meeting, whose handout is for everyone on the roster.
+  claim if succeeds and command is :meet(_, _, _) {
+    any handout.write_for_meeting returned text { io.printed() == text.bytes }
+  }
+
+  claim before handout.write_for_meeting(novel, readers, whole) {
+    command is :meet(guide_file, table_file, roster_file)
+      and (any io.read_text(path, _) returned text {
+        path == table_file.path()
+          and any chapter_table.read(given) returned made { given == text and made == novel }
+      })
+      and (any io.read_text(path, _) returned text {
+        path == guide_file.path() and any guide.read(of, given) returned made {
+          of == novel and given == text and made == whole
+        }
+      })
+      and any io.read_text(path, _) returned text {
+        path == roster_file.path() and any roster.read(of, given) returned members {
+          of == novel and given == text and readers == members.map(member => member.reader())
+        }
+      }
+  }
+
   output = match command {
     :show(guide_file, table_file, show) => {
       novel = read_book(table_file)

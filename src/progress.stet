@@ -1,6 +1,6 @@
 // Says how far readers have got.
 import printf
-import ./book { Book, Reader }
+import ./book { Book, Reader, is_behind, is_reader }
 import ./notation
 import ./roster { Member }
 
@@ -25,6 +25,20 @@ fn line_for(book: Book, member: Member) -> Text {
 
 // Tells a meeting where to stop talking. `common` has passed just what everyone there has.
 pub fn of_everyone(book: Book, common: Reader) -> Text {
+  proved require is_reader(book, common)
+  claim if common.position is :end { result == "Everyone has finished the book." }
+  claim every chapter in 0..book.chapters.size {
+    if common.position is not :end
+        and is_behind(book, common, :chapter(chapter))
+        and not is_behind(book, common, :chapter(chapter + 1)) {
+      result == "Everyone has finished " + notation.chapter_text(book.chapters[chapter]) + "."
+    }
+  }
+
+  claim if not is_behind(book, common, :chapter(0)) {
+    result == "Not everyone has finished the first chapter."
+  }
+
   last_finished(book, common).map(part => "Everyone has finished {part}.")
     else "Not everyone has finished the first chapter."
 }
