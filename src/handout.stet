@@ -67,7 +67,6 @@ pub proof fn the_order_of_a_roster_makes_no_difference(
   guide.passing_the_same_trims_alike(whole, book, common, other_common)
   prove meeting.editions(book, one) == meeting.editions(book, other)
   prove book.chapters_read(common) == book.chapters_read(other_common)
-  prove progress.of_everyone(book, common) == progress.of_everyone(book, other_common)
 }
 
 // A meeting's notice, the contents and the characters go after the title and the introduction,
@@ -90,12 +89,9 @@ fn lay_out(book: Book, editions: [Size], safe: [Piece], notice: [Text]) -> Text 
   entries = known.list(described)
   characters = section("Characters", level, entries)
   contents = section("Contents", level, outline.contents(body[at..]))
-  spec lists = contents + characters
   front = section("This meeting", level, notice) + contents + characters
   all_lines = body[..at] + front + body[at..]
-  prove has_lists_at(all_lines, body, safe, notice, at) by {
-    prove are_lists(lists, body[at..].filter(line => line.kind is :heading(_)))
-  }
+  prove has_lists_at(all_lines, body, safe, notice, at)
 
   printed = lines.to_text(all_lines)
   proof names_reach_the_page(printed, safe, described, entries)

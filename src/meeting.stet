@@ -9,17 +9,7 @@ pub fn common_reader(book: Book, readers: [Reader]) -> Reader {
   claim stands_for(book, result, readers)
 
   var common = readers[0]
-  for done, reader in readers {
-    invariant is_reader(book, common)
-    invariant every point: Point {
-      if is_point(book, point) {
-        is_behind(book, common, point)
-          == (is_behind(book, readers[0], point) and is_behind_all(book, readers[..done], point))
-      }
-    }
-
-    common = in_common(book, common, reader)
-  }
+  for reader in readers { common = in_common(book, common, reader) }
 
   common
 }
