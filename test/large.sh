@@ -64,3 +64,29 @@ awk 'BEGIN {
 test "$(grep -c '^- Topic [0-9]*$' out)" = 10000
 test "$(grep -cF 'p. 5' out)" = 10000
 test "$(grep -c '^- \*\*Name1999' out)" = 1
+
+# A meeting of 20,000 readers in two editions, with a passage marked by its page in each section.
+awk 'BEGIN {
+  print "name,edition,at"
+  for (i = 0; i < 20000; i++) {
+    if (i % 2) print "Reader" i ",paperback," 1501 + i % 1500
+    else print "Reader" i ",large print,ch " 152 + i % 149
+  }
+}' > roster.csv
+
+awk 'BEGIN {
+  for (i = 0; i < 20000; i++) {
+    print "## Topic " i
+    print "1. [[spoiler paperback " (i % 2 ? 1501 : 1502) "]]Why?[[/spoiler]] ([[ref ch 2]])"
+  }
+}' > guide.md
+
+# Those who are furthest behind are on page 1502, in chapter 151.
+"$PROGRAM" meet guide.md book.csv roster.csv > out
+test "$(grep -c '^- Topic' out)" = 10000
+test "$(grep -cF '(chapter 2 (p. 11 in paperback / p. 21 in large print))' out)" = 10000
+grep -qxF 'Everyone has finished chapter 150.' out
+
+"$PROGRAM" progress book.csv roster.csv > out
+test "$(grep -c '^Reader' out)" = 20000
+test "$(head -n 1 out)" = 'Reader1 (paperback): finished chapter 150'

@@ -32,8 +32,18 @@ expect_text out 'Edda did it.'
 expect_exit 2 "$PROGRAM" show missing book.csv --edition audio --at end
 expect_text err 'no such file or folder'
 
+printf 'name,edition,at\nAnn,paperback,end\nBo,audio,0:19:59\n' > roster.csv
+expect_exit 0 "$PROGRAM" meet guide.md book.csv roster.csv
+expect_text out 'Not everyone has finished the first chapter.'
+if grep Edda out; then exit 1; fi
+
+expect_exit 0 "$PROGRAM" progress book.csv roster.csv
+expect_text out 'Bo (audio): no chapter finished'
+
 expect_exit 0 "$PROGRAM" --help
 expect_text out usage
+expect_text out 'meet GUIDE CHAPTERS ROSTER'
+expect_text out 'progress CHAPTERS ROSTER'
 
 # A full disk loses the output.
 if [ -w /dev/full ]; then
