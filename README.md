@@ -9,12 +9,15 @@ Build it with `stet release -o out/sofar`, and try it on the example:
     out/sofar show example/guide.md example/chapters.csv --edition audio --at 1:50:00
     out/sofar show example/guide.md example/chapters.csv --edition "large print" --at "ch 3"
     out/sofar check example/guide.md example/chapters.csv
+    out/sofar meet example/guide.md example/chapters.csv example/roster.csv
+    out/sofar progress example/chapters.csv example/roster.csv
 
 `show` prints the guide as Markdown, with its contents and a list of characters. `--at` is the page,
 time or chapter that you're on and haven't finished, or `end`. `check` is for librarians. It looks
-for mistakes, and lists the spoiler marks that aren't closed.
+for mistakes, and lists the spoiler marks that aren't closed. `meet` prints one handout for a whole
+book group, and `progress` shows who's holding it back. See [Meetings](#meetings).
 
-The exit code is 1 for a mistake in either file, 2 for a bad argument or a file that can't be read,
+The exit code is 1 for a mistake in any file, 2 for a bad argument or a file that can't be read,
 and 3 if output was lost, or 141 if that was to a closed pipe. A mistake is reported by its line, and
 none of the guide is printed.
 
@@ -86,12 +89,44 @@ introduced alike. If one is unmasked as another, and either is renamed again in 
 you have to rename both. Everyone who shares a new name is one person, so different people need
 different names.
 
+## Meetings
+The roster is the sign-up sheet, as CSV, with a row for each reader. Its header has `name`, `edition`
+and `at`, once each, in any order and any case. Other columns and empty rows are ignored. `edition`
+and `at` take what `--edition` and `--at` do. A reader whose `at` is empty has passed nothing.
+
+    name,edition,at
+    Ann,paperback,end
+    Bo,large print,90
+    Cy,audio,1:50:00
+    Dee,paperback,ch 4
+
+`meet` follows all the rules of `show`, but a point counts as passed only when every reader has passed
+it. If the roster has several editions, each reference is given in all of them, in the table's order:
+
+    Reread pp. 11–12 in paperback / about 0:20:00–0:22:00 in audio.
+    Look at chapter 2 (p. 11 in paperback / 0:20:00 in audio).
+
+A section headed "This meeting" comes just before the contents, and tells those who are ahead where
+to stop talking. It names no reader, and has one of these lines:
+
+    Everyone has finished the book.
+    Everyone has finished chapter 2.
+    Not everyone has finished the first chapter.
+
+`progress` is for the librarian. It lists those who gave no position, and then the rest by how many
+chapters they've finished, fewest first. Ties keep the roster's order.
+
+    Bo (large print): finished chapter 2
+    Cy (audio): finished chapter 2
+    Dee (paperback): finished chapter 3
+    Ann (paperback): finished the book
+
 ## What's proved, and what's tested
 Each paragraph gives what's proved, and then where the proof stops.
 
-The proofs hold for every table, guide and position, once those have been read into chapters, text
-and marks. They're about runs that finish, and don't rule out a crash. Where they say that words are
-printed, they ignore spacing.
+The proofs hold for every table, guide, position and roster, once those have been read into chapters,
+text, marks and readers. They're about runs that finish, and don't rule out a crash. Where they say
+that words are printed, they ignore spacing.
 
 **What you've passed.** A marked point counts as passed exactly when the reader has finished the book,
 is on a later page of the same edition, or has begun a chapter that comes wholly after the point.
@@ -129,21 +164,32 @@ the mark names to the reader's. Each end is in the same chapter as the original,
 goes to that chapter's start. A page that two chapters share counts as the later one. It begins with
 "about" unless it was in the reader's own edition or is the very top of a chapter. A chapter is
 printed with its start in the reader's edition. *Only tested:* how far into the chapter an estimate
-falls, how a page or a time is spelled, and references in a character's description.
+falls, how a page or a time is spelled, references in a character's description, and that a meeting
+with several editions gets the reference for each, with that edition's name.
 
 **Characters.** The step that joins characters after each chapter changes nobody's name, so it joins
 only those who share one, and it never separates two who are already one person. *Only tested:* who
 is joined and when, and which name each goes by.
 
-**Mistakes.** No handout is printed unless both files were read without a mistake being found, and
-`show` then prints just the handout for the files, edition and position that you gave. *Only tested:*
-that each kind of mistake is found, and that its message has just the file's name, the line and the
-kind.
+**Meetings.** A point counts as passed exactly when every reader has passed it, and the guide is then
+trimmed and laid out as above. Trimming keeps no text, heading or name that it would hide from any one
+reader, and keeps all that it did when readers leave, read further or first give a position. The
+order of the readers makes no difference to the handout, and the code that writes it is given no
+names. "This meeting" has the right line, comes just before the contents, and isn't listed in them.
+The editions chosen for its references are just the roster's, once each and in the table's order.
+*Only tested:* reading the roster, that an empty `at` passes nothing, the level of "This meeting", who
+is one person, labels and descriptions, and all of `progress`.
+
+**Mistakes.** Nothing is printed unless all of the command's files were read without a mistake being
+found. `show` then prints just the handout for the files, edition and position that you gave, and
+`meet` just the one for its three files. *Only tested:* that each kind of mistake is found, and that
+its message has just the file's name, the line and the kind.
 
 The tests compare whole handouts with a model, on generated guides and tables, for readers of each
-edition. On rougher generated guides, they change the hidden passages and expect the same handout,
-and they expect each later handout to add to the one before. They put references around generated
-passages, and write a character's names in every order. They also put each kind of mistake into
-generated guides and tables, and invisible characters at every place in some sample guides.
+edition and for meetings. On rougher generated guides, they change the hidden passages and expect the
+same handout, they expect each later handout to add to the one before, and they compare a meeting's
+handout with each of its readers'. They put references around generated passages, and write a
+character's names in every order. They also put each kind of mistake into generated guides and
+tables, and invisible characters at every place in some sample guides.
 
 Checked on every run: each edition's chapters are in order, and every mark names a point in the book.
