@@ -1,5 +1,10 @@
 # Notes
 
+## Open question
+Should a `--since` that's further on than `--at` be refused? The ticket accepts it, and by its words
+a section that reads differently there would be `*(changed)*`. But that would point at a passage or a
+name that's still hidden, against rule 4. So for now it's accepted, and nothing is tagged.
+
 ## Rules that must always hold
 1. I never see a passage or a name from a point that I may not have read, whichever edition the
    librarian used to mark it.
@@ -23,6 +28,9 @@
 12. When someone reads further or leaves the roster, the handout loses no passage.
 13. The handout never tells who's behind. The readers' names, and the order of their rows, make no
     difference to it.
+14. Apart from the tags, `--since` gives me just the handout that I'd get without it.
+15. With `--since`, if a listed section has a passage of its own that I didn't get last time, its
+    entry is tagged.
 
 ## Other rules that a user would notice
 Positions and the table:
@@ -89,6 +97,14 @@ Characters:
 - A description takes one line, and ordinary text can't follow on the next. After a character with
   a `from` or a closing mark on their line, nor can a line of just labels, such as `U.S.` or
   `1984.`.
+
+Tags, with `--since`:
+- A heading that was the title last time, and is now listed, isn't new, since it was printed.
+- A character's line belongs to the character list, so it doesn't tag the section it was written in.
+- Lines are compared as they're printed. If a new passage and a shorter name leave a line with the
+  very same words, the reader already got them, and they tag nothing.
+- A fence that's printed in place of a hidden one isn't the section's own text. It tags nothing, and
+  the real one does when it comes out.
 
 Meetings:
 - A passage can be missing from a meeting's handout even though its chapter is nearly over for
