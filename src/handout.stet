@@ -1,6 +1,7 @@
 // Lays out what a reader or a meeting is given.
 import ./book { Book, Reader, is_reader }
 import ./cast
+import ./changes
 import ./guide { Guide, are_in_book }
 import ./ink { shows }
 import ./lines { Line, Wording }
@@ -10,13 +11,16 @@ import ./outline
 import ./progress
 import ./reading { is_in_text }
 
-pub fn write(book: Book, reader: Reader, whole: Guide) -> Text {
+// `since` is where the reader was last time, if the contents should say what's different.
+pub fn write(book: Book, reader: Reader, whole: Guide, since: Reader? = none) -> Text {
   proved require is_reader(book, reader), are_in_book(whole.spoilers, book)
+  proved require if since is some(earlier) { is_reader(book, earlier) }
   claim if whole.trim(book, reader) returns safe {
     is_complete(result, book, [reader.edition], safe)
   }
 
-  lay_out(book, [reader.edition], whole.trim(book, reader), notice: [])
+  last_time = since.map(earlier => body_of(book, [reader.edition], whole.trim(book, earlier)))
+  lay_out(book, [reader.edition], whole.trim(book, reader), notice: [], last_time)
 }
 
 // It's given no names, so that the handout can't tell who's behind.
@@ -26,13 +30,19 @@ pub fn write_for_meeting(book: Book, readers: [Reader], whole: Guide) -> Text {
       and meeting.editions(book, readers) returns editions
       and progress.of_everyone(book, common) returns notice
       and whole.trim(book, common) returns safe
-      and lay_out(book, editions, safe, [notice]) returns text {
+      and lay_out(book, editions, safe, [notice], last_time: none) returns text {
     result == text and is_complete(result, book, editions, safe) and shows(result, notice)
   }
 
   common = meeting.common_reader(book, readers)
   notice = progress.of_everyone(book, common)
-  lay_out(book, meeting.editions(book, readers), whole.trim(book, common), [notice])
+  lay_out(
+    book,
+    meeting.editions(book, readers),
+    whole.trim(book, common),
+    [notice],
+    last_time: none,
+  )
 }
 
 pub proof fn hidden_pieces_make_no_difference(
@@ -71,7 +81,13 @@ pub proof fn the_order_of_a_roster_makes_no_difference(
 
 // A meeting's notice, the contents and the characters go after the title and the introduction,
 // ahead of the first section.
-fn lay_out(book: Book, editions: [Size], safe: [Piece], notice: [Text]) -> Text {
+fn lay_out(
+  book: Book,
+  editions: [Size],
+  safe: [Piece],
+  notice: [Text],
+  last_time: List<Line>?,
+) -> Text {
   proved require are_lines(safe), do_characters_lead(safe, safe.size)
   claim is_complete(result, book, editions, safe)
   claim every text in notice { shows(result, text) }
@@ -88,7 +104,7 @@ fn lay_out(book: Book, editions: [Size], safe: [Piece], notice: [Text]) -> Text 
   (at, level) = first_section(body, safe) else (body.size, 2)
   entries = known.list(described)
   characters = section("Characters", level, entries)
-  contents = section("Contents", level, outline.contents(body[at..]))
+  contents = section("Contents", level, list_contents(body[at..], last_time))
   front = section("This meeting", level, notice) + contents + characters
   all_lines = body[..at] + front + body[at..]
   prove has_lists_at(all_lines, body, safe, notice, at)
@@ -97,6 +113,23 @@ fn lay_out(book: Book, editions: [Size], safe: [Piece], notice: [Text]) -> Text 
   proof names_reach_the_page(printed, safe, described, entries)
   proof words_reach_the_page(printed, safe, body, Wording { book, editions, cast: known })
   printed
+}
+
+fn list_contents(listed: [Line], last_time: List<Line>?) -> List<Text> {
+  var entries = outline.contents(listed)
+  if last_time is some(earlier) {
+    for at, tag in changes.tags(listed, earlier) { entries[at].add(tag.suffix) }
+  }
+
+  entries
+}
+
+// Returns the lines that a handout has from the guide, without its lists.
+fn body_of(book: Book, editions: [Size], safe: [Piece]) -> List<Line> {
+  proved require are_lines(safe), do_characters_lead(safe, safe.size)
+
+  known = cast.gather(safe)
+  divide(safe, Wording { book, editions, cast: known }).0
 }
 
 // Returns the lines of the text, and each character with their description.
