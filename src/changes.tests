@@ -79,3 +79,16 @@ test "a fence that stands in for a hidden one tags nothing, and the real one doe
   expect contents(source) == ["- A", "- B *(new)*"]
   expect contents(source, since: "ch 2", at: "ch 3") == ["- A *(changed)*", "- B"]
 }
+
+test "a later position last time doesn't point at what's still hidden" {
+  source = """
+    [[character a: Ann]]
+    [[character a from paperback 12: the thief]]
+    ## A
+    Who is [[name a]]?
+    ## B
+    b [[spoiler paperback 12]]Why?[[/spoiler]]
+    """
+  expect contents(source, since: each("13", "ch 3", "end"), at: each("1", "ch 2", "12"))
+    == ["- A", "- B"]
+}

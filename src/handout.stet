@@ -19,7 +19,14 @@ pub fn write(book: Book, reader: Reader, whole: Guide, since: Reader? = none) ->
     is_complete(result, book, [reader.edition], safe)
   }
 
-  last_time = since.map(earlier => body_of(book, [reader.edition], whole.trim(book, earlier)))
+  var last_time: List<Line>? = none
+  if since is some(earlier) {
+    // If `since` is further on, what's different there is still hidden, and a tag would point at
+    // it.
+    common = meeting.common_reader(book, [reader, earlier])
+    last_time = body_of(book, [reader.edition], whole.trim(book, common))
+  }
+
   lay_out(book, [reader.edition], whole.trim(book, reader), notice: [], last_time)
 }
 
