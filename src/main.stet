@@ -23,10 +23,14 @@ type Command =
 data Show {
   edition: Text,  // your edition, as the chapter table names it
   at: Text,       // where you are: a page (57), a time (1:02:03), a chapter ("ch 4") or end
+  since: Text?,   // where you were last time, to tag what's new or changed in the contents
 }
 
 Command is cli.Cli
-Show is cli.Cli { edition as "-e --edition NAME", at as "-a --at POSITION" }
+
+Show is cli.Cli {
+  edition as "-e --edition NAME", at as "-a --at POSITION", since as "--since POSITION"
+}
 
 type Failure { exit_code: u8, message: Text }
 
@@ -61,12 +65,12 @@ fn read_roster(novel: Book, file: cli.File) -> List<Member> {
   roster.read(novel, text) catch mistake { fail mistake_at(file, mistake.line, mistake.message()) }
 }
 
-fn find_reader(novel: Book, show: Show) -> Reader {
-  lookup.reader(novel, show.edition, show.at) catch problem {
+fn find_reader(novel: Book, edition: Str, option: Str, position: Str) -> Reader {
+  lookup.reader(novel, edition, position) catch problem {
     message = if problem is :unknown_edition {
       "--edition: {problem.message}. It has: {novel.editions.map(each => each.name).join(", ")}"
     } else {
-      "--at: {problem.message}"
+      "{option}: {problem.message}"
     }
 
     fail Failure { exit_code: bad_argument, message }
@@ -104,14 +108,19 @@ fn run(command: Command) {
     any lookup.reader(_, edition, at) returned reader {
       edition == show.edition
         and at == show.at
-        and any handout.write(_, written_for, _) returned text {
-          written_for == reader and io.printed() == text.bytes
+        and any handout.write(_, written_for, _, since) returned text {
+          written_for == reader and io.printed() == text.bytes and match show.since {
+            none => since is none
+            some(position) => any lookup.reader(_, same_edition, given) returned earlier {
+              same_edition == show.edition and given == position and since == earlier
+            }
+          }
         }
     }
   }
 
   // That handout is made from the two files that they named, just as those were read.
-  claim before handout.write(novel, _, whole) {
+  claim before handout.write(novel, _, whole, _) {
     command is :show(guide_file, table_file, _)
       and (any io.read_text(path, _) returned text {
         path == table_file.path()
@@ -150,7 +159,9 @@ fn run(command: Command) {
   output = match command {
     :show(guide_file, table_file, show) => {
       novel = read_book(table_file)
-      handout.write(novel, find_reader(novel, show), read_guide(novel, guide_file))
+      reader = find_reader(novel, show.edition, "--at", show.at)
+      since = show.since.map(position => find_reader(novel, show.edition, "--since", position))
+      handout.write(novel, reader, read_guide(novel, guide_file), since)
     }
     :check(guide_file, table_file) =>
       check_report(read_guide(read_book(table_file), guide_file), guide_file)

@@ -45,6 +45,9 @@ expect_text out usage
 expect_text out 'meet GUIDE CHAPTERS ROSTER'
 expect_text out 'progress CHAPTERS ROSTER'
 
+expect_exit 0 "$PROGRAM" show --help
+expect_text out '--since POSITION'
+
 # A full disk loses the output.
 if [ -w /dev/full ]; then
   code=0
