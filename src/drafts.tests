@@ -1,6 +1,7 @@
 // Rough drafts: generated guides with marks, labels and fences wherever the program accepts them.
 // No model says what they should print, so these tests compare one handout with another.
 import ./book { Reader }
+import ./fences { Fence }
 import ./guide
 import ./handout
 import ./lookup
@@ -181,6 +182,14 @@ test "changing what's hidden from a reader leaves their handout the same" (draft
   }
 }
 
+test "changing what's hidden from a reader leaves their tags the same" (draft: Draft, choice: u8) {
+  stop = Int(choice) % stops.size
+  (one, other) = draft.write(Secret.all.filter(secret => secret.first_stop > stop))
+  for since in 0..stops.size {
+    expect handout_at(one.whole(), stop, since) == handout_at(other.whole(), stop, since)
+  }
+}
+
 // Characters move to the list, and a heading that had nothing else under it is left out.
 fn heads_a_character(lines: [Str], at: Int) -> Bool {
   level = lines[at].cut(' ').0
@@ -247,6 +256,41 @@ test "reading further only adds to what's printed" (draft: Draft) {
   handouts = indexes(0, stops.size).map(stop => handout_at(written.whole(), stop))
   for stop in 1..stops.size {
     expect_only_added(written, handouts[stop - 1], handouts[stop])
+  }
+}
+
+// Cuts a printed handout before each of its headings.
+fn sections_of(printed: Str) -> List<Text> {
+  var sections: List<Text> = [""], fence: Fence? = none
+  for line in printed.lines().filter(each => not each.is_blank()) {
+    if line.starts_with("#") and not fences.holds(fence, line) { sections.push("") }
+    fences.follow(edit fence, line)
+    sections[sections.size - 1] += "{line}\n"
+  }
+
+  sections
+}
+
+test "tags are all that's added, and a section has one if it has a new word" (
+  draft: Draft,
+  choice: u8,
+) {
+  (written, _) = draft.write()
+  since = Int(choice) % stops.size
+  last_time = handout_at(written.whole(), since)
+  new_words = written.words.filter(each => not last_time.contains(each))
+  for stop in 0..stops.size {
+    tagged = handout_at(written.whole(), stop, since)
+    expect tagged.replace(" *(new)*\n", "\n").replace(" *(changed)*\n", "\n")
+      == handout_at(written.whole(), stop)
+
+    [_, contents, _] = divide(tagged)
+    entries = contents.lines()
+    for at, section in sections_of(tagged).last_items(entries.size) {
+      if new_words.any(each => section.contains(each)) {
+        expect entries[at].ends_with(" *(new)*") or entries[at].ends_with(" *(changed)*")
+      }
+    }
   }
 }
 

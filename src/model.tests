@@ -220,15 +220,35 @@ fn expected_paragraph(items: [Item], at: Int, reading: Reading) -> Text {
   }
 }
 
-fn expected_handout(items: [Item], reading: Reading) -> Text {
+fn is_printed(items: [Item], at: Int, reading: Reading) -> Bool {
+  is_in_body(items, at, reading) or is_empty_block(items, at, reading)
+}
+
+fn own_paragraphs(items: [Item], heading: Int, reading: Reading) -> List<Text> {
+  indexes(heading + 1, items.size)
+    .filter(at => items[heading + 1..at + 1].all(item => item is not :heading(_, _)))
+    .filter(at => is_printed(items, at, reading))
+    .map(at => expected_paragraph(items, at, reading))
+}
+
+fn expected_tag(items: [Item], heading: Int, reading: Reading, since: Reading?) -> Str {
+  earlier = since else return ""
+  if earlier.passed.any(secret => not reading.passed.has(secret)) { return "" }
+  if not is_printed(items, heading, earlier) { return " *(new)*" }
+
+  is_same = own_paragraphs(items, heading, reading) == own_paragraphs(items, heading, earlier)
+  if is_same { "" } else { " *(changed)*" }
+}
+
+fn expected_handout(items: [Item], reading: Reading, since: Reading? = none) -> Text {
   var introduction: List<Text> = ["# Title"], sections = List<Text>(), contents = List<Text>()
   var first_level: Int? = none
   for at in 0..items.size {
-    if not is_in_body(items, at, reading) and not is_empty_block(items, at, reading) { continue }
+    if not is_printed(items, at, reading) { continue }
     if level_of(items[at]) is some(level) {
       depth = indexes(0, at)
         .count(above => items[above] is :heading(_, _) and is_in_section(items, above, at))
-      contents.push("  ".repeat(depth) + "- {word(at)}")
+      contents.push("  ".repeat(depth) + "- {word(at)}{expected_tag(items, at, reading, since)}")
       sections.push("#".repeat(level) + " {word(at)}")
       first_level = first_level else level
     } else if sections.is_empty() {
@@ -250,9 +270,11 @@ fn expected_handout(items: [Item], reading: Reading) -> Text {
   (introduction + sections).join("\n\n") + "\n"
 }
 
-pub fn handout_at(source: Str, stop: Int) -> Text {
+pub fn handout_at(source: Str, stop: Int, since: Int? = none) -> Text {
   novel = sample_book()
-  handout.write(novel, lookup.reader(novel, "large print", stops[stop]), guide.read(novel, source))
+  reader = lookup.reader(novel, "large print", stops[stop])
+  earlier = since.map(other => lookup.reader(novel, "large print", stops[other]))
+  handout.write(novel, reader, guide.read(novel, source), earlier)
 }
 
 fn expect_words_kept(items: [Item], from: Str, into: Str) {
@@ -262,6 +284,14 @@ fn expect_words_kept(items: [Item], from: Str, into: Str) {
 test "the whole handout matches the model's" (items: Items) {
   for stop in 0..stops.size {
     expect handout_at(source_of(items), stop) == expected_handout(items, sample_reading(stop))
+  }
+}
+
+test "the tags match the model's, since any position" (items: Items, choice: u8) {
+  since = Int(choice) % stops.size
+  for stop in 0..stops.size {
+    expect handout_at(source_of(items), stop, since)
+      == expected_handout(items, sample_reading(stop), sample_reading(since))
   }
 }
 
