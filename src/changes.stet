@@ -10,13 +10,31 @@ pub table Tag | suffix: Str {
 // Returns a tag for each heading in `body`. A heading is known by its line in the guide, since its
 // words may change, or be the same as another's.
 pub fn tags(body: [Line], last_time: [Line]) -> List<Tag> {
+  claim result.size == headings_in(body, body.size).size
+  claim every index, at in headings_in(body, body.size) {
+    is_tag(result[index], body, at, last_time)
+  }
+
   var printed_at = Map<Int, Size>()
   for at, line in last_time {
+    invariant every number, was_at in printed_at {
+      was_at < at and last_time[was_at].kind is :heading(_) and last_time[was_at].number == number
+    }
+
+    invariant every done in 0..at {
+      if last_time[done].kind is :heading(_) { printed_at.has(last_time[done].number) }
+    }
+
     if line.kind is :heading(_) { printed_at[line.number] = at }
   }
 
   var found = List<Tag>()
   for at, line in body {
+    invariant found.size == headings_in(body, at).size
+    invariant every index, done in headings_in(body, at) {
+      is_tag(found[index], body, done, last_time)
+    }
+
     if line.kind is not :heading(_) { continue }
     found.push(match printed_at.get(line.number) {
       none => :new
@@ -30,7 +48,61 @@ pub fn tags(body: [Line], last_time: [Line]) -> List<Tag> {
 
 // Returns the heading at this index and the lines down to the next one, less those that are blank.
 fn own_text(body: [Line], at: Size) -> List<Text> {
+  proved require at < body.size
+  claim result == text_under(body, at)
+
   var end = at + 1
-  while end < body.size and body[end].kind is not :heading(_) { end += 1 }
+  while end < body.size and body[end].kind is not :heading(_) {
+    invariant at < end <= body.size and next_heading(body, end) == next_heading(body, at + 1)
+
+    end += 1
+  }
+
   body[at..end].filter(line => line.kind is not :blank).map(line => line.text)
+}
+
+// The indexes of the headings among the first `count` lines.
+pub spec fn headings_in(body: [Line], count: Int) -> [Int] {
+  claim if 0 <= count <= body.size {
+    result.size == body[..count].filter(line => line.kind is :heading(_)).size
+  }
+
+  line = body.get(count - 1) else return []
+  earlier = headings_in(body, count - 1)
+  if line.kind is :heading(_) { earlier + [count - 1] } else { earlier }
+}
+
+// A heading is new if it wasn't printed last time, and otherwise changed if it reads differently.
+pub spec fn is_tag(tag: Tag, body: [Line], at: Int, last_time: [Line]) -> Bool {
+  opaque
+  heading = body.get(at) else return false
+  if tag is :new {
+    return every line in last_time { not is_same_heading(line, heading) }
+  }
+
+  any was_at, line in last_time {
+    is_same_heading(line, heading)
+      and (tag is :changed) == (text_under(body, at) != text_under(last_time, was_at))
+  }
+}
+
+spec fn is_same_heading(line: Line, heading: Line) -> Bool {
+  line.kind is :heading(_) and line.number == heading.number
+}
+
+spec fn text_under(body: [Line], at: Int) -> [Text] {
+  opaque
+  if not 0 <= at < body.size { return [] }
+  body[at..next_heading(body, at + 1)]
+    .filter(line => line.kind is not :blank)
+    .map(line => line.text)
+}
+
+// The first heading of any level from this index on, or else the end.
+spec fn next_heading(body: [Line], from: Int) -> Int {
+  claim if 0 <= from <= body.size { from <= result <= body.size }
+  decreases body.size - from
+
+  line = body.get(from) else return body.size
+  if line.kind is :heading(_) { from } else { next_heading(body, from + 1) }
 }

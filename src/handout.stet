@@ -1,7 +1,7 @@
 // Lays out what a reader or a meeting is given.
 import ./book { Book, Reader, is_reader }
 import ./cast
-import ./changes
+import ./changes { Tag }
 import ./guide { Guide, are_in_book }
 import ./ink { shows }
 import ./lines { Line, Wording }
@@ -102,7 +102,8 @@ fn lay_out(
   // In the lines that become the handout, the contents list just the headings, less the title.
   claim any divide(_, _) returned (body, _) {
     is_text_of(body, safe) and any lines.to_text(page) returned text {
-      text == result and any at in 0..body.size + 1 { has_lists_at(page, body, safe, notice, at) }
+      text == result
+        and any at in 0..body.size + 1 { has_lists_at(page, body, safe, notice, last_time, at) }
     }
   }
 
@@ -114,7 +115,7 @@ fn lay_out(
   contents = section("Contents", level, list_contents(body[at..], last_time))
   front = section("This meeting", level, notice) + contents + characters
   all_lines = body[..at] + front + body[at..]
-  prove has_lists_at(all_lines, body, safe, notice, at)
+  prove has_lists_at(all_lines, body, safe, notice, last_time, at)
 
   printed = lines.to_text(all_lines)
   proof names_reach_the_page(printed, safe, described, entries)
@@ -123,6 +124,9 @@ fn lay_out(
 }
 
 fn list_contents(listed: [Line], last_time: List<Line>?) -> List<Text> {
+  claim result.size == listed.filter(line => line.kind is :heading(_)).size
+  claim every index, entry in result { is_tagged_entry(entry, listed, index, last_time) }
+
   var entries = outline.contents(listed)
   if last_time is some(earlier) {
     for at, tag in changes.tags(listed, earlier) { entries[at].add(tag.suffix) }
@@ -230,7 +234,14 @@ spec fn is_text_of(body: [Line], safe: [Piece]) -> Bool {
 
 // The page is the body with any notice and the lists put in at this line, and only the title isn't
 // listed.
-spec fn has_lists_at(page: [Line], body: [Line], safe: [Piece], notice: [Text], at: Int) -> Bool {
+spec fn has_lists_at(
+  page: [Line],
+  body: [Line],
+  safe: [Piece],
+  notice: [Text],
+  last_time: List<Line>?,
+  at: Int,
+) -> Bool {
   opaque
   lists_at = at + if notice.size == 0 { 0 } else { notice.size + 1 }
   end = at + page.size - body.size
@@ -240,7 +251,7 @@ spec fn has_lists_at(page: [Line], body: [Line], safe: [Piece], notice: [Text], 
     and has_just_title_above(body, safe, at)
     and is_list(page[at..lists_at], "This meeting")
     and (every offset, text in notice { page[at + 1 + offset].text == text })
-    and are_lists(page[lists_at..end], body[at..].filter(line => line.kind is :heading(_)))
+    and are_lists(page[lists_at..end], body[at..], last_time)
 }
 
 spec fn has_just_title_above(body: [Line], safe: [Piece], first: Int) -> Bool {
@@ -261,12 +272,30 @@ spec fn is_title_at(body: [Line], safe: [Piece], at: Int) -> Bool {
 }
 
 // The contents have an entry for each heading, in order, and end where the characters begin.
-spec fn are_lists(front: [Line], headings: [Line]) -> Bool {
+spec fn are_lists(front: [Line], listed: [Line], last_time: List<Line>?) -> Bool {
+  headings = listed.filter(line => line.kind is :heading(_))
   end = if headings.size == 0 { 0 } else { headings.size + 1 }
   end <= front.size
     and is_list(front[..end], "Contents")
     and is_list(front[end..], "Characters")
-    and every at, heading in headings { outline.is_entry(front[at + 1].text, heading) }
+    and every index in 0..headings.size {
+      is_tagged_entry(front[index + 1].text, listed, index, last_time)
+    }
+}
+
+// An entry ends with its heading's text, and then with the right tag if there was a last time.
+spec fn is_tagged_entry(entry: [u8], listed: [Line], index: Int, last_time: List<Line>?) -> Bool {
+  opaque
+  heading = listed.filter(line => line.kind is :heading(_)).get(index) else return false
+  earlier = last_time else return outline.is_entry(entry, heading)
+  changes.headings_in(listed, listed.size).get(index) is some(at) and any tag: Tag {
+    changes.is_tag(tag, listed, at, earlier) and has_tag(entry, heading, tag)
+  }
+}
+
+spec fn has_tag(entry: [u8], heading: Line, tag: Tag) -> Bool {
+  end = entry.size - tag.suffix.size
+  end >= 0 and entry[end..] == tag.suffix.bytes and outline.is_entry(entry[..end], heading)
 }
 
 spec fn is_list(list: [Line], title: Text) -> Bool {
