@@ -61,6 +61,29 @@ fn own_text(body: [Line], at: Size) -> List<Text> {
   body[at..end].filter(line => line.kind is not :blank).map(line => line.text)
 }
 
+// A reader who skips an untagged section misses nothing: each line was under it last time.
+pub proof fn an_untagged_section_has_no_new_line(
+  body: [Line],
+  last_time: [Line],
+  heading: Size,
+  at: Size,
+) {
+  require is_tag(:unchanged, body, heading, last_time), is_own_line(body, heading, at)
+  claim any was_heading, line in last_time {
+    is_same_heading(line, body[heading]) and any was_at in 0..last_time.size {
+      is_own_line(last_time, was_heading, was_at) and last_time[was_at].text == body[at].text
+    }
+  }
+
+  prove text_under(body, heading).has(body[at].text)
+}
+
+spec fn is_own_line(body: [Line], heading: Int, at: Int) -> Bool {
+  0 <= heading <= at < body.size
+    and body[at].kind is not :blank
+    and every between in heading + 1..at + 1 { body[between].kind is not :heading(_) }
+}
+
 // The indexes of the headings among the first `count` lines.
 pub spec fn headings_in(body: [Line], count: Int) -> [Int] {
   claim if 0 <= count <= body.size {
@@ -100,7 +123,12 @@ spec fn text_under(body: [Line], at: Int) -> [Text] {
 
 // The first heading of any level from this index on, or else the end.
 spec fn next_heading(body: [Line], from: Int) -> Int {
-  claim if 0 <= from <= body.size { from <= result <= body.size }
+  claim if 0 <= from <= body.size {
+    from <= result <= body.size
+      and (result == body.size or body[result].kind is :heading(_))
+      and every at in from..result { body[at].kind is not :heading(_) }
+  }
+
   decreases body.size - from
 
   line = body.get(from) else return body.size

@@ -1,5 +1,5 @@
 // Lays out what a reader or a meeting is given.
-import ./book { Book, Reader, is_reader }
+import ./book { Book, Reader, is_no_further, is_reader }
 import ./cast
 import ./changes { Tag }
 import ./guide { Guide, are_in_book }
@@ -19,11 +19,34 @@ pub fn write(book: Book, reader: Reader, whole: Guide, since: Reader? = none) ->
     is_complete(result, book, [reader.edition], safe)
   }
 
+  // The tags go by just what the reader was given at `since`, and there are none without it.
+  claim any lay_out(_, editions, safe, notice, compared) returned text {
+    text == result
+      and editions == [reader.edition]
+      and safe == whole.trim(book, reader)
+      and notice.is_empty()
+      and match since {
+        none => compared is none
+        some(earlier) => if is_no_further(book, earlier, reader)
+            and whole.trim(book, earlier) returns given {
+          compared == body_of(book, editions, given)
+        }
+      }
+  }
+
   var last_time: List<Line>? = none
   if since is some(earlier) {
     // If `since` is further on, what's different there is still hidden, and a tag would point at
     // it.
     common = meeting.common_reader(book, [reader, earlier])
+    prove if is_no_further(book, earlier, reader)
+        and whole.trim(book, common) returns compared
+        and whole.trim(book, earlier) returns given {
+      compared == given
+    } by {
+      guide.passing_the_same_trims_alike(whole, book, common, earlier)
+    }
+
     last_time = body_of(book, [reader.edition], whole.trim(book, common))
   }
 
@@ -64,6 +87,26 @@ pub proof fn hidden_pieces_make_no_difference(
   claim if write(book, reader, one) returns first and write(book, reader, other) returns second {
     if one.trim(book, reader) == other.trim(book, reader) { first == second }
   }
+}
+
+// Nothing that's only given at `since` can show in the tags.
+pub proof fn a_later_since_gives_nothing_away(
+  book: Book,
+  reader: Reader,
+  since: Reader,
+  one: Guide,
+  other: Guide,
+) {
+  require is_reader(book, reader), is_reader(book, since), is_no_further(book, reader, since)
+  require are_in_book(one.spoilers, book), are_in_book(other.spoilers, book)
+  claim if write(book, reader, one, since) returns first
+      and write(book, reader, other, since) returns second {
+    if one.trim(book, reader) == other.trim(book, reader) { first == second }
+  }
+
+  spec common = meeting.common_reader(book, [reader, since])
+  guide.passing_the_same_trims_alike(one, book, common, reader)
+  guide.passing_the_same_trims_alike(other, book, common, reader)
 }
 
 pub proof fn the_order_of_a_roster_makes_no_difference(
