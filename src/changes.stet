@@ -1,4 +1,5 @@
 // Works out which sections of a handout are different from the last time that it was printed.
+import ./ink { shows }
 import ./lines { Line }
 
 pub table Tag | suffix: Str {
@@ -7,9 +8,28 @@ pub table Tag | suffix: Str {
   changed     | " *(changed)*"
 }
 
+// Tags the contents in `page`, which has an entry for each heading in `body` from `first_entry` on.
+pub fn add_tags(
+  take page: List<Line>,
+  first_entry: Int,
+  body: [Line],
+  last_time: [Line],
+) -> List<Line> {
+  claim is_tagged(result, old page, first_entry, body, last_time)
+  claim result.size == (old page).size and every at, line in old page {
+    result[at] == line or (result[at].kind == line.kind and shows(result[at].text, line.text))
+  }
+
+  for index, tag in tags(body, last_time) {
+    ink.add(edit page[first_entry + index].text, tag.suffix)
+  }
+
+  page
+}
+
 // Returns a tag for each heading in `body`. A heading is known by its line in the guide, since its
 // words may change, or be the same as another's.
-pub fn tags(body: [Line], last_time: [Line]) -> List<Tag> {
+fn tags(body: [Line], last_time: [Line]) -> List<Tag> {
   claim result.size == headings_in(body, body.size).size
   claim every index, at in headings_in(body, body.size) {
     is_tag(result[index], body, at, last_time)
@@ -78,6 +98,26 @@ pub proof fn an_untagged_section_has_no_new_line(
   prove text_under(body, heading).has(body[at].text)
 }
 
+// Each heading's entry has gained the right tag, and nothing else is different.
+pub spec fn is_tagged(
+  page: [Line],
+  plain: [Line],
+  first_entry: Int,
+  body: [Line],
+  last_time: [Line],
+) -> Bool {
+  opaque
+  page.size == plain.size and every index, line in plain {
+    match headings_in(body, body.size).get(index - first_entry) {
+      none => page[index] == line
+      some(at) => page[index].kind == line.kind and any tag: Tag {
+        is_tag(tag, body, at, last_time)
+          and page[index].text.bytes == line.text.bytes + tag.suffix.bytes
+      }
+    }
+  }
+}
+
 spec fn is_own_line(body: [Line], heading: Int, at: Int) -> Bool {
   0 <= heading <= at < body.size
     and body[at].kind is not :blank
@@ -85,7 +125,7 @@ spec fn is_own_line(body: [Line], heading: Int, at: Int) -> Bool {
 }
 
 // The indexes of the headings among the first `count` lines.
-pub spec fn headings_in(body: [Line], count: Int) -> [Int] {
+spec fn headings_in(body: [Line], count: Int) -> [Int] {
   claim if 0 <= count <= body.size {
     result.size == body[..count].filter(line => line.kind is :heading(_)).size
   }
@@ -96,7 +136,7 @@ pub spec fn headings_in(body: [Line], count: Int) -> [Int] {
 }
 
 // A heading is new if it wasn't printed last time, and otherwise changed if it reads differently.
-pub spec fn is_tag(tag: Tag, body: [Line], at: Int, last_time: [Line]) -> Bool {
+spec fn is_tag(tag: Tag, body: [Line], at: Int, last_time: [Line]) -> Bool {
   opaque
   heading = body.get(at) else return false
   if tag is :new {

@@ -1,7 +1,7 @@
 // Lays out what a reader or a meeting is given.
 import ./book { Book, Reader, is_no_further, is_reader }
 import ./cast
-import ./changes { Tag }
+import ./changes
 import ./guide { Guide, are_in_book }
 import ./ink { shows }
 import ./lines { Line, Wording }
@@ -139,43 +139,58 @@ fn lay_out(
   last_time: List<Line>?,
 ) -> Text {
   proved require are_lines(safe), do_characters_lead(safe, safe.size)
+  proved require notice.is_empty() or last_time is none
   claim is_complete(result, book, editions, safe)
   claim every text in notice { shows(result, text) }
 
   // In the lines that become the handout, the contents list just the headings, less the title.
-  claim any divide(_, _) returned (body, _) {
-    is_text_of(body, safe) and any lines.to_text(page) returned text {
-      text == result
-        and any at in 0..body.size + 1 { has_lists_at(page, body, safe, notice, last_time, at) }
-    }
+  // Those lines are made without `last_time`, which only puts tags on their entries.
+  claim any divide(pieces, wording) returned (body, described) {
+    pieces == safe
+      and identical(wording, Wording { book, editions, cast: cast.gather(safe) })
+      and body == body_of(book, editions, safe)
+      and is_text_of(body, safe)
+      and any add_lists(of, from, told, people) returned (plain, at) {
+        of == body
+          and from == safe
+          and told == notice
+          and people == wording.cast.list(described)
+          and has_lists_at(plain, body, safe, notice, at)
+          and any lines.to_text(page) returned text {
+            text == result and match last_time {
+              none => page == plain
+              some(earlier) => changes.is_tagged(page, plain, at + 1, body[at..], earlier)
+            }
+          }
+      }
   }
 
   known = cast.gather(safe)
   (body, described) = divide(safe, Wording { book, editions, cast: known })
-  (at, level) = first_section(body, safe) else (body.size, 2)
   entries = known.list(described)
-  characters = section("Characters", level, entries)
-  contents = section("Contents", level, list_contents(body[at..], last_time))
-  front = section("This meeting", level, notice) + contents + characters
-  all_lines = body[..at] + front + body[at..]
-  prove has_lists_at(all_lines, body, safe, notice, last_time, at)
+  (plain, at) = add_lists(body, safe, notice, entries)
+  spec untagged = plain
+  page = match last_time {
+    none => plain
+    some(earlier) => changes.add_tags(plain, first_entry: at + 1, body[at..], earlier)
+  }
 
-  printed = lines.to_text(all_lines)
+  printed = lines.to_text(page)
+  prove every line in untagged { line.kind is :blank or shows(printed, line.text) }
   proof names_reach_the_page(printed, safe, described, entries)
   proof words_reach_the_page(printed, safe, body, Wording { book, editions, cast: known })
   printed
 }
 
-fn list_contents(listed: [Line], last_time: List<Line>?) -> List<Text> {
-  claim result.size == listed.filter(line => line.kind is :heading(_)).size
-  claim every index, entry in result { is_tagged_entry(entry, listed, index, last_time) }
+// Returns all of a handout's lines, and the index at which the notice and the lists were put in.
+fn add_lists(body: [Line], safe: [Piece], notice: [Text], people: [Text]) -> (List<Line>, Size) {
+  claim result.1 <= body.size and has_lists_at(result.0, body, safe, notice, result.1)
 
-  var entries = outline.contents(listed)
-  if last_time is some(earlier) {
-    for at, tag in changes.tags(listed, earlier) { entries[at].add(tag.suffix) }
-  }
-
-  entries
+  (at, level) = first_section(body, safe) else (body.size, 2)
+  characters = section("Characters", level, people)
+  contents = section("Contents", level, outline.contents(body[at..]))
+  front = section("This meeting", level, notice) + contents + characters
+  (body[..at] + front + body[at..], at)
 }
 
 // Returns the lines that a handout has from the guide, without its lists.
@@ -277,14 +292,7 @@ spec fn is_text_of(body: [Line], safe: [Piece]) -> Bool {
 
 // The page is the body with any notice and the lists put in at this line, and only the title isn't
 // listed.
-spec fn has_lists_at(
-  page: [Line],
-  body: [Line],
-  safe: [Piece],
-  notice: [Text],
-  last_time: List<Line>?,
-  at: Int,
-) -> Bool {
+spec fn has_lists_at(page: [Line], body: [Line], safe: [Piece], notice: [Text], at: Int) -> Bool {
   opaque
   lists_at = at + if notice.size == 0 { 0 } else { notice.size + 1 }
   end = at + page.size - body.size
@@ -294,7 +302,7 @@ spec fn has_lists_at(
     and has_just_title_above(body, safe, at)
     and is_list(page[at..lists_at], "This meeting")
     and (every offset, text in notice { page[at + 1 + offset].text == text })
-    and are_lists(page[lists_at..end], body[at..], last_time)
+    and are_lists(page[lists_at..end], body[at..].filter(line => line.kind is :heading(_)))
 }
 
 spec fn has_just_title_above(body: [Line], safe: [Piece], first: Int) -> Bool {
@@ -315,30 +323,12 @@ spec fn is_title_at(body: [Line], safe: [Piece], at: Int) -> Bool {
 }
 
 // The contents have an entry for each heading, in order, and end where the characters begin.
-spec fn are_lists(front: [Line], listed: [Line], last_time: List<Line>?) -> Bool {
-  headings = listed.filter(line => line.kind is :heading(_))
+spec fn are_lists(front: [Line], headings: [Line]) -> Bool {
   end = if headings.size == 0 { 0 } else { headings.size + 1 }
   end <= front.size
     and is_list(front[..end], "Contents")
     and is_list(front[end..], "Characters")
-    and every index in 0..headings.size {
-      is_tagged_entry(front[index + 1].text, listed, index, last_time)
-    }
-}
-
-// An entry ends with its heading's text, and then with the right tag if there was a last time.
-spec fn is_tagged_entry(entry: [u8], listed: [Line], index: Int, last_time: List<Line>?) -> Bool {
-  opaque
-  heading = listed.filter(line => line.kind is :heading(_)).get(index) else return false
-  earlier = last_time else return outline.is_entry(entry, heading)
-  changes.headings_in(listed, listed.size).get(index) is some(at) and any tag: Tag {
-    changes.is_tag(tag, listed, at, earlier) and has_tag(entry, heading, tag)
-  }
-}
-
-spec fn has_tag(entry: [u8], heading: Line, tag: Tag) -> Bool {
-  end = entry.size - tag.suffix.size
-  end >= 0 and entry[end..] == tag.suffix.bytes and outline.is_entry(entry[..end], heading)
+    and every at, heading in headings { outline.is_entry(front[at + 1].text, heading) }
 }
 
 spec fn is_list(list: [Line], title: Text) -> Bool {
