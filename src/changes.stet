@@ -72,11 +72,7 @@ fn own_text(body: [Line], at: Size) -> List<Text> {
   claim result == text_under(body, at)
 
   var end = at + 1
-  while end < body.size and body[end].kind is not :heading(_) {
-    invariant at < end <= body.size and next_heading(body, end) == next_heading(body, at + 1)
-
-    end += 1
-  }
+  while end < body.size and body[end].kind is not :heading(_) { end += 1 }
 
   body[at..end].filter(line => line.kind is not :blank).map(line => line.text)
 }
