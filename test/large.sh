@@ -90,3 +90,17 @@ grep -qxF 'Everyone has finished chapter 150.' out
 "$PROGRAM" progress book.csv roster.csv > out
 test "$(grep -c '^Reader' out)" = 20000
 test "$(head -n 1 out)" = 'Reader1 (paperback): finished chapter 150'
+
+# As large again, with a quarter of the sections new, a quarter changed and a quarter still hidden.
+awk 'BEGIN {
+  for (i = 0; i < 20000; i++) {
+    print "## Questions"
+    if (i % 4 == 1) print "Who?"
+    print "[[spoiler ch " i % 4 + 1 "]]Why?[[/spoiler]]"
+  }
+}' > guide.md
+
+"$PROGRAM" show guide.md book.csv --edition paperback --at 'ch 4' --since 'ch 2' > out
+test "$(grep -cxF -- '- Questions' out)" = 5000
+test "$(grep -cxF -- '- Questions *(changed)*' out)" = 5000
+test "$(grep -cxF -- '- Questions *(new)*' out)" = 5000
