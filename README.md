@@ -8,6 +8,7 @@ Build it with `stet release -o out/sofar`, and try it on the example:
     out/sofar show example/guide.md example/chapters.csv --edition paperback --at 45
     out/sofar show example/guide.md example/chapters.csv --edition audio --at 1:50:00
     out/sofar show example/guide.md example/chapters.csv --edition "large print" --at "ch 3"
+    out/sofar show example/guide.md example/chapters.csv --edition paperback --at 55 --since 5
     out/sofar check example/guide.md example/chapters.csv
     out/sofar meet example/guide.md example/chapters.csv example/roster.csv
     out/sofar progress example/chapters.csv example/roster.csv
@@ -20,6 +21,22 @@ book group, and `progress` shows who's holding it back. See [Meetings](#meetings
 The exit code is 1 for a mistake in any file, 2 for a bad argument or a file that can't be read,
 and 3 if output was lost, or 141 if that was to a closed pipe. A mistake is reported by its line, and
 none of the guide is printed.
+
+## What's changed since last time
+Give `show` the option `--since POSITION`, for where you were when you last printed the guide. It's in
+the same edition, and takes what `--at` takes. The contents then tell you where to look:
+
+    - The town *(changed)*
+    - The wreck
+      - Questions *(new)*
+
+`*(new)*` means that the heading wasn't printed last time. `*(changed)*` means that it was, but the
+heading or its own text now reads differently. A character's new name is a difference, and blank lines
+aren't. A heading's own text runs down to the next heading of any level, so a change in a subsection
+doesn't tag the heading above it. The rest of the handout is just what you'd get without `--since`.
+
+If `--since` is further on than `--at`, nothing is tagged, since a tag would show where something is
+still hidden.
 
 ## The chapter table
 It's a CSV file with a column for each edition, which gives the page or the time (H:MM:SS) at which
@@ -150,8 +167,17 @@ A passage that's only a label, such as `K.`, is a case where it does.
 
 **The contents.** In the lines that make up the handout, the contents have one entry for each heading
 that the reader is given from the guide, in order, apart from the title. They have no others. Each
-ends with its heading's text, less nothing but `#` and spaces at its end. *Only tested:* which `#`
-close a heading, how entries are indented, and that printing those lines adds nothing to the contents.
+ends, before any tag, with its heading's text, less nothing but `#` and spaces at its end. *Only
+tested:* which `#` close a heading, how entries are indented, and that printing those lines adds
+nothing to the contents.
+
+**Since last time.** In the lines that make up the handout, `--since` changes nothing but to put tags
+on the contents' entries. If it's no further on than `--at`, an entry is new exactly when you weren't
+given its heading there. Otherwise it's changed exactly when the heading and its own lines, less the
+blank ones, differ. So each of those lines in an untagged section was in that section last time, word
+for word. If `--since` is further on, nothing that trimming hides at `--at` makes a difference to the
+handout. *Only tested:* that a new passage or name makes its line read differently, that a later
+`--since` gives no tags at all, and that tags don't alter how the other lines are printed.
 
 **Reading further.** The handout has the words of every kept line of text and every kept heading, and
 every name that the reader has learned. It still has them at any later position in the same edition,
@@ -181,15 +207,16 @@ The editions chosen for its references are just the roster's, once each and in t
 is one person, labels and descriptions, and all of `progress`.
 
 **Mistakes.** Nothing is printed unless all of the command's files were read without a mistake being
-found. `show` then prints just the handout for the files, edition and position that you gave, and
+found. `show` then prints just the handout for the files, edition and positions that you gave, and
 `meet` just the one for its three files. *Only tested:* that each kind of mistake is found, and that
 its message has just the file's name, the line and the kind.
 
 The tests compare whole handouts with a model, on generated guides and tables, for readers of each
-edition and for meetings. On rougher generated guides, they change the hidden passages and expect the
-same handout, they expect each later handout to add to the one before, and they compare a meeting's
-handout with each of its readers'. They put references around generated passages, and write a
-character's names in every order. They also put each kind of mistake into generated guides and
-tables, and invisible characters at every place in some sample guides.
+edition, with `--since` and for meetings. On rougher generated guides, they change the hidden passages
+and expect the same handout, they expect each later handout to add to the one before and to tag the
+sections with new words, and they compare a meeting's handout with each of its readers'. They put
+references around generated passages, and write a character's names in every order. They also put each
+kind of mistake into generated guides and tables, and invisible characters at every place in some
+sample guides.
 
 Checked on every run: each edition's chapters are in order, and every mark names a point in the book.

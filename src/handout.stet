@@ -36,8 +36,7 @@ pub fn write(book: Book, reader: Reader, whole: Guide, since: Reader? = none) ->
 
   var last_time: List<Line>? = none
   if since is some(earlier) {
-    // If `since` is further on, what's different there is still hidden, and a tag would point at
-    // it.
+    // If `since` is further on, a tag for what's different there would point at hidden text.
     common = meeting.common_reader(book, [reader, earlier])
     prove if is_no_further(book, earlier, reader)
         and whole.trim(book, common) returns compared
