@@ -143,7 +143,10 @@ Each paragraph gives what's proved, and then where the proof stops.
 
 The proofs hold for every table, guide, position and roster, once those have been read into chapters,
 text, marks and readers. They're about runs that finish, and don't rule out a crash. Where they say
-that words are printed, they ignore spacing.
+that words are printed, they mean somewhere in the handout, and they ignore spacing.
+
+A handout is made in three steps. *Trimming* takes out what's hidden, *layout* arranges the rest in
+lines and adds the contents and the characters, and *printing* writes those lines as Markdown.
 
 **What you've passed.** A marked point counts as passed exactly when the reader has finished the book,
 is on a later page of the same edition, or has begun a chapter that comes wholly after the point.
@@ -156,34 +159,37 @@ heading covers that heading's section. A `from` covers the rest of its line. *On
 the marks, headings and fences, moving a mark around a label or a pair, and that a guide with no
 mistakes is accepted.
 
-**What's hidden.** Trimming keeps, in order, exactly the text for which every mark that covers it is
-passed, less the lines that hidden passages leave with only references, labels and punctuation. A
-reference on such a line keeps no heading. It comes out with any word of a passage beside it, unless
-another mark hides it, and a reader who has finished loses nothing to trimming. Two guides that trim
-alike give the same handout. A heading that introduces something is kept exactly when there's
-something left to read under it. *Only tested:* telling words from labels and punctuation, and that
-changing hidden text doesn't change how the rest is read, such as which headings introduce something.
-A passage that's only a label, such as `K.`, is a case where it does.
+**What's hidden.** Trimming keeps text exactly when you've passed every mark that covers it, and keeps
+it in order. The exception is a line that hidden passages leave with only references, labels and
+punctuation, which is dropped and keeps no heading. Its references come out with any word of a passage
+beside them, unless another mark hides them. A reader who has finished loses nothing to trimming. A
+heading that introduces something is kept exactly when there's something left to read under it.
+*Only tested:* telling words from labels and punctuation, and which headings introduce something.
 
-**The contents.** In the lines that make up the handout, the contents have one entry for each heading
-that the reader is given from the guide, in order, apart from the title. They have no others. Each
-ends, before any tag, with its heading's text, less nothing but `#` and spaces at its end. *Only
-tested:* which `#` close a heading, how entries are indented, and that printing those lines adds
-nothing to the contents.
+**No trace.** If trimming leaves two guides with the same text, on the same line numbers, you get the
+same handout from both. That's proved without `--since`, and with a `--since` that's further on than
+`--at`. *Only tested:* that the handout doesn't show how many lines are hidden, and that hidden words
+don't change how the rest of the guide is read. They do for a passage that's only a label, such as
+`K.`, which may wait for the hidden words near it.
 
-**Since last time.** In the lines that make up the handout, `--since` changes nothing but to put tags
-on the contents' entries. If it's no further on than `--at`, an entry is new exactly when you weren't
-given its heading there. Otherwise it's changed exactly when the heading and its own lines, less the
-blank ones, differ. So each of those lines in an untagged section was in that section last time, word
-for word. If `--since` is further on, nothing that trimming hides at `--at` makes a difference to the
-handout. *Only tested:* that a new passage or name makes its line read differently, that a later
-`--since` gives no tags at all, and that tags don't alter how the other lines are printed.
+**The contents.** Layout gives the contents one entry for each heading that you get from the guide, in
+order, apart from the title. They have no others. Before any tag, an entry ends with its heading's
+text, which may lose only `#` and spaces from its end. *Only tested:* which `#` close a heading, how
+entries are indented, and that printing adds nothing to the contents.
+
+**Since last time.** All that `--since` changes in the layout is to tag entries in the contents. If
+it's no further on than `--at`, an entry is new exactly when you weren't given its heading last time.
+If you were, it's changed exactly when the heading or its own lines differ, not counting blank ones.
+So if an entry has no tag, each of those lines was in its section last time, word for word. The title,
+the opening text and the character list have no entries, so they can change with no tag.
+*Only tested:* that a new passage or name makes its line read differently, that a later `--since`
+gives no tags at all, and that tags don't alter how the other lines are printed.
 
 **Reading further.** The handout has the words of every kept line of text and every kept heading, and
 every name that the reader has learned. It still has them at any later position in the same edition,
-with `[[name ID]]` as the reader then knows it. *Only tested:* their order, telling words from labels,
-the labels, punctuation and rules around them, and that the descriptions reach the handout and stay
-in it.
+with `[[name ID]]` as the reader then knows it. *Only tested:* their order, that repeated words are
+printed each time, telling words from labels, the labels, punctuation and dividers around the words,
+and that characters' descriptions reach the handout and stay in it.
 
 **References.** A page, a time or a range in the text is printed as translated from the edition that
 the mark names to the reader's. Each end is in the same chapter as the original, and a chapter's start
