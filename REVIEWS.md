@@ -116,3 +116,110 @@ Others:
 - A passed `K.` or `★★★` can wait for the hidden words near it.
 - Hiding can make a Markdown heading that the contents don't list. It can leave `# of bells?` at a
   line's start, or take the blank line from between a paragraph and a `---`.
+
+## 2027-01-08, of fa495b2
+The code is the same as above, so I looked elsewhere, and didn't repeat those bugs. I tried:
+- Closing marks in the wrong section, marks on fences' lines, blocks in quotes and lists, HTML and
+  footnotes, references in descriptions, and names that look alike.
+- 10,000 guides of jumbled marks and punctuation. It refused 2,578. The rest ran at 21 positions in
+  three editions and for three rosters, with no panic. Reading further lost no word, and `meet` gave
+  just the words that all its readers had. At `end`, only headings and fences' labels were missing.
+- Byte order marks, UTF-16, line numbers in rosters, odd arguments, a 20 MB line (0.2 s), and 3,000
+  chapters with 18,000 marks (6 s).
+
+### Bugs, worst first
+Run each as in the review above. Each exits with 0, and `check` ends with "No mistakes found."
+
+**1. Inside a marked section, a passage that runs past a heading is printed early.** At `--at 30`,
+which is in chapter 2:
+
+    ## Part two [[spoiler ch 1]]
+    ### The letter
+    [[spoiler ch 4]]Who wrote it?
+    ### The grave
+    Why did Tomas fake his death?[[/spoiler]]
+
+Line 5 should be refused, as it is without the mark on line 1, since a closing mark "has to be in that
+mark's section or one below it" (NOTES.md). Or else the passage should be hidden (rule 1, and SPEC.md).
+It printed "The grave" in the contents and as a heading, and "Why did Tomas fake his death?". `check`
+only notes that the mark on line 3 isn't closed. The review above lists a stray closing mark as a gap,
+but here the librarian wrote both marks.
+
+With `[[spoiler ch 1]]` unclosed on a line of its own under "Part two", more leaks. Add `### The wreck`
+and `Who sank it?` at the end, and they're printed even at `--at 1`, against rule 5.
+
+**2. A mark can open a block that wasn't written, and then later headings are given away.** At `--at 1`:
+
+    - ```
+    [[spoiler ch 1]]  Meet me at dawn.[[/spoiler]]
+      ```
+
+    ## Tomas lives
+    [[spoiler ch 4]]Why?[[/spoiler]]
+
+"Tomas lives" should be left out, since all under it is hidden (NOTES.md). It is when the two spaces
+come before the mark. It printed `## Tomas lives`, and even at `--at end` there were no contents
+(rule 10). The same happens with this line of inline code in place of the first three, though not if
+plain words stand for the reference:
+
+    ```[[ref ch 2]]``` is where the bell rings.
+
+**3. A reference beside a hidden description is printed in the character list.** At `--at 1`:
+
+    [[character pilot: Edda Voss]] [[spoiler ch 4]]Drowns[[/spoiler]] ([[ref paperback 97]])
+
+It should print just `- **Edda Voss**`. A hidden passage leaves no trace in that list (SPEC.md), and
+the same words on an ordinary line are dropped whole. It printed `- **Edda Voss**: (p. 97)`, which
+tells the reader on which page something happens to her. A label does the same:
+`1. Pilot. 2. [[spoiler ch 4]]Dies.[[/spoiler]]` as a description printed `1. Pilot. 2.`.
+
+**4. The label of a block inside a quote gives away the heading above it.** At `--at 1`:
+
+    ## Tomas lives
+    > ```text
+    > [[spoiler ch 4]]x[[/spoiler]]
+    > ```
+
+Nothing should be printed, as with no `text`, since fences and their label "count as nothing" (NOTES.md,
+and rule 4). It printed "Tomas lives" in the contents and as a heading, above an empty block.
+
+**5. An invisible character in a name or an ID splits one person in two.** At `--at end`, with a soft
+hyphen (U+00AD) in the "Tomas" on line 3, as text that's pasted from an e-book may have:
+
+    [[character keeper: Tomas]] Keeper.
+    [[character ringer: the ringer]] Unseen.
+    [[character ringer from ch 2: Tomas]]
+    [[character keeper from ch 4: Lord Reed]]
+
+    Forgive [[name ringer]]?
+
+The names look the same, so there should be one entry, Lord Reed (README.md), or line 3 should be
+refused. It printed two entries and "Forgive Tomas?". U+200B or U+200E after the name does the same.
+With the soft hyphen in a later line's `ringer`, the ringer is never renamed, and Tomas is listed apart.
+
+### Gaps, for the owner to decide
+I saw each of these. None is refused.
+
+Secrets that reach a reader too early:
+- A `## Heading` inside `<!--` and `-->` ends an unclosed mark, and the text after the comment is printed.
+- A comment, `<br>`, `&nbsp;` or `<a id="t"></a>` under a heading brings that heading out, though
+  there's nothing to read. A footnote's text, `[^1]: Tomas did it.`, is printed while its use is hidden.
+- A `from` hides just its own line. A fenced block directly below it goes to everyone, and so does an
+  indented bullet after a blank line.
+- `[[character a: Tomas from page 80]]` lists Tomas from the start. So do `Tomas from ch4` and
+  `ch 4: Tomas`, and the ID `a-from-ch-4`.
+- A title that's underlined inside a quote is printed above hidden text.
+- `[[ref ch Tomas Returns]]` prints that chapter's label on page 1, though error messages leave labels
+  out because they may give something away.
+- `--at 5 --at end` takes the last one, and prints everything.
+
+Others:
+- Names from one chapter can still end on the earlier one. The order isn't checked if they're dated by
+  spoiler marks in place of `from`, or are given to two IDs that are already one person.
+- `O'Neil` and `O’Neil`, or `Tomas` and `tomas`, are two people.
+- With question 2 hidden, the handout has `1.` and then `3.`. But Markdown numbers a list from its first
+  item, so once it's rendered, readers won't share the numbers as NOTES.md intends.
+- Under `## Born [[spoiler ch 1]]`, among characters, `1984.` is never printed. It is if the mark is on
+  the line below the heading.
+- If a passage hides a block's closing fence, the text down to the next heading becomes part of the block.
+- `*Emma*[[spoiler ch 4]], then [[/spoiler]]*Persuasion*` prints `*EmmaPersuasion*`.
