@@ -1,10 +1,5 @@
 # Notes
 
-## Open question
-Should a `--since` that's further on than `--at` be refused? The ticket accepts it, and by its words
-a section that reads differently there would be `*(changed)*`. But that would point at a passage or a
-name that's still hidden, against rule 4. So for now it's accepted, and nothing is tagged.
-
 ## Rules that must always hold
 1. I never see a passage or a name from a point that I may not have read, whichever edition the
    librarian used to mark it.
@@ -30,7 +25,7 @@ name that's still hidden, against rule 4. So for now it's accepted, and nothing 
     difference to it.
 14. Apart from the tags, `--since` gives me just the handout that I'd get without it.
 15. With `--since`, if a listed section has a passage of its own that I didn't get last time, its
-    entry is tagged.
+    entry is tagged. But a `--since` that's further on than `--at` is accepted, and tags nothing.
 
 ## Other rules that a user would notice
 Positions and the table:

@@ -35,8 +35,8 @@ heading or its own text now reads differently. A character's new name is a diffe
 aren't. A heading's own text runs down to the next heading of any level, so a change in a subsection
 doesn't tag the heading above it. The rest of the handout is just what you'd get without `--since`.
 
-If `--since` is further on than `--at`, nothing is tagged, since a tag would show where something is
-still hidden.
+A `--since` that's further on than `--at` is accepted, and tags nothing, since a tag would show where
+something is still hidden.
 
 ## The chapter table
 It's a CSV file with a column for each edition, which gives the page or the time (H:MM:SS) at which
