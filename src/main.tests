@@ -28,10 +28,16 @@ pub fn expect_shown(source: Str, options: Str, stdout: Str) {
   })
 }
 
+// Runs each command that reads the guide, with `show` at each of these positions.
+pub fn run_on_guide(positions: [Str]) -> List<CommandResult> {
+  write_file("roster.csv", "name,edition,at\nAnn,paperback,end\n")
+  [run_command("check guide.md book.csv"), run_command("meet guide.md book.csv roster.csv")]
+    + positions.map(at => run_command("show guide.md book.csv --edition paperback --at {at}"))
+}
+
 pub fn expect_mistake_on(line: Int, source: Str) {
   with_files(source, short_table, () => {
-    for command in ["check", "show --edition paperback --at 5"] {
-      outcome = run_command("{command} guide.md book.csv")
+    for outcome in run_on_guide(["1", "5", "15", "end"]) {
       expect outcome.exit_code == 1 and outcome.stdout == ""
       expect outcome.stderr.starts_with("sofar: guide.md:{line}: ")
     }

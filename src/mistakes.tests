@@ -3,7 +3,7 @@
 import server/scenarios { CommandResult, run_command }
 import ./chapter_table
 import ./drafts { Draft }
-import ./main { with_files }
+import ./main { run_on_guide, with_files }
 import ./markup { Cause, Mistake }
 import ./samples { sample_table }
 import ./tables { Table, to_csv }
@@ -38,9 +38,8 @@ table Slip        | text: Str                                     | cause: Cause
 
 fn expect_refusal(source: Str, csv: Str, message: Str) {
   with_files(source, csv, () => {
-    for command in ["check", "show -e paperback -a 0", "show -e paperback -a end"] {
-      expect run_command("{command} guide.md book.csv")
-        == CommandResult { exit_code: 1, stderr: "sofar: {message}\n" }
+    for outcome in run_on_guide(["0", "end"]) {
+      expect outcome == CommandResult { exit_code: 1, stderr: "sofar: {message}\n" }
     }
   })
 }
