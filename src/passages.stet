@@ -205,6 +205,25 @@ pub proof fn a_forgotten_closing_mark_shows_nothing(
   }
 }
 
+// Whatever marks are around it, all of a passage that's marked at both ends waits for its point.
+pub proof fn a_passage_is_hidden_from_end_to_end(
+  spoilers: [Spoiler],
+  marked: Markup,
+  opener: Size,
+  closer: Size,
+  later: Size,
+) {
+  require are_spoilers_of_marks(spoilers, marked)
+  require are_ends_of_passage(marked.marks, opener, closer), later < marked.pieces.size
+  claim if marked.marks[opener] is :open(opening)
+      and marked.marks[closer] is :close(closing)
+      and opening.at <= later < closing.at {
+    any spoiler in spoilers {
+      spoiler.point == opening.point and spoiler.from <= later < spoiler.to
+    }
+  }
+}
+
 // Wherever it's closed, a mark on a heading's line hides the heading and all of its section.
 pub proof fn a_mark_on_a_heading_hides_its_section(
   spoilers: [Spoiler],
@@ -272,6 +291,21 @@ spec fn are_limits(limits: [Size], marked: Markup) -> Bool {
   limits.size == marked.marks.size and every index, mark in marked.marks {
     if mark is :open(opening) { is_limit(limits[index], marked.pieces, opening) }
   }
+}
+
+// Whether these two marks match as brackets do, whatever headings lie between them.
+spec fn are_ends_of_passage(marks: [Mark], opener: Int, closer: Int) -> Bool {
+  0 <= opener < closer < marks.size
+    and marks[opener] is :open(_)
+    and marks[closer] is :close(_)
+    and depth(marks, closer + 1) == depth(marks, opener)
+    and every between in opener + 1..closer + 1 { depth(marks, between) > depth(marks, opener) }
+}
+
+// How many more of the first `count` marks open than close.
+spec fn depth(marks: [Mark], count: Int) -> Int {
+  if count <= 0 or count > marks.size { return 0 }
+  depth(marks, count - 1) + if marks[count - 1] is :open(_) { 1 } else { -1 }
 }
 
 // Each closing mark closes the latest mark that's still open.
