@@ -26,6 +26,7 @@
 14. Apart from the tags, `--since` gives me just the handout that I'd get without it.
 15. With `--since`, if a listed section has a passage of its own that I didn't get last time, its
     entry is tagged. But a `--since` that's further on than `--at` is accepted, and tags nothing.
+16. The marks around a passage never bring any of it out early.
 
 ## Other rules that a user would notice
 Positions and the table:
@@ -41,8 +42,6 @@ Positions and the table:
 Spoiler marks:
 - An unclosed mark hides until its point is passed, as if it were closed where its section ends. The
   section includes its subsections.
-- Marks can nest, and `[[/spoiler]]` closes the latest open one. It has to be in that mark's section
-  or one below it, so that a forgotten closing mark never shows more.
 - A mark anywhere on a heading's line, or around the heading, hides its whole section. So does an
   unclosed mark just above it, with only spaces and blank lines between them.
 - A pair around nested passages that begin or end together also waits for the inner one, if it would

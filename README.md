@@ -62,6 +62,11 @@ or `end`. See [example/guide.md](example/guide.md).
 | `[[character ID from POINT: NAME]] description` | The same, once the reader is past the point. Repeat an ID to change the character's name. |
 | `[[name ID]]`, `[[Name ID]]` | Prints the name that the reader knows, as written or with a capital. |
 
+Marks can nest. A closing mark belongs to the latest mark above it that hasn't been closed, even one
+on a heading. It has to be in that mark's section or one below it. If that section is over, the closing
+mark's line is refused, whatever marks are open around it. So inside a passage, close a heading's mark
+too: `### The letter [[spoiler ch 4]][[/spoiler]]` still hides its whole section.
+
 Markdown's other headings couldn't be hidden, so outside fenced blocks they're refused, marked or not:
 - A line of three or more `=`, or `-`, directly under words. For a rule, put a blank line above it.
 - One to six `#` and a space, with only `>` or bullets before them. For a plain `#`, write `\#`.
@@ -152,12 +157,13 @@ lines and adds the contents and the characters, and *printing* writes those line
 is on a later page of the same edition, or has begun a chapter that comes wholly after the point.
 *Only tested:* reading the table, a point and a position.
 
-**What a mark covers.** A closing mark closes the latest mark that's still open. A closed mark covers
-just the text up to there, with the section of any heading and the description of any character in
-it. An unclosed one covers just the rest of its section and of any heading just below it. A mark on a
-heading covers that heading's section. A `from` covers the rest of its line. *Only tested:* finding
-the marks, headings and fences, moving a mark around a label or a pair, and that a guide with no
-mistakes is accepted.
+**What a mark covers.** A closing mark closes the latest mark that hasn't been closed, so a passage
+that's marked at both ends is covered from end to end, whatever marks are around it. A closed mark
+covers just that text, with the section of any heading and the description of any character in it. An
+unclosed one covers just the rest of its section and of any heading just below it. A mark on a heading
+covers that heading's section. A `from` covers the rest of its line. *Only tested:* finding the marks,
+headings and fences, moving a mark around a label or a pair, and that a guide with no mistakes is
+accepted.
 
 **What's hidden.** Trimming keeps text exactly when you've passed every mark that covers it, and keeps
 it in order. The exception is a line that hidden passages leave with only references, labels and

@@ -94,6 +94,7 @@ pub table Problem       | message: Str {
   curly_brackets        | "a spoiler mark needs [[ and ]] in place of curly brackets (for a plain \{, write \\\{)"
   unknown_mark          | "this isn't one of the marks that a guide can have"
   nothing_to_close      | "no spoiler mark is open in this section (to hide several sections, mark each one)"
+  closed_too_late       | "this closes the latest open mark, whose section is over (close that mark in its own section, even if it's on a heading, and to hide several sections, mark each one)"
   closed_in_block       | "a passage that has the start of a ``` or ~~~ block has to have its end too"
   broken_heading        | "a marked heading needs one to six # and a space, outside any ``` or ~~~ block (for a plain #, write \\#)"
   underlined_heading    | "a heading needs # before it in place of an underline (for a rule, put a blank line above this one)"

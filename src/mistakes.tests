@@ -25,6 +25,7 @@ table Slip        | text: Str                                     | cause: Cause
   misordered      | "[[character e from end: Edda]]\n[[character e from audio 2:00:00: E]]" | :markup(:names_out_of_order)
   unknown_id      | "[[name killer]]"                             | :markup(:unknown_character)
   stray_close     | "Edda did it[[/spoiler]]"                     | :markup(:nothing_to_close)
+  late_close      | "# A [[spoiler ch 3]]\n# Edda[[/spoiler]]"    | :markup(:closed_too_late)
   half_a_block    | "[[spoiler ch 3]]~~~\nEdda[[/spoiler]]"       | :markup(:closed_in_block)
   no_edition      | "[[spoiler 57]]"                              | :point(:not_a_point)
   unknown_edition | "[[spoiler Edda did it]]"                     | :point(:unknown_edition)
@@ -53,7 +54,7 @@ test "a mistake anywhere in a guide stops the command, and gives only its line a
   lines = source.lines()
 
   // These would be no mistake inside a passage or a block, so they go at the top.
-  needs_top = slip is :stray_close | :half_a_block | :underlined | :quoted_heading
+  needs_top = slip is :stray_close | :late_close | :half_a_block | :underlined | :quoted_heading
   at = if needs_top { 0 } else { Int(choice) % (lines.size + 1) }
   above = lines[..at].join("\n") + "\n\n" + slip.text
   below = (if slip is :half_a_block { "\n~~~\n" } else { "\n\n" }) + lines[at..].join("\n")

@@ -71,7 +71,7 @@ fn find_limits(marked: Markup, section_ends: [Size]) -> List<Size> {
 
 // Returns, for each opening mark, the index of the mark that closes it. A mark can't be closed
 // outside its section. If it could, one forgotten closing mark might pair the others up wrongly,
-// and show the sections between them.
+// and show the sections between them. Nor is it passed over, which would cut its passage short.
 fn find_closers(marks: [Mark], limits: [Size]) -> List<Size?> {
   require limits.size == marks.size
   claim if succeeds { are_paired(marks, limits, result) }
@@ -87,9 +87,13 @@ fn find_closers(marks: [Mark], limits: [Size]) -> List<Size?> {
     }
 
     invariant every each in 0..index {
-      if marks[each] is :open(_) and closers[each] is none and lasts(marks, limits, each, index) {
-        open.has(each)
-      }
+      if marks[each] is :open(_) and closers[each] is none { open.has(each) }
+    }
+
+    invariant open.size == depth(marks, index)
+    invariant every below, each in open {
+      depth(marks, each) == below
+        and every between in each + 1..index + 1 { depth(marks, between) > below }
     }
 
     invariant every each in 0..marks.size {
@@ -109,14 +113,15 @@ fn find_closers(marks: [Mark], limits: [Size]) -> List<Size?> {
       continue
     }
 
-    kept = open.find_last_where(each => closing.at <= limits[each])
-      else fail Mistake { line: closing.line, cause: :markup(:nothing_to_close) }
-    latest = open[kept]
+    latest = open.pop() else fail Mistake { line: closing.line, cause: :markup(:nothing_to_close) }
+    if closing.at > limits[latest] {
+      fail Mistake { line: closing.line, cause: :markup(:closed_too_late) }
+    }
+
     if closing.fence_at is some(fence) and marks[latest] is :open(opening) and opening.at <= fence {
       fail Mistake { line: closing.line, cause: :markup(:closed_in_block) }
     }
 
-    open.truncate(kept)
     closers[latest] = index
   }
 
@@ -320,8 +325,7 @@ spec fn are_paired(marks: [Mark], limits: [Size], closers: [Size?]) -> Bool {
   }
 }
 
-// The closing mark is within the opening one's reach, and each mark between them has been closed
-// or has come to the end of its own.
+// The closing mark is within the opening one's reach, and each mark between them has been closed.
 spec fn is_latest_open(
   marks: [Mark],
   limits: [Size],
@@ -330,22 +334,12 @@ spec fn is_latest_open(
   closer: Int,
 ) -> Bool {
   0 <= opener < closer < marks.size == closers.size
-    and marks[opener] is :open(_)
+    and are_ends_of_passage(marks, opener, closer)
     and marks[closer] is :close(closing)
     and closing.at <= limits[opener]
     and every inner in opener + 1..closer {
-      if marks[inner] is :open(_) {
-        (closers[inner] is some(own) and own < closer)
-          or not lasts(marks, limits, inner, closer + 1)
-      }
+      if marks[inner] is :open(_) { closers[inner] is some(own) and own < closer }
     }
-}
-
-// Whether an opening mark reaches all the closing marks after it, among the first `count` marks.
-spec fn lasts(marks: [Mark], limits: [Size], opener: Int, count: Int) -> Bool {
-  0 <= opener < limits.size and count <= marks.size and every later in opener..count {
-    if marks[later] is :close(closing) { closing.at <= limits[opener] }
-  }
 }
 
 spec fn is_spoiler_of(spoiler: Spoiler, marked: Markup, closers: [Size?], index: Int) -> Bool {
