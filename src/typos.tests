@@ -1,6 +1,8 @@
 // Checks that a slip which a librarian could make, and might not see, never prints a secret.
+import server/scenarios
 import ./drafts { Draft }
 import ./guide
+import ./main { expect_mistake_on }
 import ./markup { Mistake }
 import ./tables { Cited, Pick, Table }
 import ./traces { handout_at }
@@ -52,6 +54,11 @@ test "any mark that hides or converts something is refused in single brackets" (
     source = "See [{mark}].\n[[character a: A]]"
     expect guide.read(chart.book(), source) fails Mistake { line: 1, .. }
   }
+}
+
+test "a guide that was exported with escaped brackets is refused" with scenarios {
+  line = `\[\[spoiler ch 4\]\]Tomas did it.\[\[/spoiler\]\]`
+  expect_mistake_on(5, "# Guide\n\n## Questions\n\n{line}\n")
 }
 
 test "words that only resemble a mark are printed" {
