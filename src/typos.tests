@@ -5,7 +5,7 @@ import ./guide
 import ./main { expect_mistake_on }
 import ./markup { Mistake }
 import ./tables { Cited, Pick, Table }
-import ./traces { handout_at }
+import ./traces { handout_at, refused_line }
 
 test "a `from` after the colon isn't taken for part of the name" {
   expect handout_at("1", "[[character a: Edda from ch 3]] The thief.") fails Mistake { line: 1, .. }
@@ -59,6 +59,29 @@ test "any mark that hides or converts something is refused in single brackets" (
 test "a guide that was exported with escaped brackets is refused" with scenarios {
   line = `\[\[spoiler ch 4\]\]Tomas did it.\[\[/spoiler\]\]`
   expect_mistake_on(5, "# Guide\n\n## Questions\n\n{line}\n")
+}
+
+fn exported(text: Str) -> Text { text.replace("[", `\[`).replace("]", `\]`) }
+
+test "any guide is refused at its first mark once its brackets are escaped" (draft: Draft) {
+  source = draft.source()
+  first = source.lines().find_where(line => line.contains("[[")).map(at => at + 1)
+  expect refused_line(exported(source)) == first
+  expect refused_line(exported(source).upper_ascii()) == first
+}
+
+test "each kind of escaped mark is refused, wherever it is" {
+  before = each("", "a ", "## A ", "~~~\n", "> ```\n> ", "[[spoiler ch 1]]", exported("[[a]] ["))
+  keyword = each("spoiler", "/spoiler", "character", "name", "Name", "REF", "\u{200b}r\u{ad}ef")
+  source = before + exported("[[{keyword}{each("", "]]", " ch 3]]", "\u{a0}a]]", ": a")}")
+  expect refused_line(source) == source.lines().size
+  expect refused_line("[[character a: {exported("[[{keyword}")} a]]") == 1
+}
+
+test "any other escape is plain text" {
+  inside = each("[spoilers]", "[reference]", "[ref1]", "[nameé]", "[/name]", "[ name a]", "[]")
+  line = exported(each("[{inside}]", "[spoiler alert]", "[ [name a]]"))
+  expect handout_at("1", line) == "{line}\n"
 }
 
 test "words that only resemble a mark are printed" {
