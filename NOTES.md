@@ -58,6 +58,7 @@ Spoiler marks:
 - `[spoiler`, `[/spoiler` and `]]` outside a mark are refused as typos. So, in single brackets, are
   a reference, a name and a character with a `from`. Write `\[` and `\]` for them. `{spoiler` and
   `{/spoiler` are refused wherever `[spoiler` is, and `\{` is plain text.
+- After `\[\[`, a word ends at anything but a letter or a digit, so `\[\[spoiler-free` is refused.
 - A line is refused if an invisible character or an odd space keeps something in it from being a
   heading, a mark, a label or a fence. Lines end with LF, CR LF or CR.
 

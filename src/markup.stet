@@ -92,6 +92,7 @@ pub data Markup { pieces: List<Piece>, marks: List<Mark> }
 pub table Problem       | message: Str {
   broken_brackets       | "a mark needs [[ before it and ]] after it, on one line"
   curly_brackets        | "a spoiler mark needs [[ and ]] in place of curly brackets (for a plain \{, write \\\{)"
+  escaped_brackets      | "a mark hides and converts nothing if its brackets are escaped (remove the \\ before each [ and ])"
   unknown_mark          | "this isn't one of the marks that a guide can have"
   nothing_to_close      | "no spoiler mark is open in this section (to hide several sections, mark each one)"
   closed_too_late       | "this closes the latest open mark, whose section is over (close that mark in its own section, even if it's on a heading, and to hide several sections, mark each one)"
@@ -284,9 +285,11 @@ fn check_order_of_names(book: Book, pieces: [Piece]) {
 // Refuses a line that isn't what it looks like, such as a heading with a no-break space after
 // its #.
 fn read_line_as_seen(book: Book, source: Str, edit fence: Fence?) -> List<Token> {
+  seen = typos.as_seen(source)
+  if typos.has_escaped_mark(seen) { fail Problem.escaped_brackets }
+
   var seen_fence = copy fence
   tokens = read_line(book, source, edit fence)
-  seen = typos.as_seen(source)
   if seen != source
       and (shape(read_line(book, seen, edit seen_fence)) != shape(tokens) or seen_fence != fence) {
     fail Problem.invisible_character

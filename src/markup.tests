@@ -61,7 +61,7 @@ test "links and escaped brackets are plain text" {
   line = each(
     "[a link](there)",
     "[character map from the film: part 1](there)",
-    `\[\[spoiler ch 2\]\]`,
+    `\[\[spoilers ahead\]\]`,
     `\[character a from ch 2: A]`,
   )
   expect parts(line) == [:text(line)]

@@ -14,6 +14,7 @@ table Slip        | text: Str                                     | cause: Cause
   lost_closer     | "[[spoiler ch 3] Edda did it"                 | :markup(:broken_brackets)
   lost_both       | "[character a from ch 3: Edda]"               | :markup(:broken_brackets)
   curly           | "\{\{spoiler ch 3}}Edda did it"               | :markup(:curly_brackets)
+  escaped         | `\[\[spoiler ch 3\]\]Edda did it`             | :markup(:escaped_brackets)
   misspelled      | "[[spoler ch 3]]Edda did it"                  | :markup(:unknown_mark)
   cramped_heading | "##Edda did it [[spoiler ch 3]]"              | :markup(:broken_heading)
   underlined      | "Edda did it\n==="                            | :markup(:underlined_heading)

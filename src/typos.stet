@@ -33,6 +33,27 @@ fn has_spoiler_after(bracket: Str, text: Str) -> Bool {
   plain.contains("{bracket}spoiler") or plain.contains("{bracket}/spoiler")
 }
 
+// An editor's Markdown export writes "[[spoiler" as "\[\[spoiler".
+pub fn has_escaped_mark(text: Str) -> Bool {
+  var rest = text
+  while rest.cut_text(`\[`) is (_, some(after)) {
+    if after.strip_prefix(`\[`) is some(mark) and begins_with_keyword(mark) { return true }
+    rest = after
+  }
+
+  false
+}
+
+fn begins_with_keyword(text: Str) -> Bool {
+  var word = if text.starts_with("/") { "/" } else { "" }
+  for c in text.trim_prefix("/").chars {
+    if not unicode.is_letter(c) and not unicode.is_digit(c) { break }
+    word.push_char(c)
+  }
+
+  notation.key(word) is "spoiler" | "/spoiler" | "character" | "name" | "ref"
+}
+
 // A link's text may begin like a mark, so only a whole mark with a point counts.
 pub fn has_point_in_single_brackets(book: Book, text: Str) -> Bool {
   in_brackets(text).any(mark => match mark.cut(' ') {
