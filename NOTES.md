@@ -49,6 +49,7 @@ Spoiler marks:
 - Text before the first heading is a section. The title's section is usually the whole guide.
 - Only `#` lines outside fenced blocks are headings. A marked line that begins with `#` and isn't
   one is refused, and so is a marked heading after a list number, as in `1. ## Title`.
+- `#[[name ID]]` is text, and isn't refused, after a tab, four spaces, a bullet or a `>`.
 - Spoiler marks and spaces on an underline don't stop it from being refused. A character's
   description counts as words above one, but labels, references and `[[name ID]]` alone don't.
 - A block that's fenced inside a quote may show any kind of heading. It ends with its quote.

@@ -71,6 +71,10 @@ Markdown's other headings couldn't be hidden, so outside fenced blocks they're r
 - A line of three or more `=`, or `-`, directly under words. For a rule, put a blank line above it.
 - One to six `#` and a space, with only `>` or bullets before them. For a plain `#`, write `\#`.
 
+A line is also refused if its opening one to six `#` are followed by a name or a reference, directly or
+with only spoiler marks between, unless it's in a fenced block. For a heading, write
+`## [[name p]] lives`, and for a hashtag, `\#[[name p]]DidIt`.
+
 Some editors export `[[` as `\[\[`, which would hide nothing. So a line is refused where `\[\[` comes
 directly before the whole word `spoiler`, `/spoiler`, `character`, `name` or `ref`, in any case, and in
 fenced blocks too. Other escapes, such as `\[spoiler alert\]`, are plain text.

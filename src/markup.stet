@@ -98,6 +98,7 @@ pub table Problem       | message: Str {
   closed_too_late       | "this closes the latest open mark, whose section is over (close that mark in its own section, even if it's on a heading, and to hide several sections, mark each one)"
   closed_in_block       | "a passage that has the start of a ``` or ~~~ block has to have its end too"
   broken_heading        | "a marked heading needs one to six # and a space, outside any ``` or ~~~ block (for a plain #, write \\#)"
+  hashtag               | "a heading needs a space between its # and a name or a reference (for a plain #, write \\#)"
   underlined_heading    | "a heading needs # before it in place of an underline (for a rule, put a blank line above this one)"
   nested_heading        | "a heading has to begin its line, with no >, bullet or number before it (for a plain #, write \\#)"
   invisible_character   | "an invisible character or an odd space changes what this line means (retype it, and save as UTF-8)"
@@ -352,6 +353,7 @@ fn read_line(book: Book, source: Str, edit fence: Fence?) -> List<Token> {
   }
 
   if has_broken_heading(tokens) { fail Problem.broken_heading }
+  if is_hashtag(tokens) { fail Problem.hashtag }
   if tokens.any(token => token is :close) { tokens = move_pairs_inside(tokens) }
   if not has_content(tokens) { keep_as_ornament(edit tokens) }
 
@@ -407,6 +409,13 @@ fn has_broken_heading(tokens: [Token]) -> Bool {
     and tokens.first_where(token => token is :part(part) and part is not :indent(_))
       is some(:part(:text(text) | :filler(text)))
     and unicode.trim(text).starts_with("#")
+}
+
+// In "#[[name a]]DidIt", the text before the mark would pass for a heading with no title.
+fn is_hashtag(tokens: [Token]) -> Bool {
+  heading_at = tokens.find_where(token => token is :part(:heading(_))) else return false
+  tokens[heading_at + 1..].first_where(token => token is :part(_))
+    is some(:part(:name(_, _) | :reference(_)))
 }
 
 fn has_words(text: Str) -> Bool {
