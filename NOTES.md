@@ -1,5 +1,9 @@
 # Notes
 
+## Open questions
+Should `##[[spoiler ch 3]]Title`, with no space, always be refused? Without its mark it isn't a heading,
+but it has always been printed as one. For now it's refused only where it would break rule 17.
+
 ## Rules that must always hold
 1. I never see a passage or a name from a point that I may not have read, whichever edition the
    librarian used to mark it.
@@ -27,6 +31,7 @@
 15. With `--since`, if a listed section has a passage of its own that I didn't get last time, its
     entry is tagged. But a `--since` that's further on than `--at` is accepted, and tags nothing.
 16. The marks around a passage never bring any of it out early.
+17. A line that isn't a heading never ends an unclosed mark's section.
 
 ## Other rules that a user would notice
 Positions and the table:
@@ -48,7 +53,8 @@ Spoiler marks:
   be left empty. A `*` or `_` that's in the pairs of two passages goes with the first.
 - Text before the first heading is a section. The title's section is usually the whole guide.
 - Only `#` lines outside fenced blocks are headings. A marked line that begins with `#` and isn't
-  one is refused, and so is a marked heading after a list number, as in `1. ## Title`.
+  one is refused, and so is a marked heading after a list number, as in `1. ## Title`. A `#` line
+  inside an HTML comment is still a heading.
 - `#[[name ID]]` is text, and isn't refused, after a tab, four spaces, a bullet or a `>`.
 - Spoiler marks and spaces on an underline don't stop it from being refused. A character's
   description counts as words above one, but labels, references and `[[name ID]]` alone don't.

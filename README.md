@@ -73,7 +73,9 @@ Markdown's other headings couldn't be hidden, so outside fenced blocks they're r
 
 A line is also refused if its opening one to six `#` are followed by a name or a reference, directly or
 with only spoiler marks between, unless it's in a fenced block. For a heading, write
-`## [[name p]] lives`, and for a hashtag, `\#[[name p]]DidIt`.
+`## [[name p]] lives`, and for a hashtag, `\#[[name p]]DidIt`. Any other line that's a heading only
+because of where marks stand, such as `#[[spoiler ch 1]]DidIt`, is refused if it would end an unclosed
+mark, even one on a heading.
 
 Some editors export `[[` as `\[\[`, which would hide nothing. So a line is refused where `\[\[` comes
 directly before the whole word `spoiler`, `/spoiler`, `character`, `name` or `ref`, in any case, and in

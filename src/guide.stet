@@ -1,5 +1,6 @@
 // A guide, and the one way to get text out of it, which is to trim it for a reader.
 import ./book { Book, Reader, is_behind, is_no_further, is_point, is_reader }
+import ./false_headings
 import ./markup { Markup, Piece, are_lines, do_characters_lead, say_the_same }
 import ./passages { Spoiler, leave_no_orphans }
 import ./reading { is_in_text, leaves_in_place, ranks_with }
@@ -18,6 +19,7 @@ pub fn read(book: Book, text: Str) -> Guide {
 
   var marked = markup.read(book, text)
   paired = passages.pair_marks(marked)
+  false_headings.check(text, marked.pieces, paired)
   of_characters = passages.character_spoilers(marked.pieces)
 
   // Both kinds of spoiler take their points from the markup, which has looked them up.

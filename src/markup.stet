@@ -99,6 +99,7 @@ pub table Problem       | message: Str {
   closed_in_block       | "a passage that has the start of a ``` or ~~~ block has to have its end too"
   broken_heading        | "a marked heading needs one to six # and a space, outside any ``` or ~~~ block (for a plain #, write \\#)"
   hashtag               | "a heading needs a space between its # and a name or a reference (for a plain #, write \\#)"
+  false_heading         | "only the marks make this line a heading (put a space after its #, or for a plain # write \\#, and in a ``` or ~~~ block keep marks out of the fences and indents)"
   underlined_heading    | "a heading needs # before it in place of an underline (for a rule, put a blank line above this one)"
   nested_heading        | "a heading has to begin its line, with no >, bullet or number before it (for a plain #, write \\#)"
   invisible_character   | "an invisible character or an odd space changes what this line means (retype it, and save as UTF-8)"
@@ -213,7 +214,7 @@ pub fn read(book: Book, text: Str) -> Markup {
 }
 
 // In Markdown, a carriage return ends a line even without a line feed.
-fn split_lines(text: Str) -> List<Str> {
+pub fn split_lines(text: Str) -> List<Str> {
   text.trim_prefix("\u{feff}").lines().flat_map(line => line.trim_suffix("\r").split('\r').list())
 }
 
@@ -370,8 +371,7 @@ fn begin_line(edit tokens: List<Token>, indent: Str, text: Str, edit fence: Fenc
 
   was_outside = not fences.holds(fence, indent + text)
   fences.follow(edit fence, indent + text)
-  can_be_heading = was_outside and indent.size < 4 and not indent.has('\t')
-  if can_be_heading and read_heading(text) is some((level, title)) {
+  if was_outside and read_heading_after(indent, text) is some((level, title)) {
     tokens.push(:part(:heading(Heading { level })))
     add_text(edit tokens, title)
   } else {
@@ -401,6 +401,10 @@ pub fn read_heading(text: Str) -> (Level, Str)? {
   } else {
     none
   }
+}
+
+pub fn read_heading_after(indent: Str, text: Str) -> (Level, Str)? {
+  if indent.size < 4 and not indent.has('\t') { read_heading(text) } else { none }
 }
 
 // In "##The killer [[spoiler ch 9]]", the mark would hide what follows it, and not the title.

@@ -18,6 +18,7 @@ table Slip        | text: Str                                     | cause: Cause
   misspelled      | "[[spoler ch 3]]Edda did it"                  | :markup(:unknown_mark)
   cramped_heading | "##Edda did it [[spoiler ch 3]]"              | :markup(:broken_heading)
   hashtag         | "#[[name a]]DidIt"                            | :markup(:hashtag)
+  false_heading   | "[[spoiler end]]Edda\n#[[spoiler end]]DidIt"  | :markup(:false_heading)
   underlined      | "Edda did it\n==="                            | :markup(:underlined_heading)
   quoted_heading  | "> ## Edda did it"                            | :markup(:nested_heading)
   split_brackets  | "[\u{200b}[name a]\u{200b}]"                  | :markup(:invisible_character)
@@ -56,8 +57,8 @@ test "a mistake anywhere in a guide stops the command, and gives only its line a
   lines = source.lines()
 
   // These would be no mistake inside a passage or a block, so they go at the top.
-  needs_top =
-    slip is :stray_close | :late_close | :half_a_block | :hashtag | :underlined | :quoted_heading
+  needs_top = slip is :stray_close | :late_close | :half_a_block | :hashtag | :false_heading
+    | :underlined | :quoted_heading
   at = if needs_top { 0 } else { Int(choice) % (lines.size + 1) }
   above = lines[..at].join("\n") + "\n\n" + slip.text
   below = (if slip is :half_a_block { "\n~~~\n" } else { "\n\n" }) + lines[at..].join("\n")

@@ -1,7 +1,6 @@
 // Checks that a line which isn't a heading never ends an unclosed mark.
 import server/scenarios
 import ./main { expect_mistake_on }
-import ./markup { Mistake }
 import ./traces { handout_at, refused_line }
 
 test "a hashtag that begins with a name is refused" with scenarios {
@@ -83,4 +82,15 @@ test "a heading ends an unclosed mark wherever its own spoiler marks are" {
   for at in 0..=heading.size {
     expect ends_mark(above, before + heading[..at] + insert.written + heading[at..]) == true
   }
+}
+
+test "a line that only marks make a heading is refused where it would end an unclosed mark" {
+  lines = each("#[[spoiler ch 1]]DidIt[[/spoiler]]", "```\n```[[ref ch 1]]\n# b")
+  above = each(unclosed)
+  expect refused_line("{above}{lines}\nBelow") == (above + lines).lines().size
+}
+
+test "elsewhere, a spoiler mark can stand for the space after a heading's #" {
+  above = each("", "## A\n[[spoiler ch 3]]a[[/spoiler]]\n", "# A [[spoiler ch 1]]\n")
+  expect handout_at("ch 2", "{above}##[[spoiler ch 1]]B\nb").ends_with("## B\n\nb\n")
 }
