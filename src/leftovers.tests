@@ -78,6 +78,49 @@ test "a reference comes out with its question" with scenarios {
   )
 }
 
+const described = """
+  # Guide
+
+  [[character pilot: Edda Voss]] [[spoiler ch 3]]Drowns[[/spoiler]] ([[ref paperback 40]])
+  [[character mayor: the mayor]] 1. [[spoiler ch 4]]Flees.[[/spoiler]]
+  [[character cook: Bo]] [[ref paperback 3]]
+  [[character boy: Cy]] Met on [[ref paperback 2]]. [[spoiler ch 4]]Lies.[[/spoiler]]
+
+  ## [[name pilot]] at sea
+
+  \\[spoiler alert\\] Post with the tag
+  \\#[[name cook]]DidIt
+
+  """
+
+test "a description's references and labels wait for one of its passages" with scenarios {
+  (page, description) = each((1, ""), (51, ": Drowns (p. 40)"))
+  expect_shown(
+    described,
+    "--edition paperback --at {page}",
+    """
+      # Guide
+
+      ## Contents
+
+      - Edda Voss at sea
+
+      ## Characters
+
+      - **Edda Voss**{description}
+      - **the mayor**
+      - **Bo**: p. 3
+      - **Cy**: Met on p. 2.
+
+      ## Edda Voss at sea
+
+      \\[spoiler alert\\] Post with the tag
+      \\#BoDidIt
+
+      """,
+  )
+}
+
 table Bit   | written: Str           | printed: Str {
   word      | "see"                  | "see"
   reference | "[[ref paperback 21]]" | "about p. 36"
