@@ -212,6 +212,53 @@ pub proof fn a_reference_goes_with_its_question(
   }
 }
 
+pub proof fn a_description_goes_with_its_passages(
+  whole: Guide,
+  book: Book,
+  reader: Reader,
+  passage: Spoiler,
+  at: Size,
+) {
+  require is_reader(book, reader), are_in_book(whole.spoilers, book), whole.spoilers.has(passage)
+  require at < whole.pieces.size, whole.pieces[at].part is :character(_)
+  require passage.mark_lines.has(whole.pieces[at].line)
+
+  spec pieces = whole.pieces
+  spec line = pieces[at].line
+  spec kept = safe_pieces(whole, book, reader, pieces.size)
+  spec are_all_hidden = every spoiler in whole.spoilers {
+    if spoiler.mark_lines.has(line) { not is_behind(book, reader, spoiler.point) }
+  }
+
+  spec has_no_other_words = every other, piece in pieces {
+    if piece.line == line and is_safe(whole.spoilers, book, reader, other) {
+      piece.part is :character(_) | :reference(_) | :filler(_) | :indent(_)
+    }
+  }
+
+  // Nothing is left of the description, and the character stays.
+  claim if are_all_hidden and has_no_other_words {
+    every piece in kept {
+      piece.line != line or piece.part is :character(_) | :indent(_) or piece.part.is_space()
+    }
+  }
+
+  claim if is_safe(whole.spoilers, book, reader, at) { kept.has(pieces[at]) }
+
+  // Any word of a passage brings out all of the line that no other mark hides.
+  claim every word, piece in pieces {
+    every other in 0..pieces.size {
+      if passage.from <= word < passage.to
+          and piece.part is :text(_)
+          and is_safe(whole.spoilers, book, reader, word)
+          and pieces[other].line == line
+          and is_safe(whole.spoilers, book, reader, other) {
+        kept.has(pieces[other])
+      }
+    }
+  }
+}
+
 pub proof fn a_finished_reader_loses_nothing(whole: Guide, book: Book, reader: Reader) {
   require reader.position is :end
   claim every piece in whole.pieces {

@@ -175,18 +175,43 @@ fn Question.stretches(self) -> List<Stretch> {
 
 fn without_spacing(text: Str) -> Text { text.replace(" ", "").replace("\n", "") }
 
+fn given_at(stretches: [Stretch], stop: Int) -> List<Stretch> {
+  stretches.filter(stretch => stretch.secrets.all(secret => secret.first_stop <= stop))
+}
+
+fn is_out(stretches: [Stretch], stop: Int) -> Bool {
+  stretches.all(stretch => stretch.secrets.is_empty())
+    or given_at(stretches, stop)
+      .any(stretch => not stretch.secrets.is_empty() or stretch.printed == Bit.word.printed)
+}
+
+fn printed_at(stretches: [Stretch], stop: Int) -> Text {
+  given_at(stretches, stop).map(stretch => stretch.printed).join(" ")
+}
+
 test "a line and its heading come out with the first of its passages, unless it has other words" (
   question: Question,
 ) {
   stretches = question.stretches()
   source = "## Twist\n" + stretches.map(stretch => stretch.written).join(" ")
-  is_marked = stretches.any(stretch => not stretch.secrets.is_empty())
   for stop in 0..stops.size {
-    given = stretches.filter(stretch => stretch.secrets.all(secret => secret.first_stop <= stop))
-    is_out = not is_marked
-      or given.any(stretch => not stretch.secrets.is_empty() or stretch.printed == Bit.word.printed)
-    whole = "## Contents - Twist ## Twist " + given.map(stretch => stretch.printed).join(" ")
+    whole = "## Contents - Twist ## Twist {printed_at(stretches, stop)}"
     expect without_spacing(handout_at(source, stop))
-      == if is_out { without_spacing(whole) } else { "" }
+      == if is_out(stretches, stop) { without_spacing(whole) } else { "" }
+  }
+}
+
+test "a description comes out just as a line does, and its character is listed all along" (
+  before: Spans,
+  after: Spans,
+) {
+  stretches = Question { above: none, before, after, below: none, is_closed: true }.stretches()
+  description = stretches.map(stretch => stretch.written).join(" ")
+  for character in ["[[character a: A]]", "  1. [[character a from ch 1: A]]"] {
+    for stop in Secret.first_chapter.first_stop..stops.size {
+      rest = if is_out(stretches, stop) { ": {printed_at(stretches, stop)}" } else { "" }
+      expect without_spacing(handout_at("{character} {description}", stop))
+        == without_spacing("## Characters - **A**{rest}")
+    }
   }
 }
