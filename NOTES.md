@@ -32,6 +32,8 @@ but it has always been printed as one. For now it's refused only where it would 
     entry is tagged. But a `--since` that's further on than `--at` is accepted, and tags nothing.
 16. The marks around a passage never bring any of it out early.
 17. A line that isn't a heading never ends an unclosed mark's section.
+18. A description that's only references and labels beside hidden passages leaves no trace, and I get
+    it once I get one of them. README.md gives the limits, which are rule 9's.
 
 ## Other rules that a user would notice
 Positions and the table:

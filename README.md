@@ -101,6 +101,10 @@ the marks, or a reference on an unmarked line, goes to everyone, along with its 
 passage that opens or closes on the line can bring it out, so give the marks around a whole group of
 questions their own lines.
 
+A character's description is treated like a line of text, with the same limits. While all its passages
+are hidden, and the rest is only references, labels and punctuation, it's left out, and the character
+is still listed. A passage around the character's own mark is one that can bring it out, so use `from`.
+
 If a passage opens and closes on one line, a pair of `(` and `)`, `*` and `*`, or `_` and `_` directly
 on either side of its marks is hidden and shown with it, and so is each further pair directly outside
 that one. Other punctuation outside the marks is printed, and can show that something is hidden, so
@@ -177,9 +181,10 @@ accepted.
 
 **What's hidden.** Trimming keeps text exactly when you've passed every mark that covers it, and keeps
 it in order. The exception is a line that hidden passages leave with only references, labels and
-punctuation, which is dropped and keeps no heading. Its references come out with any word of a passage
-beside them, unless another mark hides them. A reader who has finished loses nothing to trimming. A
-heading that introduces something is kept exactly when there's something left to read under it.
+punctuation, which is dropped and keeps no heading. Such a description is dropped too, and its
+character is kept. The references come out with any word of a passage beside them, unless another mark
+hides them. A reader who has finished loses nothing to trimming. A heading that introduces something
+is kept exactly when there's something left to read under it.
 *Only tested:* telling words from labels and punctuation, and which headings introduce something.
 
 **No trace.** If trimming leaves two guides with the same text, on the same line numbers, you get the

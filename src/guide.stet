@@ -92,7 +92,7 @@ pub fn Guide.trim(self, book: Book, reader: Reader) -> List<Piece> {
   emptied = @emptied_lines(book, reader, is_hidden)
   var safe = List<Piece>()
   for at, piece in @pieces {
-    is_leftover = piece.part.is_content() and emptied.has(piece.line)
+    is_leftover = emptied.has(piece.line) and piece.part.goes_with_line()
     if not is_hidden[at] and not is_leftover { safe.push(piece) }
   }
 
@@ -193,6 +193,7 @@ pub proof fn a_reference_goes_with_its_question(
   spec has_no_other_words = every other, piece in pieces {
     if piece.line == line and is_safe(whole.spoilers, book, reader, other) {
       piece.part is :reference(_) | :filler(_) | :indent(_)
+        or (piece.part is :text(_) and not piece.part.stands_alone())
     }
   }
 
@@ -233,6 +234,7 @@ pub proof fn a_description_goes_with_its_passages(
   spec has_no_other_words = every other, piece in pieces {
     if piece.line == line and is_safe(whole.spoilers, book, reader, other) {
       piece.part is :character(_) | :reference(_) | :filler(_) | :indent(_)
+        or (piece.part is :text(_) and not piece.part.stands_alone())
     }
   }
 
@@ -434,7 +436,7 @@ spec fn is_next_shown(pieces: [Piece], is_hidden: [Bool], from: Int, next: Int) 
 spec fn is_kept(whole: Guide, book: Book, reader: Reader, at: Int) -> Bool {
   whole.pieces.get(at) is some(piece)
     and is_safe(whole.spoilers, book, reader, at)
-    and not (piece.part.is_content() and is_emptied(whole, book, reader, piece.line))
+    and not (piece.part.goes_with_line() and is_emptied(whole, book, reader, piece.line))
 }
 
 // The kept ones among the guide's first `count` pieces.

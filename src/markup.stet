@@ -47,13 +47,19 @@ pub fn Part.is_content(self) -> Bool {
   }
 }
 
-// Whether this is more than a reference, labels and punctuation.
+// Whether this is more than a reference, labels and punctuation. A character's mark isn't part of
+// their description, so it doesn't count.
 pub fn Part.stands_alone(self) -> Bool {
   match self {
-    :heading(_) | :character(_) | :name(_, _) => true
+    :heading(_) | :name(_, _) => true
     :text(text) => not is_labels_among(text, c => not is_letter_or_digit(c))
-    :reference(_) | :blank | :indent(_) | :filler(_) | :ornament(_) => false
+    :character(_) | :reference(_) | :blank | :indent(_) | :filler(_) | :ornament(_) => false
   }
+}
+
+// Whether this is taken out of a line on which nothing that stands alone is left.
+pub fn Part.goes_with_line(self) -> Bool {
+  self is :text(_) | :reference(_) | :filler(_) and not @is_space()
 }
 
 pub fn Part.is_space(self) -> Bool {
