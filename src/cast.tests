@@ -1,6 +1,6 @@
 // Checks who is one person with whom, on generated casts in which names are often shared.
 import server/scenarios
-import ./main { expect_mistake_on }
+import ./main { expect_mistake_on, expect_shown }
 import ./model { Secret, handout_at, indexes, stops, word }
 import ./traces { refused_line }
 
@@ -115,6 +115,64 @@ test "a name can't be written below one from a later page of its chapter" with s
 
     """
   expect_mistake_on(2, source)
+}
+
+test "one of a character's names can't be inside a mark from a later chapter" with scenarios {
+  source = """
+    ## Who was who [[spoiler ch 4]]
+    [[character ringer from ch 4: Tomas Reed]] The keeper.
+    [[character ringer from ch 1: the bell ringer]] Never seen.
+
+    Do you forgive [[name ringer]]?
+
+    """
+  expect_mistake_on(3, source)
+}
+
+test "a name can be inside a mark from its own chapter, and an only name inside any"
+    with scenarios {
+  expect_shown(
+    """
+      # Guide
+
+      [[character ringer from ch 1: the bell ringer]] Never seen.
+
+      ## Part two [[spoiler ch 2]]
+
+      [[character ringer from paperback 15: Tomas Reed]] The keeper.
+      [[character mayor from ch 1: the mayor]] Owns the boats.
+
+      ### The letter
+
+      [[spoiler ch 4]]Who wrote it?
+
+      ### The grave
+
+      [[spoiler ch 2]]Why did [[name ringer]] hide?[[/spoiler]]
+
+      """,
+    "--edition paperback --at 31",
+    """
+      # Guide
+
+      ## Contents
+
+      - Part two
+        - The grave
+
+      ## Characters
+
+      - **Tomas Reed** (earlier: the bell ringer): Never seen. The keeper.
+      - **the mayor**: Owns the boats.
+
+      ## Part two
+
+      ### The grave
+
+      Why did Tomas Reed hide?
+
+      """,
+  )
 }
 
 // `rank` orders the points of one edition within a chapter. A whole chapter has no edition.
