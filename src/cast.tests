@@ -207,10 +207,10 @@ fn Naming.replaces(self, other: Naming) -> Bool {
   is_later and @id() == other.id() and @name != other.name
 }
 
+fn Naming.written(self) -> Text { "[[character {@id()} from {@when.point}: {@name} {@id()}]]" }
+
 fn expect_refused_or_latest(namings: [Naming]) {
-  source = namings
-    .map(it => "[[character {it.id()} from {it.when.point}: {it.name} {it.id()}]]\n")
-    .join("")
+  source = namings.map(naming => "{naming.written()}\n").join("")
   for at, naming in namings {
     if namings[..at].any(
       above => above.replaces(naming) and above.when.chapter == naming.when.chapter
@@ -220,6 +220,10 @@ fn expect_refused_or_latest(namings: [Naming]) {
     }
   }
 
+  expect_latest_names(source, namings)
+}
+
+fn expect_latest_names(source: Str, namings: [Naming]) {
   last = handout_at(source, stops.size - 1)
   latest = namings.filter(naming => not namings.any(other => other.replaces(naming)))
   for id in namings.map(naming => naming.id()) {
@@ -243,5 +247,63 @@ test "two names are put in order from any two points, whatever is written betwee
         when,
       })
     )
+  }
+}
+
+type Placing = around | unclosed | on_heading | on_outer_heading | in_description
+
+// A name in a section of its own, which has a spoiler mark.
+data Marked { naming: Naming, mark: When, placing: Placing }
+type MarkedNamings = List<Marked> where it.size <= 4
+
+// The character is on the last of three lines.
+fn Marked.written(self) -> Text {
+  (mark, character) = ("[[spoiler {@mark.point}]]", @naming.written())
+  match @placing {
+    :around => "# A\n## B\n{mark}{character}[[/spoiler]]\n"
+    :unclosed => "# A\n{mark}a\n{character}\n"
+    :on_heading => "# A\n## B {mark}\n{character}\n"
+    :on_outer_heading => "# A {mark}\n## B [[spoiler ch 1]]\n{character}\n"
+    :in_description => "# A\n## B\n{character} {mark}a[[/spoiler]]\n"
+  }
+}
+
+fn expect_refused_or_latest_among_marks(lines: [Marked]) {
+  namings = lines.map(line => line.naming)
+  source = lines.map(line => line.written()).join("")
+  if refused_line(namings.map(naming => naming.written()).join("\n")) is not none {
+    expect refused_line(source) is not none
+    return
+  }
+
+  for at, Marked { naming, mark, placing } in lines {
+    is_renamed = namings.any(other => other.id() == naming.id() and other.name != naming.name)
+    if is_renamed and placing is not :in_description and mark.chapter > naming.when.chapter {
+      expect refused_line(source) == 3 * (at + 1)
+      return
+    }
+  }
+
+  expect_latest_names(source, namings)
+}
+
+test "among spoiler marks too, a character ends with their latest name, or a line is refused" (
+  lines: MarkedNamings,
+) {
+  expect_refused_or_latest_among_marks(lines)
+}
+
+test "a name's two dates are compared by chapter, whether the other name is above or below" {
+  (when, mark) = (each(When.all), each(When.all))
+  for placing in Placing.all {
+    marked = Marked { naming: Naming { is_first_id: true, name: :ann, when }, mark, placing }
+    other = Marked {
+      naming: Naming { ..marked.naming, name: :bob, when: :first },
+      mark: :first,
+      placing,
+    }
+
+    expect_refused_or_latest_among_marks([marked, other])
+    expect_refused_or_latest_among_marks([other, marked])
   }
 }
