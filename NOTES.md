@@ -4,6 +4,10 @@
 Should `##[[spoiler ch 3]]Title`, with no space, always be refused? Without its mark it isn't a heading,
 but it has always been printed as one. For now it's refused only where it would break rule 17.
 
+Should a character's only name be refused too, inside a mark that's later than its `from`? For now it's
+accepted, and dated by the mark. So someone who's unmasked as that character, and renamed again before
+the mark's chapter, stays a separate person.
+
 ## Rules that must always hold
 1. I never see a passage or a name from a point that I may not have read, whichever edition the
    librarian used to mark it.
@@ -93,6 +97,7 @@ Characters:
 - A character goes by the name from the latest chapter, or on a tie the one written last. The list
   keeps their earlier names and descriptions. A page that two chapters share counts as the later one,
   both here and in refusing names that are out of order.
+- A mark that opens in a description doesn't cover the character, so it doesn't date their name.
 - A name that begins with `from`, or ends with `from POINT`, is refused as a misplaced `from`.
 - An entry lists each earlier name once. Names with no point count as a chapter before the first.
 - Partway through a chapter, the list goes by the names known so far. So a reader between the two

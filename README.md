@@ -118,6 +118,11 @@ gives the same ID a different name, with a `from` that's later in that chapter. 
 or time in the same edition, or the whole chapter (`ch 2`, or `end` for the last) against any page or
 time in it. Other ties go by written order.
 
+A character's line is also refused if a spoiler mark that covers it is in a later chapter than its
+`from`, and another line anywhere gives that ID a different name. A page that two chapters share counts
+as the later one, and `end` as the last chapter. A line with no `from` is dated by the marks around it,
+so a character's names are best written outside marked sections.
+
 A character who is renamed to another's name shares that one's entry. If they still share it once all
 of that chapter's names are in, they're one person from then on, and a later name for either is the
 name of both. Two who swap names within a chapter stay two people, and so do two who were only

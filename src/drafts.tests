@@ -5,7 +5,7 @@ import ./fences { Fence }
 import ./guide
 import ./handout
 import ./lookup
-import ./model { Secret, handout_at, indexes, stops, word }
+import ./model { Secret, handout_at, has_two_dates, indexes, stops, word }
 import ./samples { sample_book }
 
 type Id = a | b | c
@@ -364,6 +364,7 @@ test "a hidden passage or character above a guide leaves its contents and charac
     "#### Twist [[spoiler {secret.point}]]",
     "#### Twist\n{marked(secret, "Why?")}",
   ] {
+    if has_two_dates("{above}\n{source}") { continue }
     for stop in 0..secret.first_stop {
       expect divide(handout_at("{above}\n{source}", stop))[1..]
         == divide(handout_at(source, stop))[1..]

@@ -1,7 +1,7 @@
 // A guide, and the one way to get text out of it, which is to trim it for a reader.
 import ./book { Book, Reader, is_behind, is_no_further, is_point, is_reader }
 import ./false_headings
-import ./markup { Markup, Piece, are_lines, do_characters_lead, say_the_same }
+import ./markup { Markup, Mistake, Piece, are_lines, do_characters_lead, say_the_same }
 import ./passages { Spoiler, leave_no_orphans }
 import ./reading { is_in_text, leaves_in_place, ranks_with }
 import ./sections
@@ -32,6 +32,7 @@ pub fn read(book: Book, text: Str) -> Guide {
   keep_answers_as_text(edit marked.pieces, paired)
   sections.assign_roles(edit marked.pieces)
   date_characters(edit marked.pieces, book, spoilers)
+  check_dates(marked.pieces, book)
   proof passages.notes_make_no_orphans(spoilers, as_written, marked.pieces)
   Guide { pieces: marked.pieces, spoilers }
 }
@@ -66,6 +67,26 @@ fn date_characters(edit pieces: List<Piece>, book: Book, spoilers: [Spoiler]) {
             max(character.chapters_needed, book.chapter_of(spoiler.point) + 1)
         }
       }
+    }
+  }
+}
+
+// If a mark dates a name later than its `from` does, either could be meant to order it among the
+// character's others.
+fn check_dates(pieces: [Piece], book: Book) {
+  var names = Map<Text, Set<Text>>()
+  for piece in pieces {
+    if piece.part is :character(character) {
+      _ = names.get_or_insert(character.id, Set()).add(character.name)
+    }
+  }
+
+  for Piece { line, part } in pieces {
+    if part is :character(character)
+        and character.from is some(from)
+        and character.chapters_needed > book.chapter_of(from) + 1
+        and names[character.id].size > 1 {
+      fail Mistake { line, cause: :markup(:two_dates) }
     }
   }
 }

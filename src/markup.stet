@@ -113,6 +113,7 @@ pub table Problem       | message: Str {
   character_shares_line | "a character's mark has to begin its line"
   description_runs_on   | "a character's description has to fit on one line, with a blank line before other text"
   names_out_of_order    | "this character has a name from later in the same chapter on a line above (move this line above that one)"
+  two_dates             | "a spoiler mark around this character is in a later chapter than their `from` (move this line outside the mark, or make its `from` as late)"
   unknown_character     | "no character has this ID"
 }
 

@@ -26,6 +26,7 @@ table Slip        | text: Str                                     | cause: Cause
   late_character  | "Meet [[character a from ch 3: Edda]]"        | :markup(:character_shares_line)
   wrapped         | "[[character a from ch 3: Edda]] She\ndid it" | :markup(:description_runs_on)
   misordered      | "[[character e from end: Edda]]\n[[character e from audio 2:00:00: E]]" | :markup(:names_out_of_order)
+  two_dates       | "[[character e: E]]\n[[spoiler end]][[character e from ch 1: Edda]][[/spoiler]]" | :markup(:two_dates)
   unknown_id      | "[[name killer]]"                             | :markup(:unknown_character)
   stray_close     | "Edda did it[[/spoiler]]"                     | :markup(:nothing_to_close)
   late_close      | "# A [[spoiler ch 3]]\n# Edda[[/spoiler]]"    | :markup(:closed_too_late)

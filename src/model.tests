@@ -1,4 +1,5 @@
 // Compares whole handouts with a slow model that's written from the rules, on generated guides.
+import ./book { Book }
 import ./guide
 import ./handout
 import ./lookup
@@ -104,9 +105,11 @@ fn sample_reading(stop: Int) -> Reading {
   }
 }
 
-fn source_of(items: [Item]) -> Text {
-  Marks { points: Secret.all.map(secret => secret.point), reference: "paperback 21" }.source(items)
+fn sample_marks() -> Marks {
+  Marks { points: Secret.all.map(secret => secret.point), reference: "paperback 21" }
 }
+
+fn source_of(items: [Item]) -> Text { sample_marks().source(items) }
 
 fn Marks.opening(self, secret: Secret?) -> Text {
   secret.map(it => "[[spoiler {@points[Int(it)]}]]") else ""
@@ -277,17 +280,52 @@ pub fn handout_at(source: Str, stop: Int, since: Int? = none) -> Text {
   handout.write(novel, reader, guide.read(novel, source), earlier)
 }
 
+// Returns the first of a character's names that's inside a mark from a later chapter than its own.
+fn find_misdated(items: [Item], chapters: [Int]) -> Int? {
+  indexes(0, items.size).first_where(
+    at => items[at] is :character(person, some(from))
+      and secrets_over(items, at).any(mark => chapters[Int(mark)] > chapters[Int(from)])
+      and items.count(item => item is :character(same, _) and same == person) > 1
+  )
+}
+
+// A name with two dates has to be refused, and the guide goes on without it.
+fn Marks.well_dated(self, drawn: [Item], novel: Book, chapters: [Int]) -> List<Item> {
+  var items: List<Item> = copy drawn
+  while find_misdated(items, chapters) is some(at) {
+    expect refused_line(@source(items), novel) == @source(items[..at]).count("\n") + 1
+    _ = items.remove(at)
+  }
+
+  items
+}
+
+fn for_sample(drawn: [Item]) -> List<Item> {
+  sample_marks().well_dated(drawn, sample_book(), sample_reading(0).chapters)
+}
+
+// For guides that aren't modeled, and in which a mark may have come to cover a name.
+pub fn has_two_dates(source: Str) -> Bool {
+  _ = guide.read(sample_book(), source) catch mistake {
+    return mistake.cause is :markup(:two_dates)
+  }
+
+  false
+}
+
 fn expect_words_kept(items: [Item], from: Str, into: Str) {
   for at in 0..items.size { expect into.count(word(at)) >= from.count(word(at)) }
 }
 
-test "the whole handout matches the model's" (items: Items) {
+test "the whole handout matches the model's" (drawn: Items) {
+  items = for_sample(drawn)
   for stop in 0..stops.size {
     expect handout_at(source_of(items), stop) == expected_handout(items, sample_reading(stop))
   }
 }
 
-test "the tags match the model's, since any position" (items: Items, choice: u8) {
+test "the tags match the model's, since any position" (drawn: Items, choice: u8) {
+  items = for_sample(drawn)
   since = Int(choice) % stops.size
   for stop in 0..stops.size {
     expect handout_at(source_of(items), stop, since)
@@ -295,7 +333,7 @@ test "the tags match the model's, since any position" (items: Items, choice: u8)
   }
 }
 
-// A name below a later one has to be refused, and the guide goes on without it.
+// A name below a later one has to be refused too.
 fn in_order(drawn: [Item], chart: Table, picks: [Pick], marks: Marks) -> List<Item> {
   novel = chart.book()
   var items = List<Item>()
@@ -314,7 +352,7 @@ fn in_order(drawn: [Item], chart: Table, picks: [Pick], marks: Marks) -> List<It
     }
   }
 
-  items
+  marks.well_dated(items, novel, picks.map(pick => chart.chapters_through(pick)))
 }
 
 test "the whole handout matches the model's, in any table and for a reader of any edition" (
@@ -415,17 +453,21 @@ test "a heading waits for one of the passages under it, whatever they hold" (
 }
 
 test "reading further takes no word out of the text, the contents or the characters" (
-  items: Items,
+  drawn: Items,
 ) {
+  items = for_sample(drawn)
   handouts = indexes(0, stops.size).map(stop => handout_at(source_of(items), stop))
   for stop in 1..stops.size { expect_words_kept(items, handouts[stop - 1], handouts[stop]) }
 }
 
-test "forgetting a closing mark never shows more" (items: Items, choice: u8) {
+test "forgetting a closing mark never shows more" (drawn: Items, choice: u8) {
+  items = for_sample(drawn)
   source = source_of(items)
   var between = source.split_text("[[/spoiler]]")
   cut = Int(choice) % between.size + 1
   forgetful = between[..cut].join("[[/spoiler]]") + between[cut..].join("[[/spoiler]]")
+  if has_two_dates(forgetful) { return }
+
   for stop in 0..stops.size {
     expect_words_kept(items, handout_at(forgetful, stop), handout_at(source, stop))
   }
