@@ -104,3 +104,26 @@ awk 'BEGIN {
 test "$(grep -cxF -- '- Questions' out)" = 5000
 test "$(grep -cxF -- '- Questions *(changed)*' out)" = 5000
 test "$(grep -cxF -- '- Questions *(new)*' out)" = 5000
+
+# As large again, with escapes and a hashtag in each section, an unclosed mark that each heading
+# ends, and 2,000 renamed characters who have a reference beside a hidden description.
+awk 'BEGIN {
+  print "# Title [[spoiler ch 1]]"
+  for (i = 0; i < 2000; i++) {
+    print "[[character c" i " from ch 1: First" i "]] [[spoiler end]]Dies[[/spoiler]] ([[ref ch 9]])"
+    print "[[character c" i " from ch 2: Last" i "]]"
+  }
+  for (i = 0; i < 20000; i++) {
+    print "## Topic " i
+    print "\\[\\[notes\\]\\] [[spoiler ch 2]]Post it.[[/spoiler]]"
+    print "\\#[[name c" i % 2000 "]]DidIt [[spoiler end]]Why?"
+  }
+}' > guide.md
+
+"$PROGRAM" show guide.md book.csv --edition paperback --at 'ch 3' > out
+test "$(grep -c '^- \*\*Last[0-9]*\*\* (earlier: First[0-9]*)$' out)" = 2000
+test "$(grep -c '^\\#Last[0-9]*DidIt$' out)" = 20000
+
+echo '[[character c0 from ch 3: Other]]' >> guide.md
+if "$PROGRAM" check guide.md book.csv 2> err; then exit 1; fi
+grep -qF 'guide.md:64002: ' err
