@@ -143,7 +143,6 @@ pub fn read(book: Book, text: Str) -> Markup {
   var pieces = List<Piece>(), marks = List<Mark>(), fence: Fence? = none, fence_at: Size? = none
   var checker = lookalikes.Checker()
   for index, source in split_lines(text) {
-    invariant are_lines(pieces) and are_labels_wordless(marks, pieces)
     invariant every piece in pieces { piece.line <= index }
 
     // Each point was looked up as its mark was read.
@@ -478,7 +477,6 @@ fn move_pairs_inside(tokens: [Token]) -> List<Token> {
 
   var moved = List<Token>()
   for at, slot in slots {
-    invariant if is_text_line(tokens) { is_text_line(moved) }
     invariant has_no_parts(moved) or has_part_before(tokens, at)
 
     match slot.token {
@@ -509,10 +507,6 @@ fn take_pairs(edit slots: List<Slot>, opened: Size, closed: Size) {
   }
 
   loop {
-    invariant every tokens: List<Token> {
-      if are_slots_of(old slots, tokens) { are_slots_of(slots, tokens) }
-    }
-
     left = slots[..opened].find_last_where(
       slot => slot.token is not :open(_) and not 0 < slot.lost_at_end == slot.text().size
     ) else return

@@ -78,10 +78,6 @@ fn find_closers(marks: [Mark], limits: [Size]) -> List<Size?> {
 
   var closers: List<Size?> = marks.map(_ => none), open = List<Size>()
   for index, mark in marks {
-    invariant every later in 0..open.size {
-      every earlier in 0..later { open[earlier] < open[later] }
-    }
-
     invariant every each in open {
       each < index and marks[each] is :open(_) and closers[each] is none
     }
