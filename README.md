@@ -247,8 +247,10 @@ The tests compare whole handouts with a model, on generated guides and tables, f
 edition, with `--since` and for meetings. On rougher generated guides, they change the hidden passages
 and expect the same handout, they expect each later handout to add to the one before and to tag the
 sections with new words, and they compare a meeting's handout with each of its readers'. They put
-references around generated passages, and write a character's names in every order. They also put each
-kind of mistake into generated guides and tables, and invisible characters at every place in some
-sample guides.
+references around generated passages, in text and in descriptions, and write a character's names in
+every order and inside marks. They also put each kind of mistake into generated guides and tables,
+invisible characters at every place in some sample guides, and marks at every place in some lines that
+only look like headings.
 
-Checked on every run: each edition's chapters are in order, and every mark names a point in the book.
+Checked on every run: each edition's chapters are in order, every mark names a point in the book, and a
+line that ends an unclosed mark would be a heading without the guide's marks too.

@@ -333,7 +333,7 @@ test "the tags match the model's, since any position" (drawn: Items, choice: u8)
   }
 }
 
-// A name below a later one has to be refused too.
+// A name below a later one has to be refused, and the guide goes on without it.
 fn in_order(drawn: [Item], chart: Table, picks: [Pick], marks: Marks) -> List<Item> {
   novel = chart.book()
   var items = List<Item>()
