@@ -152,7 +152,7 @@ test "a mark doesn't take the passage before it for a label" {
   expect handout_at("ch 2", "[[spoiler ch 1]]K.[[/spoiler]][[spoiler ch 3]]\nb") == "K.\n"
 }
 
-// Rules 2 and 4 in NOTES.md allow for this.
+// README.md gives this among the limits.
 test "a passage that looks like a label waits for the hidden words in its section" {
   source = "## A\n[[spoiler ch 1]]K.[[/spoiler]]\n[[spoiler ch 3]]b[[/spoiler]]"
   expect handout_at("ch 2", source) == ""
