@@ -94,3 +94,20 @@ test "elsewhere, a spoiler mark can stand for the space after a heading's #" {
   above = each("", "## A\n[[spoiler ch 3]]a[[/spoiler]]\n", "# A [[spoiler ch 1]]\n")
   expect handout_at("ch 2", "{above}##[[spoiler ch 1]]B\nb").ends_with("## B\n\nb\n")
 }
+
+test "a hashtag that begins with a passage can't end the mark on its heading" with scenarios {
+  source = """
+    ## Share it [[spoiler ch 4]]
+    Post it with the tag
+    #[[spoiler ch 1]]DidIt[[/spoiler]]
+    Why did she sink the ship?
+
+    """
+  expect_mistake_on(3, source)
+}
+
+test "a heading in a quoted block is printed as text, and the one below it is listed" {
+  block = "> ~~~\n> ## No swimming\n> ~~~\n"
+  expect handout_at("11", "{block}\n##[[spoiler ch 1]]The storm\n\nWho sails?\n")
+    == "{block}\n## Contents\n\n- The storm\n\n## The storm\n\nWho sails?\n"
+}

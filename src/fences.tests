@@ -1,5 +1,5 @@
 // Checks that a block begins and ends where Markdown says, since that decides what's a heading.
-import ./traces { handout_at }
+import ./traces { handout_at, refused_line }
 
 // What comes before a block's opening fence, and before its other lines.
 table Setting | lead: Str   | indent: Str {
@@ -41,4 +41,50 @@ test "a fence that's printed for a hidden one is in the same list item as its bl
   // The heading ends any block that's sure to be in a list, a quote or indented text.
   needs_closer = setting is :plain | :indented | :in_item
   expect printed == if needs_closer { "{top}\n{rest.lines()[3]}" } else { top }
+}
+
+test "an unclosed mark in a block hides the text after the block too" {
+  source = """
+    # Guide
+
+    ## The verse
+
+    ~~~
+    The bell rang.
+    [[spoiler ch 3]]Tomas pulled the rope.
+    # Second verse
+    ~~~
+
+    Who wrote it?
+
+    ## The town
+
+    Who runs it?
+
+    """
+  expect handout_at("1", source) == """
+    # Guide
+
+    ## Contents
+
+    - The verse
+    - The town
+
+    ## The verse
+
+    ~~~
+    The bell rang.
+    ~~~
+
+    ## The town
+
+    Who runs it?
+
+    """
+}
+
+test "a closing mark is in a block until the text of the line that ends it" {
+  (top, end) = each(("~~~", "~~~"), ("- ~~~", "  ~~~"), ("- ~~~", "b"))
+  expect refused_line("[[spoiler ch 3]]a\n{top}\n[[/spoiler]]{end.trim()}") == 3
+  expect refused_line("[[spoiler ch 3]]a\n{top}\n{end}[[/spoiler]]") is none
 }

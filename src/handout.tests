@@ -245,3 +245,23 @@ test "everyone who shares a new name is one person" {
     """
   expect handout_at("end", source) == "## Characters\n\n- **a stranger** (earlier: Tom)\n"
 }
+
+test "a character isn't met on the page of their `from`, and strangers are named alike" {
+  source = """
+    [[character r from paperback 5: the ringer]] Heard at night.
+    [[character a: a stranger]] Tall.
+    [[character b: a stranger]] Short.
+
+    [[Name r]] wakes [[name a]].
+
+    """
+  expect handout_at("5", source) == """
+    Someone wakes a stranger.
+
+    ## Characters
+
+    - **a stranger**: Tall.
+    - **a stranger**: Short.
+
+    """
+}

@@ -117,3 +117,32 @@ test "a librarian is told of unclosed marks, and a reader isn't" with scenarios 
     expect run_command("check bad.md book.csv") == refusal(1, "bad.md:1: no character has this ID")
   })
 }
+
+test "an unclosed mark reaches past a subheading, and a heading's own isn't listed" with scenarios {
+  source = """
+    # Guide
+
+    ## The town
+
+    Who runs it? [[spoiler ch 2]]Why?
+
+    ### The bell
+
+    Who rings it?
+
+    ## The wreck [[spoiler ch 3]]
+
+    [[spoiler ch 4]]Who lied?
+
+    """
+  with_files(source, short_table, () => {
+    expect run_command("check guide.md book.csv") == CommandResult {
+      stdout: """
+        guide.md:5: this mark isn't closed, so it reaches to the heading on line 11
+        guide.md:13: this mark isn't closed, so it reaches to the end
+        No mistakes found.
+
+        """,
+    }
+  })
+}

@@ -3,9 +3,10 @@
 import server/scenarios { CommandResult, run_command }
 import ./chapter_table
 import ./drafts { Draft }
+import ./guide
 import ./main { run_on_guide, with_files }
 import ./markup { Cause, Mistake }
-import ./samples { sample_table }
+import ./samples { sample_book, sample_table }
 import ./tables { Table, to_csv }
 
 // The mistake is on the last line of `text`.
@@ -164,4 +165,69 @@ test "a mark that has lost any one character is refused, or still hides its secr
       expect outcome.exit_code == if outcome.stderr == "" { 0 } else { 1 }
     })
   }
+}
+
+// A `|` in the source is a line break.
+fn reported(source: Str) -> (Int, Cause)? {
+  _ = guide.read(sample_book(), source.replace("|", "\n")) catch mistake {
+    return (mistake.line, mistake.cause)
+  }
+
+  none
+}
+
+// Each of these is found by a later step than those above it.
+const by_step: List<Slip> = [
+  :misspelled,
+  :unknown_id,
+  :misordered,
+  :late_close,
+  :false_heading,
+  :two_dates,
+]
+
+test "of two mistakes, the one that an earlier step finds is reported, even if it's lower down" {
+  for step, first in by_step {
+    for second in by_step[step + 1..] {
+      source = "{second.text}||{first.text}"
+      expect reported(source)?.1 == first.cause
+    }
+  }
+}
+
+test "of the mistakes in characters' lines and names, the first in the guide is reported" {
+  spy = "[[character a from ch 3: A]] A spy|"
+  slips: List<(Text, Cause)> = [
+    ("{spy}U.S.", :markup(:description_runs_on)),
+    ("{spy}for us", :markup(:description_runs_on)),
+    ("|[[name z]]", :markup(:unknown_character)),
+    ("|[name a]", :markup(:broken_brackets)),
+    ("|See [[character b: B]]", :markup(:character_shares_line)),
+  ]
+  for (first, cause) in slips {
+    for (second, _) in slips { expect reported("{first}||{second}||{spy}") == (2, cause) }
+  }
+
+  expect reported("{spy}[[name z]]") == (2, :markup(:unknown_character))
+  expect reported("{spy}[name a]") == (2, :markup(:broken_brackets))
+  expect reported("{spy}See [[name z]]") == (2, :markup(:description_runs_on))
+  expect reported("See [[character a: A]] [[name z]]") == (1, :markup(:character_shares_line))
+}
+
+test "an unknown ID is reported before a stray closing mark or misordered names" with scenarios {
+  source = """
+    Tomas did it.[[/spoiler]]
+
+    [[character r from paperback 20: Tomas Reed]]
+    [[character r from paperback 12: the ringer]]
+
+    Who is [[name killer]]?
+
+    """
+  expect_refusal(source, sample_table, "guide.md:6: no character has this ID")
+}
+
+test "two chapters can't start at the top of one page" with scenarios {
+  csv = "chapter,paperback,audio\n1,1,0:00:00\n2,11,0:20:00\n3,11,1:00:00\nend,70,2:20:00\n"
+  expect_refusal("Welcome.\n", csv, "book.csv:4: {chapter_table.Problem.out_of_order.message}")
 }

@@ -240,3 +240,38 @@ test "--since is refused wherever --at is" with scenarios {
   expect show(weekly_guide, "--edition paperback --at {position} --since 1")
     == CommandResult { exit_code: 2, stderr: "sofar: --at: {message}\n" }
 }
+
+test "a later --since doesn't point at a label that's waiting for hidden words" with scenarios {
+  source = """
+    ## The code
+
+    [[spoiler ch 1]]1984.[[/spoiler]]
+
+    ## The initial
+
+    [[spoiler ch 1]]K.[[/spoiler]]
+    [[spoiler ch 3]]Who is he?[[/spoiler]]
+
+    ## The town
+
+    Who runs it? [[spoiler ch 3]]Not Edda.[[/spoiler]]
+
+    """
+  expect show(source, "--edition paperback --at 11 --since end") == CommandResult {
+    stdout: """
+      ## Contents
+
+      - The code
+      - The town
+
+      ## The code
+
+      1984.
+
+      ## The town
+
+      Who runs it?
+
+      """,
+  }
+}
