@@ -1,6 +1,7 @@
 // The characters that a reader has met, and what that reader knows them as.
 import unicode
 import ./ink { shows }
+import ./labels
 import ./markup { Character, Piece }
 
 type Person { name: Text, is_renamed: Bool = false }
@@ -119,7 +120,7 @@ fn Entry.add(edit self, name: Text, description: Text) {
   }
 
   if name != @name { @earlier_names.add(name) }
-  if markup.has_letter_or_digit(description) { @descriptions.push(description) }
+  if labels.has_letter_or_digit(description) { @descriptions.push(description) }
 }
 
 fn Entry.to_text(self) -> Text {
@@ -149,7 +150,7 @@ fn add_list(edit text: Text, lead: Str, items: [Text], separator: Str) {
 }
 
 pub spec fn shows_mention(text: [u8], name: Text, description: Text) -> Bool {
-  shows(text, name) and if markup.has_letter_or_digit(description) { shows(text, description) }
+  shows(text, name) and if labels.has_letter_or_digit(description) { shows(text, description) }
 }
 
 spec fn is_entered(described: (Character, Text), known: Cast, entries: Map<Size, Entry>) -> Bool {
@@ -162,5 +163,5 @@ spec fn is_entered(described: (Character, Text), known: Cast, entries: Map<Size,
 spec fn tells(entry: Entry, name: Text, description: Text) -> Bool {
   opaque
   (entry.name == name or entry.earlier_names.has(name))
-    and if markup.has_letter_or_digit(description) { entry.descriptions.has(description) }
+    and if labels.has_letter_or_digit(description) { entry.descriptions.has(description) }
 }

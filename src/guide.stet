@@ -1,7 +1,9 @@
 // A guide, and the one way to get text out of it, which is to trim it for a reader.
 import ./book { Book, Reader, is_behind, is_no_further, is_point, is_reader }
 import ./false_headings
-import ./markup { Markup, Mistake, Piece, are_lines, do_characters_lead, say_the_same }
+import ./labels
+import ./markup { Markup, Piece, are_lines, do_characters_lead, say_the_same }
+import ./mistakes { Mistake }
 import ./passages { Spoiler, leave_no_orphans }
 import ./reading { is_in_text, leaves_in_place, ranks_with }
 import ./sections
@@ -48,7 +50,7 @@ fn keep_answers_as_text(edit pieces: List<Piece>, spoilers: [Spoiler]) {
     for at in spoiler.from..spoiler.to {
       if bodies[at] is :words { break }
       :ornament(text) = pieces[at].part else continue
-      if bodies[at] is :nothing or markup.has_letter_or_digit(text) {
+      if bodies[at] is :nothing or labels.has_letter_or_digit(text) {
         pieces[at].part = :text(text)
       }
     }

@@ -53,10 +53,7 @@ test "a mark on a subheading leaves the rest of the outer section" {
 test "a mark can be closed in a subsection or just before a heading, but not in the next section" {
   expect words_at_start("## A|[[spoiler ch 1]] a|### B|b [[/spoiler]]|### C|c") == "A C c"
   expect words_at_start("## A|[[spoiler ch 1]] a|[[/spoiler]]## B|b") == "A B b"
-  expect words_at_start("## A|[[spoiler ch 1]] a|## B|b [[/spoiler]]") fails markup.Mistake {
-    line: 4,
-    ..,
-  }
+  expect words_at_start("## A|[[spoiler ch 1]] a|## B|b [[/spoiler]]") fails Mistake { line: 4, .. }
 }
 
 test "what only looks like a heading doesn't end a section" {

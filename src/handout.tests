@@ -1,5 +1,5 @@
-import ./markup
 import ./lookup
+import ./mistakes { Mistake }
 import ./samples { sample_book }
 
 fn handout_at(position: Str, source: Str, edition: Str = "paperback") -> Text {
@@ -30,7 +30,7 @@ test "hidden words leave no gap in their line" {
 }
 
 test "a mark can't be closed unless it's open" {
-  expect handout_at("1", "a\n[[/spoiler]]") fails markup.Mistake { line: 2, .. }
+  expect handout_at("1", "a\n[[/spoiler]]") fails Mistake { line: 2, .. }
 }
 
 test "headings are set off alike, whatever was hidden around them" {

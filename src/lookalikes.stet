@@ -1,7 +1,9 @@
 // Refuses the headings that Markdown has and a guide doesn't. A mark wouldn't hide one, and nor
 // would hiding all that's under it.
 import ./fences { Fence }
-import ./markup { Problem, Token }
+import ./labels
+import ./markup { Token }
+import ./mistakes { Problem }
 import ./typos
 
 // What has to be known of the lines above. `quoted_fence` opened a block behind `quote_depth` >.
@@ -24,7 +26,7 @@ pub fn Checker.check(edit self, tokens: [Token], is_in_block: Bool) {
   (lead, rest) = split_lead(line)
   if not lead.is_blank() and markup.read_heading(rest) is some((_, title)) and title != "" {
     // An unmarked "1. # of bells?" is a question with its label.
-    if not markup.has_letter_or_digit(lead) or tokens.any(token => token is :open(_)) {
+    if not labels.has_letter_or_digit(lead) or tokens.any(token => token is :open(_)) {
       fail Problem.nested_heading
     }
   }

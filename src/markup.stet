@@ -2,8 +2,10 @@
 import unicode
 import ./book { Book, Point, is_point }
 import ./fences { Fence }
+import ./labels
 import ./lookalikes
 import ./lookup
+import ./mistakes { Mistake, Problem }
 import ./notation
 import ./references { Reference }
 import ./typos
@@ -52,7 +54,7 @@ pub fn Part.is_content(self) -> Bool {
 pub fn Part.stands_alone(self) -> Bool {
   match self {
     :heading(_) | :name(_, _) => true
-    :text(text) => not is_labels_among(text, c => not is_letter_or_digit(c))
+    :text(text) => not labels.is_just_labels_and_punctuation(text)
     :character(_) | :reference(_) | :blank | :indent(_) | :filler(_) | :ornament(_) => false
   }
 }
@@ -93,39 +95,6 @@ pub data Opening {
 pub data Closing { line: Int, at: Size, fence_at: Size? = none }
 
 pub data Markup { pieces: List<Piece>, marks: List<Mark> }
-
-// A reader sees these messages, so they never quote the guide.
-pub table Problem       | message: Str {
-  broken_brackets       | "a mark needs [[ before it and ]] after it, on one line"
-  curly_brackets        | "a spoiler mark needs [[ and ]] in place of curly brackets (for a plain \{, write \\\{)"
-  escaped_brackets      | "a mark hides and converts nothing if its brackets are escaped (remove the \\ before each [ and ])"
-  unknown_mark          | "this isn't one of the marks that a guide can have"
-  nothing_to_close      | "no spoiler mark is open in this section (to hide several sections, mark each one)"
-  closed_too_late       | "this closes the latest open mark, whose section is over (close that mark in its own section, even if it's on a heading, and to hide several sections, mark each one)"
-  closed_in_block       | "a passage that has the start of a ``` or ~~~ block has to have its end too"
-  broken_heading        | "a marked heading needs one to six # and a space, outside any ``` or ~~~ block (for a plain #, write \\#)"
-  hashtag               | "a heading needs a space between its # and a name or a reference (for a plain #, write \\#)"
-  false_heading         | "only the marks make this line a heading (put a space after its #, or for a plain # write \\#, and in a ``` or ~~~ block keep marks out of the fences and indents)"
-  underlined_heading    | "a heading needs # before it in place of an underline (for a rule, put a blank line above this one)"
-  nested_heading        | "a heading has to begin its line, with no >, bullet or number before it (for a plain #, write \\#)"
-  invisible_character   | "an invisible character or an odd space changes what this line means (retype it, and save as UTF-8)"
-  bad_character         | "expected [[character ID: NAME]] or [[character ID from POINT: NAME]]"
-  character_shares_line | "a character's mark has to begin its line"
-  description_runs_on   | "a character's description has to fit on one line, with a blank line before other text"
-  names_out_of_order    | "this character has a name from later in the same chapter on a line above (move this line above that one)"
-  two_dates             | "a spoiler mark around this character is in a later chapter than their `from` (move this line outside the mark, or make its `from` as late)"
-  unknown_character     | "no character has this ID"
-}
-
-pub type Cause = markup(Problem) | point(lookup.Problem)
-pub data Mistake { line: Int, cause: Cause }
-
-pub fn Mistake.message(self) -> Str {
-  match @cause {
-    :markup(problem) => problem.message
-    :point(problem) => problem.message
-  }
-}
 
 pub type Token = part(Part) | open(Point) | close
 
@@ -245,7 +214,7 @@ fn check_characters(pieces: [Piece], marks: [Mark]) {
     }
 
     // The end of a wrapped description, such as "U.S." or "1984.", can look like labels.
-    if secret_line == line - 1 and part is :ornament(text) and has_letter_or_digit(text) {
+    if secret_line == line - 1 and part is :ornament(text) and labels.has_letter_or_digit(text) {
       fail Mistake { line, cause: :markup(:description_runs_on) }
     }
 
@@ -396,7 +365,7 @@ fn add_text(edit tokens: List<Token>, text: Str) {
   claim if is_text_line(old tokens) { is_text_line(tokens) }
 
   if text.is_empty() { return }
-  tokens.push(:part(if has_words(text) { :text(text) } else { :filler(text) }))
+  tokens.push(:part(if labels.has_words(text) { :text(text) } else { :filler(text) }))
 }
 
 // Returns the level and the title of a heading such as "## Chapter 1".
@@ -426,32 +395,6 @@ fn is_hashtag(tokens: [Token]) -> Bool {
   heading_at = tokens.find_where(token => token is :part(:heading(_))) else return false
   tokens[heading_at + 1..].first_where(token => token is :part(_))
     is some(:part(:name(_, _) | :reference(_)))
-}
-
-fn has_words(text: Str) -> Bool {
-  has_letter_or_digit(text) and not is_labels_among(text, c => c.is_space())
-}
-
-pub fn has_letter_or_digit(text: Str) -> Bool { text.chars.any(c => is_letter_or_digit(c)) }
-
-fn is_letter_or_digit(c: Char) -> Bool { unicode.is_letter(c) or unicode.is_digit(c) }
-
-type LabelSoFar = nothing | number | letter
-
-// A label is a number or one letter, and then "." or ")", as in "**1.**", "(b)" or "- 2) a.".
-fn is_labels_among(text: Str, is_separator: fn(Char) -> Bool) -> Bool {
-  var so_far = LabelSoFar.nothing
-  for c in text.chars {
-    match c {
-      '-' | '+' | '•' | '>' | '(' | '*' | '_' => {}
-      '0'..='9' if so_far is not :letter => so_far = :number
-      'a'..='z' | 'A'..='Z' if so_far is :nothing => so_far = :letter
-      '.' | ')' if so_far is not :nothing => so_far = :nothing
-      else => if not is_separator(c) or so_far is not :nothing { return false }
-    }
-  }
-
-  so_far is :nothing
 }
 
 // A token while pairs are being moved. Text loses characters at its ends, and marks gain them.

@@ -5,7 +5,6 @@ import ./chapter_table
 import ./drafts { Draft }
 import ./guide
 import ./main { run_on_guide, with_files }
-import ./markup { Cause, Mistake }
 import ./samples { sample_book, sample_table }
 import ./tables { Table, to_csv }
 

@@ -1,6 +1,7 @@
 // Works out which pieces of a guide each mark covers.
 import ./book { Point }
-import ./markup { Mark, Markup, Mistake, Opening, Piece, are_lines }
+import ./markup { Mark, Markup, Opening, Piece, are_lines }
+import ./mistakes { Mistake }
 import ./sections { are_ends, runs_to }
 
 // Hides the pieces in from..to until the reader has passed the point.

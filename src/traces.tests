@@ -3,7 +3,7 @@ import ./book { Book }
 import ./guide
 import ./handout
 import ./lookup
-import ./markup
+import ./mistakes { Mistake }
 import ./samples { sample_book }
 
 pub fn handout_at(position: Str, source: Str) -> Text {
@@ -139,7 +139,7 @@ test "a block whose end is hidden doesn't swallow the contents and the character
 
 test "a hidden fence can't turn the headings after it into text for everyone" {
   source = "[[spoiler ch 3]]\n~~~\na\n[[/spoiler]]\n## Twist\n[[spoiler ch 3]]b[[/spoiler]]"
-  expect handout_at("1", source) fails markup.Mistake { line: 4, cause: :markup(:closed_in_block) }
+  expect handout_at("1", source) fails Mistake { line: 4, cause: :markup(:closed_in_block) }
   expect handout_at("1", "[[spoiler ch 3]]~~~\na\n~~~[[/spoiler]]\nb") == "b\n"
   expect handout_at("1", "[[spoiler ch 3]]a\n[[/spoiler]]~~~\nb\n~~~") == "~~~\nb\n~~~\n"
 }

@@ -3,7 +3,7 @@ import server/scenarios
 import ./drafts { Draft }
 import ./guide
 import ./main { expect_mistake_on }
-import ./markup { Mistake }
+import ./mistakes { Mistake }
 import ./tables { Cited, Pick, Table }
 import ./traces { handout_at, refused_line }
 
