@@ -2,7 +2,7 @@
 import unicode
 import ./ink { shows }
 import ./labels
-import ./markup { Character, Piece }
+import ./pieces { Character, Piece }
 
 type Person { name: Text, is_renamed: Bool = false }
 

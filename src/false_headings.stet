@@ -2,10 +2,11 @@
 // wouldn't be one without them. "#[[spoiler ch 1]]DidIt" is such a line, and so is "# a" in a block
 // that "```[[ref ch 1]]" seemed to close. None may end an unclosed mark, or it would show the rest.
 import ./fences { Fence }
-import ./markup { Piece }
+import ./markup
 import ./mistakes { Mistake }
 import ./notation
 import ./passages { Spoiler }
+import ./pieces { Piece }
 import ./typos
 
 pub fn check(text: Str, pieces: [Piece], spoilers: [Spoiler]) {

@@ -2,9 +2,10 @@
 import ./book { Book, Reader, is_behind, is_no_further, is_point, is_reader }
 import ./false_headings
 import ./labels
-import ./markup { Markup, Piece, are_lines, do_characters_lead, say_the_same }
+import ./markup { Markup }
 import ./mistakes { Mistake }
 import ./passages { Spoiler, leave_no_orphans }
+import ./pieces { Piece, are_lines, do_characters_lead, say_the_same }
 import ./reading { is_in_text, leaves_in_place, ranks_with }
 import ./sections
 

@@ -5,9 +5,9 @@ import ./changes
 import ./guide { Guide, are_in_book }
 import ./ink { shows }
 import ./lines { Line, Wording }
-import ./markup { Character, Heading, Level, Piece, are_lines, do_characters_lead }
 import ./meeting { are_readers }
 import ./outline
+import ./pieces { Character, Heading, Level, Piece, are_lines, do_characters_lead }
 import ./progress
 import ./reading { is_in_text }
 

@@ -3,7 +3,7 @@ import ./book { Book }
 import ./cast { Cast }
 import ./fences { Fence }
 import ./ink { ink_of, joining_hides_nothing, shows, trimming_keeps_ink }
-import ./markup { Character, Heading, Part, Piece, are_lines, do_characters_lead }
+import ./pieces { Character, Heading, Part, Piece, are_lines, do_characters_lead }
 import ./references
 
 pub type Kind = blank | heading(Heading) | character(Character) | ornament | prose

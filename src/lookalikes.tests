@@ -1,6 +1,7 @@
 // Checks that a heading or a mark is refused if it's in a style that would hide nothing.
 import server/scenarios
 import ./main { expect_mistake_on }
+import ./pieces { Level }
 import ./traces { handout_at, refused_line }
 
 test "an underlined heading is refused" with scenarios {
@@ -57,7 +58,7 @@ test "any underlined heading is refused at its underline, marked or not" {
 
 test "any heading in quotes or lists is refused, marked or not" (
   containers: Containers,
-  level: markup.Level,
+  level: Level,
   has_tab: Bool,
 ) {
   lead = containers.map(container => container.lead).join("")

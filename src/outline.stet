@@ -1,6 +1,6 @@
 // Works out which sections of a trimmed guide are left, and lists them.
 import ./lines { Line, are_in_order }
-import ./markup { Level }
+import ./pieces { Level }
 
 // Leaves out each section that has nothing left to read, since its heading would be a trace.
 pub fn drop_emptied_sections(all_lines: [Line]) -> List<Line> {

@@ -1,7 +1,8 @@
 // Works out which pieces of a guide each mark covers.
 import ./book { Point }
-import ./markup { Mark, Markup, Opening, Piece, are_lines }
+import ./markup { Mark, Markup, Opening }
 import ./mistakes { Mistake }
+import ./pieces { Piece, are_lines, say_the_same }
 import ./sections { are_ends, runs_to }
 
 // Hides the pieces in from..to until the reader has passed the point.
@@ -422,6 +423,6 @@ pub proof fn marks_leave_no_orphans(spoilers: [Spoiler], marked: Markup) {
 }
 
 pub proof fn notes_make_no_orphans(spoilers: [Spoiler], before: [Piece], after: [Piece]) {
-  require markup.say_the_same(before, after), leave_no_orphans(spoilers, before)
+  require say_the_same(before, after), leave_no_orphans(spoilers, before)
   claim leave_no_orphans(spoilers, after)
 }

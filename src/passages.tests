@@ -2,6 +2,7 @@
 import server/scenarios
 import ./main { expect_mistake_on }
 import ./model { Secret, handout_at, indexes, stops, word }
+import ./pieces { deepest_level }
 import ./traces { refused_line }
 
 test "a passage can't run past its section, even inside a marked one" with scenarios {
@@ -56,7 +57,7 @@ fn Row.secret(self) -> Secret? {
 
 fn is_in_section(rows: [Row], at: Int, later: Int) -> Bool {
   ranks = rows.map(row => if row is :heading(rank, _) { rank } else { none })
-  own = ranks[..at + 1].filter_map(rank => rank).last() else markup.deepest_level
+  own = ranks[..at + 1].filter_map(rank => rank).last() else deepest_level
   ranks[at + 1..later + 1].filter_map(rank => rank).all(other => other > own)
 }
 

@@ -1,6 +1,6 @@
 // Says which pieces of a trimmed guide belong in the handout's text, and proves that they still do
 // when more of the guide is safe.
-import ./markup { Piece }
+import ./pieces { Piece }
 
 // A piece is printed if its line is something to read, or is a heading with such a line under it.
 pub spec fn is_in_text(piece: Piece, safe: [Piece]) -> Bool {

@@ -1,6 +1,6 @@
 // Where a guide's sections end. A section runs from its heading to the next heading of the same or
 // a higher rank, so it includes its subsections. Text before the first heading is a section too.
-import ./markup { Heading, Level, Piece, Role, deepest_level, say_the_same }
+import ./pieces { Heading, Level, Piece, Role, deepest_level, say_the_same }
 
 // Returns, for each piece, the index at which the innermost section that holds it ends.
 pub fn ends(pieces: [Piece]) -> List<Size> {
