@@ -2,7 +2,7 @@
 // wouldn't be one without them. "#[[spoiler ch 1]]DidIt" is such a line, and so is "# a" in a block
 // that "```[[ref ch 1]]" seemed to close. None may end an unclosed mark, or it would show the rest.
 import ./fences { Fence }
-import ./markup
+import ./line_reader
 import ./mistakes { Mistake }
 import ./notation
 import ./passages { Spoiler }
@@ -24,13 +24,13 @@ pub fn check(text: Str, pieces: [Piece], spoilers: [Spoiler]) {
 
 fn true_heading_lines(text: Str) -> Set<Int> {
   var found = Set<Int>(), fence: Fence? = none
-  for index, source in markup.split_lines(text) {
+  for index, source in line_reader.split_lines(text) {
     line = without_marks(source)
     if typos.looks_blank(line) { continue }
 
     rest = line.trim_start()
     indent = line[..line.size - rest.size]
-    if not fences.holds(fence, line) and markup.read_heading_after(indent, rest) is not none {
+    if not fences.holds(fence, line) and line_reader.read_heading_after(indent, rest) is not none {
       found.add(index + 1)
     }
 

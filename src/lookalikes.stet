@@ -2,7 +2,7 @@
 // would hiding all that's under it.
 import ./fences { Fence }
 import ./labels
-import ./markup { Token }
+import ./line_reader { Token }
 import ./mistakes { Problem }
 import ./typos
 
@@ -24,7 +24,7 @@ pub fn Checker.check(edit self, tokens: [Token], is_in_block: Bool) {
   if is_under_words and is_underline(line.trim()) { fail Problem.underlined_heading }
 
   (lead, rest) = split_lead(line)
-  if not lead.is_blank() and markup.read_heading(rest) is some((_, title)) and title != "" {
+  if not lead.is_blank() and line_reader.read_heading(rest) is some((_, title)) and title != "" {
     // An unmarked "1. # of bells?" is a question with its label.
     if not labels.has_letter_or_digit(lead) or tokens.any(token => token is :open(_)) {
       fail Problem.nested_heading

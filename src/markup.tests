@@ -1,3 +1,4 @@
+import ./pieces { Part }
 import ./samples { paperback, sample_book }
 
 fn parts(text: Str) -> List<Part> { read(sample_book(), text).pieces.map(piece => piece.part) }
