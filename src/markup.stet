@@ -1,7 +1,7 @@
 // Splits a guide into the pieces that may be printed and the spoiler marks that lie between them.
 import ./book { Book, Point, is_point }
+import ./characters
 import ./fences { Fence }
-import ./labels
 import ./line_reader
 import ./lookalikes
 import ./lookup
@@ -9,7 +9,6 @@ import ./mistakes { Mistake, Problem }
 import ./pieces {
   Character, Piece, are_lines, are_pieces_in_book, can_follow, comes_before, do_characters_lead,
 }
-import ./typos
 
 // Each mark lies just before the piece whose index is `at`.
 pub type Mark = open(Opening) | close(Closing)
@@ -115,61 +114,9 @@ pub fn read(book: Book, text: Str) -> Markup {
     }
   }
 
-  check_characters(pieces, marks)
+  characters.check(pieces, marks)
   check_order_of_names(book, pieces)
   Markup { pieces, marks }
-}
-
-fn check_characters(pieces: [Piece], marks: [Mark]) {
-  proved require are_lines(pieces)
-  claim if succeeds { do_characters_lead(pieces, pieces.size) }
-
-  var ids = Set<Text>()
-  for piece in pieces {
-    if piece.part is :character(character) { ids.add(character.id) }
-  }
-
-  closing_lines = Set.of(marks.filter_map(mark => if mark is :close(it) { it.line } else { none }))
-  var character_line: Int? = none, content_line: Int? = none, secret_line: Int? = none
-  for at, Piece { line, part } in pieces {
-    invariant every done in 0..at {
-      if pieces[done].part.is_content() { content_line is some(last) and pieces[done].line <= last }
-    }
-
-    invariant if content_line is some(last) {
-      every later in at..pieces.size { last <= pieces[later].line }
-    }
-
-    // The end of a wrapped description, such as "U.S." or "1984.", can look like labels.
-    if secret_line == line - 1 and part is :ornament(text) and labels.has_letter_or_digit(text) {
-      fail Mistake { line, cause: :markup(:description_runs_on) }
-    }
-
-    if not part.is_content() { continue }
-    if part is :name(id, _) and not ids.has(id) {
-      fail Mistake { line, cause: :markup(:unknown_character) }
-    }
-
-    if part is :text(text) and typos.has_name_in_single_brackets(ids, text) {
-      fail Mistake { line, cause: :markup(:broken_brackets) }
-    }
-
-    if part is :character(character) {
-      if content_line == line {
-        fail Mistake { line, cause: :markup(:character_shares_line) }
-      }
-
-      character_line = line
-      if character.from is not none or closing_lines.has(line) { secret_line = line }
-    }
-
-    // The second line of a wrapped description would be outside the character's `from`.
-    if character_line == line - 1 and content_line != line and part is not :heading(_) {
-      fail Mistake { line, cause: :markup(:description_runs_on) }
-    }
-
-    content_line = line
-  }
 }
 
 // Names from one chapter go by their written order, so that mustn't go against the book's.
