@@ -3,7 +3,7 @@ import ./book { Book, Reader, is_behind, is_no_further, is_point, is_reader }
 import ./false_headings
 import ./labels
 import ./markup { Markup }
-import ./mistakes { Mistake }
+import ./name_dates
 import ./passages { Spoiler, leave_no_orphans }
 import ./pieces { Piece, are_lines, do_characters_lead, say_the_same }
 import ./reading { is_in_text, leaves_in_place, ranks_with }
@@ -14,6 +14,7 @@ pub type Guide { pieces: List<Piece>, pub readonly spoilers: List<Spoiler> }
   claim are_lines(@pieces) and do_characters_lead(@pieces, @pieces.size)
   claim leave_no_orphans(@spoilers, @pieces)
 
+// If a guide has several mistakes, the order of these steps decides which one is reported.
 pub fn read(book: Book, text: Str) -> Guide {
   claim if succeeds { are_in_book(result.spoilers, book) }
   claim if succeeds {
@@ -21,6 +22,7 @@ pub fn read(book: Book, text: Str) -> Guide {
   }
 
   var marked = markup.read(book, text)
+  name_dates.check_written_order(book, marked.pieces)
   paired = passages.pair_marks(marked)
   false_headings.check(text, marked.pieces, paired)
   of_characters = passages.character_spoilers(marked.pieces)
@@ -34,8 +36,8 @@ pub fn read(book: Book, text: Str) -> Guide {
   spec as_written = marked.pieces
   keep_answers_as_text(edit marked.pieces, paired)
   sections.assign_roles(edit marked.pieces)
-  date_characters(edit marked.pieces, book, spoilers)
-  check_dates(marked.pieces, book)
+  name_dates.assign(book, edit marked.pieces, spoilers)
+  name_dates.check_against_from(book, marked.pieces)
   proof passages.notes_make_no_orphans(spoilers, as_written, marked.pieces)
   Guide { pieces: marked.pieces, spoilers }
 }
@@ -54,42 +56,6 @@ fn keep_answers_as_text(edit pieces: List<Piece>, spoilers: [Spoiler]) {
       if bodies[at] is :nothing or labels.has_letter_or_digit(text) {
         pieces[at].part = :text(text)
       }
-    }
-  }
-}
-
-// Notes how late each name comes out, since a librarian may write them in any order.
-fn date_characters(edit pieces: List<Piece>, book: Book, spoilers: [Spoiler]) {
-  claim say_the_same(old pieces, pieces)
-
-  for at in 0..pieces.size {
-    if edit pieces[at].part is :character(character) {
-      for spoiler in spoilers {
-        if spoiler.from <= at < spoiler.to {
-          character.chapters_needed =
-            max(character.chapters_needed, book.chapter_of(spoiler.point) + 1)
-        }
-      }
-    }
-  }
-}
-
-// If a mark dates a name later than its `from` does, either could be meant to order it among the
-// character's others.
-fn check_dates(pieces: [Piece], book: Book) {
-  var names = Map<Text, Set<Text>>()
-  for piece in pieces {
-    if piece.part is :character(character) {
-      _ = names.get_or_insert(character.id, Set()).add(character.name)
-    }
-  }
-
-  for Piece { line, part } in pieces {
-    if part is :character(character)
-        and character.from is some(from)
-        and character.chapters_needed > book.chapter_of(from) + 1
-        and names[character.id].size > 1 {
-      fail Mistake { line, cause: :markup(:two_dates) }
     }
   }
 }

@@ -1,3 +1,4 @@
+import ./mistakes { Mistake }
 import ./samples { paperback, sample_book }
 
 // Returns the words that a reader at this position is given. A `|` in the source is a line break.

@@ -7,7 +7,7 @@ import ./lookalikes
 import ./lookup
 import ./mistakes { Mistake, Problem }
 import ./pieces {
-  Character, Piece, are_lines, are_pieces_in_book, can_follow, comes_before, do_characters_lead,
+  Piece, are_lines, are_pieces_in_book, can_follow, comes_before, do_characters_lead,
 }
 
 // Each mark lies just before the piece whose index is `at`.
@@ -115,22 +115,7 @@ pub fn read(book: Book, text: Str) -> Markup {
   }
 
   characters.check(pieces, marks)
-  check_order_of_names(book, pieces)
   Markup { pieces, marks }
-}
-
-// Names from one chapter go by their written order, so that mustn't go against the book's.
-fn check_order_of_names(book: Book, pieces: [Piece]) {
-  var by_id_and_chapter = Map<(Text, Size), List<(Point, Text)>>()
-  for Piece { line, part } in pieces {
-    :character(Character { id, name, from: some(from), .. }) = part else continue
-    edit above = by_id_and_chapter.get_or_insert((id, book.chapter_of(from)), [])
-    if above.any(((point, other_name)) => point.is_later_in_chapter(from) and other_name != name) {
-      fail Mistake { line, cause: :markup(:names_out_of_order) }
-    }
-
-    above.push((from, name))
-  }
 }
 
 pub spec fn are_marks_in_book(marks: [Mark], book: Book) -> Bool {
