@@ -20,6 +20,25 @@ pub fn holds(fence: Fence?, line: Str) -> Bool {
   fence is some(open) and (not open.is_nested or line.get(0) is some(' ' | '\t'))
 }
 
+// What one line does to the blocks.
+pub table Step  | is_fence: Bool | is_in_block: Bool {
+  stays_outside | false          | false
+  opens         | true           | false
+  stays_inside  | false          | true
+  closes        | true           | true
+  falls_out     | false          | false  // It isn't indented, so it ends a nested block.
+}
+
+// Takes the block that was open before the line, and the one that's open after it.
+pub fn step_of(line: Str, before: Fence?, after: Fence?) -> Step {
+  if holds(before, line) {
+    return if after is none { :closes } else { :stays_inside }
+  }
+
+  if after == before { return :stays_outside }
+  if after is none { :falls_out } else { :opens }
+}
+
 fn read_opening(line: Str) -> Fence? {
   var text = line.trim_start()
   while after_bullet(text) is some(rest) { text = rest }

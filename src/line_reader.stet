@@ -3,6 +3,7 @@ import unicode
 import ./book { Book, Point, is_point }
 import ./fences { Fence }
 import ./labels
+import ./lookalikes
 import ./lookup
 import ./mistakes { Problem }
 import ./notation
@@ -17,9 +18,28 @@ pub fn split_lines(text: Str) -> List<Str> {
   text.trim_prefix("\u{feff}").lines().flat_map(line => line.trim_suffix("\r").split('\r').list())
 }
 
+pub data Line { tokens: List<Token>, step: fences.Step }
+
+// Takes each line of a guide in turn.
+pub type LineReader { fence: Fence? = none, checker: lookalikes.Checker = lookalikes.Checker() }
+
+pub fn LineReader.new() -> LineReader { LineReader {} }
+
+pub fn LineReader.read(edit self, book: Book, source: Str) -> Line {
+  claim if succeeds {
+    is_line(result.tokens) and are_tokens_in_book(result.tokens, book)
+  }
+
+  before = copy @fence
+  tokens = read_line_as_seen(book, source, edit @fence)
+  step = fences.step_of(source, before, after: @fence)
+  @checker.check(tokens, step.is_in_block)
+  Line { tokens, step }
+}
+
 // Refuses a line that isn't what it looks like, such as a heading with a no-break space after
 // its #.
-pub fn read_line_as_seen(book: Book, source: Str, edit fence: Fence?) -> List<Token> {
+fn read_line_as_seen(book: Book, source: Str, edit fence: Fence?) -> List<Token> {
   seen = typos.as_seen(source)
   if typos.has_escaped_mark(seen) { fail Problem.escaped_brackets }
 
@@ -45,11 +65,7 @@ fn shape(tokens: [Token]) -> List<Token> {
 }
 
 fn read_line(book: Book, source: Str, edit fence: Fence?) -> List<Token> {
-  claim if succeeds {
-    every token in result { is_token_in_book(token, book) }
-  }
-
-  claim if succeeds { is_line(result) }
+  claim if succeeds { is_line(result) and are_tokens_in_book(result, book) }
 
   if typos.looks_blank(source) { return [:part(:blank)] }
 
@@ -59,7 +75,7 @@ fn read_line(book: Book, source: Str, edit fence: Fence?) -> List<Token> {
     invariant is_text_line(tokens) and (has_begun or has_no_parts(tokens))
 
     // Only `read_mark` makes a token that has a point.
-    invariant every token in tokens { is_token_in_book(token, book) }
+    invariant are_tokens_in_book(tokens, book)
 
     (text, after_brackets) = rest.cut_text("[[")
     if typos.has_curly_mark(text) { fail Problem.curly_brackets }
@@ -210,7 +226,11 @@ fn read_character(book: Book, text: Str) -> Character {
   Character { id: notation.key(id), name: unicode.nfc(name), from }
 }
 
-pub spec fn is_token_in_book(token: Token, book: Book) -> Bool {
+pub spec fn are_tokens_in_book(tokens: [Token], book: Book) -> Bool {
+  every token in tokens { is_token_in_book(token, book) }
+}
+
+spec fn is_token_in_book(token: Token, book: Book) -> Bool {
   match token {
     :part(part) => is_part_in_book(part, book)
     :open(point) => is_point(book, point)
@@ -218,7 +238,7 @@ pub spec fn is_token_in_book(token: Token, book: Book) -> Bool {
   }
 }
 
-spec fn is_line(tokens: [Token]) -> Bool {
+pub spec fn is_line(tokens: [Token]) -> Bool {
   every later in 0..tokens.size {
     every earlier in 0..later {
       if tokens[earlier] is :part(one) and tokens[later] is :part(other) { can_follow(one, other) }

@@ -1,9 +1,8 @@
 // Splits a guide into the pieces that may be printed and the spoiler marks that lie between them.
 import ./book { Book, Point, is_point }
 import ./characters
-import ./fences { Fence }
-import ./line_reader
-import ./lookalikes
+import ./fences { Step }
+import ./line_reader { Line, LineReader, Token }
 import ./lookup
 import ./mistakes { Mistake, Problem }
 import ./pieces {
@@ -30,95 +29,113 @@ pub data Closing { line: Int, at: Size, fence_at: Size? = none }
 pub data Markup { pieces: List<Piece>, marks: List<Mark> }
 
 pub fn read(book: Book, text: Str) -> Markup {
-  claim if succeeds {
-    are_marks_in_book(result.marks, book) and are_pieces_in_book(result.pieces, book)
-  }
-
+  claim if succeeds { is_in_book(result, book) }
   claim if succeeds {
     are_lines(result.pieces) and are_labels_wordless(result.marks, result.pieces)
   }
 
   claim if succeeds { do_characters_lead(result.pieces, result.pieces.size) }
 
-  var pieces = List<Piece>(), marks = List<Mark>(), fence: Fence? = none, fence_at: Size? = none
-  var checker = lookalikes.Checker()
+  var marked = Markup { pieces: [], marks: [] }, fence_at: Size? = none, reader = LineReader()
   for index, source in line_reader.split_lines(text) {
-    invariant every piece in pieces { piece.line <= index }
-
-    // Each point was looked up as its mark was read.
-    invariant are_marks_in_book(marks, book) and are_pieces_in_book(pieces, book)
+    invariant every piece in marked.pieces { piece.line <= index }
+    invariant are_lines(marked.pieces) and are_labels_wordless(marked.marks, marked.pieces)
+    invariant is_in_book(marked, book)  // Each point was looked up as its mark was read.
 
     line = index + 1
-    fence_before = copy fence
-    tokens = line_reader.read_line_as_seen(book, source, edit fence) catch e {
+    Line { tokens, step } = reader.read(book, source) catch e {
       fail match e {
         Problem(problem) => Mistake { line, cause: :markup(problem) }
         lookup.Problem(problem) => Mistake { line, cause: :point(problem) }
       }
     }
 
-    is_in_block = fences.holds(fence_before, source)
-    checker.check(tokens, is_in_block) catch problem {
-      fail Mistake { line, cause: :markup(problem) }
-    }
+    marked.add_line(line, tokens, step, edit fence_at)
+  }
 
-    line_start = pieces.size
-    is_on_heading = tokens.any(token => token is :part(:heading(_)))
-    is_fence = fence != fence_before and (fence is not none or is_in_block)
-    is_bare_label = not is_fence and not line_reader.has_content(tokens)
+  characters.check(marked.pieces, marked.marks)
+  marked
+}
 
-    // A heading counts as content, so a mark can't be moved for both reasons.
-    prove not (is_on_heading and is_bare_label)
-    var takes_label = false, changes_block = fence != fence_before
-    for done, token in tokens {
-      invariant are_lines(pieces) and are_labels_wordless(marks, pieces)
-      invariant are_marks_in_book(marks, book) and are_pieces_in_book(pieces, book)  // as above
-      invariant if takes_label {
-        is_bare_label and pieces.size > 0 and not pieces[pieces.size - 1].part.is_content()
-      }
-
-      invariant every piece in pieces {
-        piece.line <= line and every later in done..tokens.size {
-          if piece.line == line and tokens[later] is :part(part) { can_follow(piece.part, part) }
-        }
-      }
-
-      match token {
-        :part(part) => {
-          if changes_block and part is not :indent(_) {
-            fence_at = if fence is none { none } else { pieces.size }
-            changes_block = false
-          }
-
-          // A new piece disturbs none of those that are there.
-          proof a_line_can_grow(pieces, Piece { line, part }, marks)
-          pieces.push(Piece { line, part })
-          takes_label = is_bare_label
-        }
-        :open(point) => {
-          at = if is_on_heading {
-            line_start
-          } else if takes_label {
-            pieces.size - 1
-          } else {
-            pieces.size
-          }
-
-          marks.push(:open(Opening { line, at, point, is_on_heading, takes_label }))
-        }
-        :close => {
-          marks.push(:close(Closing { line, at: pieces.size, fence_at }))
-          takes_label = false
-        }
-      }
+// `fence_at` is the index of the fence that opened the current block, for the closing marks in it.
+fn Markup.add_line(edit self, line: Int, tokens: [Token], step: Step, edit fence_at: Size?) {
+  proved require are_lines(@pieces), are_labels_wordless(@marks, @pieces)
+  proved require line_reader.is_line(tokens), every piece in @pieces { piece.line < line }
+  claim are_lines(@pieces) and are_labels_wordless(@marks, @pieces)
+  claim every piece in @pieces { piece.line <= line }
+  claim every book: Book {
+    if is_in_book(old self, book) and line_reader.are_tokens_in_book(tokens, book) {
+      is_in_book(self, book)
     }
   }
 
-  characters.check(pieces, marks)
-  Markup { pieces, marks }
+  line_start = @pieces.size
+  is_on_heading = tokens.any(token => token is :part(:heading(_)))
+  is_bare_label = not step.is_fence and not line_reader.has_content(tokens)
+
+  // A block begins or ends where the line's text does, after any marks that come before that.
+  text_start = tokens.find_where(token => token is :part(part) and part is not :indent(_))
+
+  // A heading counts as content, so a mark can't be moved for both reasons.
+  prove not (is_on_heading and is_bare_label)
+  var takes_label = false
+  for done, token in tokens {
+    invariant are_lines(@pieces) and are_labels_wordless(@marks, @pieces)
+    invariant every book: Book {
+      if is_in_book(old self, book) and line_reader.are_tokens_in_book(tokens, book) {
+        is_in_book(self, book)
+      }
+    }
+
+    invariant if takes_label {
+      is_bare_label and @pieces.size > 0 and not @pieces[@pieces.size - 1].part.is_content()
+    }
+
+    invariant every piece in @pieces {
+      piece.line <= line and every later in done..tokens.size {
+        if piece.line == line and tokens[later] is :part(part) { can_follow(piece.part, part) }
+      }
+    }
+
+    if text_start == done {
+      match step {
+        :opens => fence_at = @pieces.size
+        :closes | :falls_out => fence_at = none
+        :stays_outside | :stays_inside => {}
+      }
+    }
+
+    match token {
+      :part(part) => {
+        // A new piece disturbs none of those that are there.
+        proof a_line_can_grow(@pieces, Piece { line, part }, @marks)
+        @pieces.push(Piece { line, part })
+        takes_label = is_bare_label
+      }
+      :open(point) => {
+        at = if is_on_heading {
+          line_start
+        } else if takes_label {
+          @pieces.size - 1
+        } else {
+          @pieces.size
+        }
+
+        @marks.push(:open(Opening { line, at, point, is_on_heading, takes_label }))
+      }
+      :close => {
+        @marks.push(:close(Closing { line, at: @pieces.size, fence_at }))
+        takes_label = false
+      }
+    }
+  }
 }
 
-pub spec fn are_marks_in_book(marks: [Mark], book: Book) -> Bool {
+pub spec fn is_in_book(marked: Markup, book: Book) -> Bool {
+  are_marks_in_book(marked.marks, book) and are_pieces_in_book(marked.pieces, book)
+}
+
+spec fn are_marks_in_book(marks: [Mark], book: Book) -> Bool {
   every mark in marks {
     if mark is :open(opening) { is_point(book, opening.point) }
   }
