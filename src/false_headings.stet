@@ -10,9 +10,8 @@ import ./pieces { Piece }
 import ./typos
 
 pub fn check(text: Str, pieces: [Piece], spoilers: [Spoiler]) {
-  // A mark on a heading has no closing line either.
   ending_lines = spoilers
-    .filter(spoiler => spoiler.mark_lines.size == 1)
+    .filter(spoiler => spoiler.marking is :unclosed(_) | :on_heading(_))
     .filter_map(spoiler => pieces.get(spoiler.to)?.line)
   if ending_lines.is_empty() { return }
 

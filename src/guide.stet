@@ -4,7 +4,7 @@ import ./false_headings
 import ./labels
 import ./markup { Markup }
 import ./name_dates
-import ./passages { Spoiler, leave_no_orphans }
+import ./passages { Spoiler, has_mark_on, leave_no_orphans }
 import ./pieces { Piece, are_lines, do_characters_lead, say_the_same }
 import ./reading { is_in_text, leaves_in_place, ranks_with }
 import ./sections
@@ -65,9 +65,9 @@ fn keep_answers_as_text(edit pieces: List<Piece>, spoilers: [Spoiler]) {
 pub data Unclosed { line: Int, ended_on_line: Int? }
 
 pub fn Guide.unclosed_marks(self) -> List<Unclosed> {
-  @spoilers.filter_map(spoiler => Unclosed {
-    line: try spoiler.unclosed_on_line,
-    ended_on_line: @pieces.get(spoiler.to)?.line,
+  @spoilers.filter_map(spoiler => {
+    :unclosed(line) = spoiler.marking else return none
+    Unclosed { line, ended_on_line: @pieces.get(spoiler.to)?.line }
   })
 }
 
@@ -101,19 +101,19 @@ fn Guide.emptied_lines(self, book: Book, reader: Reader, is_hidden: [Bool]) -> S
   for done, spoiler in @spoilers {
     invariant every line: Int {
       waiting.has(line) == any each in @spoilers[..done] {
-        each.mark_lines.has(line) and not is_behind(book, reader, each.point)
+        has_mark_on(each, line) and not is_behind(book, reader, each.point)
       }
     }
 
     invariant every line: Int {
       wanted.has(line) == any each in @spoilers[..done] {
-        each.mark_lines.has(line) and has_shown(@pieces, is_hidden, each.from, each.to)
+        has_mark_on(each, line) and has_shown(@pieces, is_hidden, each.from, each.to)
       }
     }
 
-    if not book.has_passed(reader, spoiler.point) { waiting.extend(spoiler.mark_lines) }
+    if not book.has_passed(reader, spoiler.point) { spoiler.add_mark_lines(edit waiting) }
     if next_shown.get(spoiler.from) is some(next) and next < min(spoiler.to, @pieces.size) {
-      wanted.extend(spoiler.mark_lines)
+      spoiler.add_mark_lines(edit wanted)
     }
   }
 
@@ -171,13 +171,13 @@ pub proof fn a_reference_goes_with_its_question(
 ) {
   require is_reader(book, reader), are_in_book(whole.spoilers, book), whole.spoilers.has(question)
   require at < whole.pieces.size, whole.pieces[at].part is :reference(_)
-  require question.mark_lines.has(whole.pieces[at].line)
+  require has_mark_on(question, whole.pieces[at].line)
 
   spec pieces = whole.pieces
   spec line = pieces[at].line
   spec kept = safe_pieces(whole, book, reader, pieces.size)
   spec are_all_hidden = every spoiler in whole.spoilers {
-    if spoiler.mark_lines.has(line) { not is_behind(book, reader, spoiler.point) }
+    if has_mark_on(spoiler, line) { not is_behind(book, reader, spoiler.point) }
   }
 
   spec has_no_other_words = every other, piece in pieces {
@@ -212,13 +212,13 @@ pub proof fn a_description_goes_with_its_passages(
 ) {
   require is_reader(book, reader), are_in_book(whole.spoilers, book), whole.spoilers.has(passage)
   require at < whole.pieces.size, whole.pieces[at].part is :character(_)
-  require passage.mark_lines.has(whole.pieces[at].line)
+  require has_mark_on(passage, whole.pieces[at].line)
 
   spec pieces = whole.pieces
   spec line = pieces[at].line
   spec kept = safe_pieces(whole, book, reader, pieces.size)
   spec are_all_hidden = every spoiler in whole.spoilers {
-    if spoiler.mark_lines.has(line) { not is_behind(book, reader, spoiler.point) }
+    if has_mark_on(spoiler, line) { not is_behind(book, reader, spoiler.point) }
   }
 
   spec has_no_other_words = every other, piece in pieces {
@@ -394,7 +394,7 @@ spec fn is_safe(spoilers: [Spoiler], book: Book, reader: Reader, at: Int) -> Boo
 // them, and has nothing else there that could stand alone.
 spec fn is_emptied(whole: Guide, book: Book, reader: Reader, line: Int) -> Bool {
   (any spoiler in whole.spoilers {
-    spoiler.mark_lines.has(line) and not is_behind(book, reader, spoiler.point)
+    has_mark_on(spoiler, line) and not is_behind(book, reader, spoiler.point)
   })
     and every at in 0..whole.pieces.size {
       if is_safe(whole.spoilers, book, reader, at) { not brings_out(whole, at, line) }
@@ -405,7 +405,7 @@ spec fn brings_out(whole: Guide, at: Int, line: Int) -> Bool {
   piece = whole.pieces.get(at) else return false
   (piece.line == line and piece.part.stands_alone())
     or (not piece.part.is_space() and any spoiler in whole.spoilers {
-      spoiler.mark_lines.has(line) and spoiler.from <= at < spoiler.to
+      has_mark_on(spoiler, line) and spoiler.from <= at < spoiler.to
     })
 }
 

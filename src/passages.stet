@@ -6,12 +6,25 @@ import ./pieces { Piece, are_lines, say_the_same }
 import ./sections { are_ends, runs_to }
 
 // Hides the pieces in from..to until the reader has passed the point.
-pub data Spoiler {
-  point: Point,
-  from: Size,
-  to: Size,
-  mark_lines: List<Int> = [],     // where it opens and closes
-  unclosed_on_line: Int? = none,  // none for a mark on a heading too, which needs no closing
+pub data Spoiler { point: Point, from: Size, to: Size, marking: Marking }
+
+// How a spoiler was written, with the lines of its marks.
+pub type Marking =
+  | closed(opening_line: Int, closing_line: Int)
+  | unclosed(line: Int)
+  | on_heading(line: Int)  // It hides the section, whether or not it's closed.
+  | character_from         // A character's `from` has no spoiler mark.
+
+pub fn Spoiler.add_mark_lines(self, edit lines: Set<Int>) {
+  claim every line: Int {
+    lines.has(line) == ((old lines).has(line) or has_mark_on(self, line))
+  }
+
+  match @marking {
+    :closed(opening_line, closing_line) => lines.extend([opening_line, closing_line])
+    :unclosed(line) | :on_heading(line) => lines.extend([line])
+    :character_from => {}
+  }
 }
 
 // Returns a spoiler for each opening mark.
@@ -38,16 +51,14 @@ pub fn pair_marks(marked: Markup) -> List<Spoiler> {
       point: opening.point,
       from: opening.at,
       to: limits[index],
-      mark_lines: [opening.line],
+      marking: :unclosed(opening.line),
     }
 
-    if not opening.is_on_heading {
-      if closers[index] is some(closer) and marked.marks[closer] is :close(closing) {
-        spoiler.to = end_if_closed(marked.pieces, section_ends, opening.at, closing.at)
-        spoiler.mark_lines.push(closing.line)
-      } else {
-        spoiler.unclosed_on_line = opening.line
-      }
+    if opening.is_on_heading {
+      spoiler.marking = :on_heading(opening.line)
+    } else if closers[index] is some(closer) and marked.marks[closer] is :close(closing) {
+      spoiler.to = end_if_closed(marked.pieces, section_ends, opening.at, closing.at)
+      spoiler.marking = :closed(opening.line, closing.line)
     }
 
     spoilers.push(spoiler)
@@ -177,7 +188,7 @@ pub fn character_spoilers(pieces: [Piece]) -> List<Spoiler> {
   var spoilers = List<Spoiler>()
   for at, piece in pieces {
     if piece.part is :character(character) and character.from is some(point) {
-      spoilers.push(Spoiler { point, from: at, to: line_end(pieces, at) })
+      spoilers.push(Spoiler { point, from: at, to: line_end(pieces, at), marking: :character_from })
     }
   }
 
@@ -245,6 +256,15 @@ pub proof fn a_mark_on_a_heading_hides_its_section(
     any spoiler in spoilers {
       spoiler.point == opening.point and spoiler.from <= later < spoiler.to
     }
+  }
+}
+
+// Whether the passage opens or closes on this line.
+pub spec fn has_mark_on(spoiler: Spoiler, line: Int) -> Bool {
+  match spoiler.marking {
+    :closed(first, last) => line == first or line == last
+    :unclosed(only) | :on_heading(only) => line == only
+    :character_from => false
   }
 }
 
@@ -345,13 +365,13 @@ spec fn is_spoiler_of(spoiler: Spoiler, marked: Markup, closers: [Size?], index:
     and marked.marks[index] is :open(opening)
     and spoiler.point == opening.point
     and spoiler.from == opening.at
-    and (if not opening.is_on_heading
-        and closers[index] is some(own)
-        and marked.marks.get(own) is some(:close(end)) {
-          spoiler.mark_lines == [opening.line, end.line]
-        } else {
-          spoiler.mark_lines == [opening.line]
-        })
+    and (if opening.is_on_heading {
+      spoiler.marking == :on_heading(opening.line)
+    } else if closers[index] is some(own) and marked.marks.get(own) is some(:close(end)) {
+      spoiler.marking == :closed(opening.line, end.line)
+    } else {
+      spoiler.marking == :unclosed(opening.line)
+    })
     and every later in 0..marked.pieces.size {
       (later < spoiler.to)
         == if not opening.is_on_heading
@@ -388,7 +408,7 @@ spec fn is_spoiler_of_character(spoiler: Spoiler, pieces: [Piece]) -> Bool {
   spoiler.from < pieces.size
     and pieces[spoiler.from].part is :character(character)
     and character.from == spoiler.point
-    and spoiler.mark_lines.is_empty()
+    and spoiler.marking is :character_from
     and every later in 0..pieces.size {
       (later < spoiler.to) == line_runs_to(pieces, spoiler.from, later)
     }
