@@ -24,7 +24,7 @@ pub fn read(book: Book, text: Str) -> Guide {
   var marked = markup.read(book, text)
   name_dates.check_written_order(book, marked.pieces)
   paired = passages.pair_marks(marked)
-  false_headings.check(text, marked.pieces, paired)
+  false_headings.check_ends_of_unclosed_marks(text, marked.pieces, paired)
   of_characters = passages.character_spoilers(marked.pieces)
 
   // Both kinds of spoiler take their points from the markup, which has looked them up.

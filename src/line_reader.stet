@@ -1,9 +1,9 @@
 // Reads one line of a guide into its parts and its spoiler marks.
 import unicode
 import ./book { Book, Point, is_point }
+import ./false_headings { OtherStyles }
 import ./fences { Fence }
 import ./labels
-import ./lookalikes
 import ./lookup
 import ./mistakes { Problem }
 import ./notation
@@ -21,7 +21,7 @@ pub fn split_lines(text: Str) -> List<Str> {
 pub data Line { tokens: List<Token>, step: fences.Step }
 
 // Takes each line of a guide in turn.
-pub type LineReader { fence: Fence? = none, checker: lookalikes.Checker = lookalikes.Checker() }
+pub type LineReader { fence: Fence? = none, other_styles: OtherStyles = OtherStyles() }
 
 pub fn LineReader.new() -> LineReader { LineReader {} }
 
@@ -33,7 +33,7 @@ pub fn LineReader.read(edit self, book: Book, source: Str) -> Line {
   before = copy @fence
   tokens = read_line_as_seen(book, source, edit @fence)
   step = fences.step_of(source, before, after: @fence)
-  @checker.check(tokens, step.is_in_block)
+  @other_styles.check(tokens, step.is_in_block)
   Line { tokens, step }
 }
 
@@ -102,8 +102,7 @@ fn read_line(book: Book, source: Str, edit fence: Fence?) -> List<Token> {
     rest = after_mark
   }
 
-  if has_broken_heading(tokens) { fail Problem.broken_heading }
-  if is_hashtag(tokens) { fail Problem.hashtag }
+  false_headings.check_opening_hashes(tokens)
   if tokens.any(token => token is :close) { tokens = pairs.move_inside(tokens) }
   if not has_content(tokens) { keep_as_ornament(edit tokens) }
 
@@ -154,21 +153,6 @@ pub fn read_heading(text: Str) -> (Level, Str)? {
 
 pub fn read_heading_after(indent: Str, text: Str) -> (Level, Str)? {
   if indent.size < 4 and not indent.has('\t') { read_heading(text) } else { none }
-}
-
-// In "##The killer [[spoiler ch 9]]", the mark would hide what follows it, and not the title.
-fn has_broken_heading(tokens: [Token]) -> Bool {
-  tokens.any(token => token is :open(_))
-    and tokens.first_where(token => token is :part(part) and part is not :indent(_))
-      is some(:part(:text(text) | :filler(text)))
-    and unicode.trim(text).starts_with("#")
-}
-
-// In "#[[name a]]DidIt", the text before the mark would pass for a heading with no title.
-fn is_hashtag(tokens: [Token]) -> Bool {
-  heading_at = tokens.find_where(token => token is :part(:heading(_))) else return false
-  tokens[heading_at + 1..].first_where(token => token is :part(_))
-    is some(:part(:name(_, _) | :reference(_)))
 }
 
 fn keep_as_ornament(edit tokens: List<Token>) {

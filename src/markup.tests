@@ -96,6 +96,6 @@ test "a name has to be some character's" {
 
 test "a marked line that only looks like a heading is refused" {
   expect mistake_in(each("\n##A", "\n    ## A", "\n\u{a0}## A", "~~~\n## A") + " [[spoiler ch 3]]")
-    == Mistake { line: 2, cause: :markup(:broken_heading) }
+    == Mistake { line: 2, cause: :markup(:marked_non_heading) }
   expect mistake_in(`\#1 is [[spoiler ch 3]]A`) is none
 }

@@ -10,11 +10,11 @@ pub table Problem       | message: Str {
   nothing_to_close      | "no spoiler mark is open in this section (to hide several sections, mark each one)"
   closed_too_late       | "this closes the latest open mark, whose section is over (close that mark in its own section, even if it's on a heading, and to hide several sections, mark each one)"
   closed_in_block       | "a passage that has the start of a ``` or ~~~ block has to have its end too"
-  broken_heading        | "a marked heading needs one to six # and a space, outside any ``` or ~~~ block (for a plain #, write \\#)"
-  hashtag               | "a heading needs a space between its # and a name or a reference (for a plain #, write \\#)"
-  false_heading         | "only the marks make this line a heading (put a space after its #, or for a plain # write \\#, and in a ``` or ~~~ block keep marks out of the fences and indents)"
+  marked_non_heading    | "a marked heading needs one to six # and a space, outside any ``` or ~~~ block (for a plain #, write \\#)"
+  name_after_hashes     | "a heading needs a space between its # and a name or a reference (for a plain #, write \\#)"
   underlined_heading    | "a heading needs # before it in place of an underline (for a rule, put a blank line above this one)"
   nested_heading        | "a heading has to begin its line, with no >, bullet or number before it (for a plain #, write \\#)"
+  heading_made_by_marks | "only the marks make this line a heading (put a space after its #, or for a plain # write \\#, and in a ``` or ~~~ block keep marks out of the fences and indents)"
   invisible_character   | "an invisible character or an odd space changes what this line means (retype it, and save as UTF-8)"
   bad_character         | "expected [[character ID: NAME]] or [[character ID from POINT: NAME]]"
   character_shares_line | "a character's mark has to begin its line"

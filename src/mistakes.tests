@@ -16,9 +16,9 @@ table Slip        | text: Str                                     | cause: Cause
   curly           | "\{\{spoiler ch 3}}Edda did it"               | :markup(:curly_brackets)
   escaped         | `\[\[spoiler ch 3\]\]Edda did it`             | :markup(:escaped_brackets)
   misspelled      | "[[spoler ch 3]]Edda did it"                  | :markup(:unknown_mark)
-  cramped_heading | "##Edda did it [[spoiler ch 3]]"              | :markup(:broken_heading)
-  hashtag         | "#[[name a]]DidIt"                            | :markup(:hashtag)
-  false_heading   | "[[spoiler end]]Edda\n#[[spoiler end]]DidIt"  | :markup(:false_heading)
+  cramped_heading | "##Edda did it [[spoiler ch 3]]"              | :markup(:marked_non_heading)
+  hashtag         | "#[[name a]]DidIt"                            | :markup(:name_after_hashes)
+  false_heading   | "[[spoiler end]]Edda\n#[[spoiler end]]DidIt"  | :markup(:heading_made_by_marks)
   underlined      | "Edda did it\n==="                            | :markup(:underlined_heading)
   quoted_heading  | "> ## Edda did it"                            | :markup(:nested_heading)
   split_brackets  | "[\u{200b}[name a]\u{200b}]"                  | :markup(:invisible_character)

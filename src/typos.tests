@@ -56,6 +56,17 @@ test "any mark that hides or converts something is refused in single brackets" (
   }
 }
 
+test "a mark in curly brackets is refused" with scenarios {
+  expect_mistake_on(5, "# Guide\n\n## Questions\n\n\{\{spoiler ch 3}}Ann is the killer\n")
+}
+
+test "curly brackets are refused just where a single square one is" {
+  before = each("", "a ", "## A ", "~~~\n", `\`, "[[character a: A]] ", "[[character a: ")
+  mark = each("", " ", "\u{a0}", "\u{200b}") + each("spoiler ch 3", "SPOILER", "/spoiler", "spoil")
+  after = if before.ends_with(": ") { " Edda]]" } else { " Edda" }
+  expect refused_line("{before}\{{mark}}{after}") == refused_line("{before}[{mark}]{after}")
+}
+
 test "a guide that was exported with escaped brackets is refused" with scenarios {
   line = `\[\[spoiler ch 4\]\]Tomas did it.\[\[/spoiler\]\]`
   expect_mistake_on(5, "# Guide\n\n## Questions\n\n{line}\n")
