@@ -1,5 +1,6 @@
 // Checks who is one person with whom, on generated casts in which names are often shared.
-import ./model { Secret, handout_at, indexes, stops, word }
+import ./helpers { indexes, word }
+import ./journey { Secret, handout_at_stop, stops }
 
 type Id = a | b | c
 type Name = ann | bob | cy
@@ -27,7 +28,7 @@ fn source_of(mentions: [Mention], written: [Int]) -> Text {
 }
 
 fn whole_handout(mentions: [Mention], stop: Int) -> Text {
-  handout_at(source_of(mentions, indexes(0, mentions.size)), stop)
+  handout_at_stop(stop, source_of(mentions, indexes(0, mentions.size)))
 }
 
 fn known_at(mentions: [Mention], stop: Int) -> List<Int> {
@@ -99,6 +100,6 @@ test "names that haven't been read make no difference" (names: [Name; 3], later:
   mentions = with_introductions(names, later)
   for stop in 0..stops.size {
     expect whole_handout(mentions, stop)
-      == handout_at(source_of(mentions, known_at(mentions, stop)), stop)
+      == handout_at_stop(stop, source_of(mentions, known_at(mentions, stop)))
   }
 }

@@ -1,18 +1,8 @@
-import ./guide
-import ./handout
-import ./lookup
-import ./samples { sample_book }
+import ./helpers { handout_at }
 
 // Returns the entries in a paperback reader's contents.
 fn contents(source: Str, since: Str = "1", at: Str = "ch 2") -> List<Text> {
-  novel = sample_book()
-  printed = handout.write(
-    novel,
-    lookup.reader(novel, "paperback", at),
-    guide.read(novel, source),
-    lookup.reader(novel, "paperback", since),
-  )
-
+  printed = handout_at(at, source, since: since)
   below = printed.cut_text("# Contents\n\n").1 else return []
   below.cut_text("\n\n").0.lines().map(entry => "{entry}")
 }

@@ -4,8 +4,9 @@ import ./book { Reader }
 import ./fences { Fence }
 import ./guide
 import ./handout
+import ./helpers { has_two_dates, indexes, mistake_in, word }
+import ./journey { Secret, handout_at_stop, stops }
 import ./lookup
-import ./model { Secret, handout_at, has_two_dates, indexes, stops, word }
 import ./samples { sample_book }
 
 type Id = a | b | c
@@ -66,10 +67,7 @@ const appendix = """
 
 fn Writer.whole(self) -> Text { @source + appendix }
 
-fn Writer.is_accepted(self) -> Bool {
-  _ = guide.read(sample_book(), @whole()) catch _ { return false }
-  true
-}
+fn Writer.is_accepted(self) -> Bool { mistake_in(@whole()) is none }
 
 fn Writer.keep(edit self, text: Str) -> Text {
   @words.push(text)
@@ -178,7 +176,7 @@ pub fn Draft.source(self) -> Text { @write().0.whole() }
 test "changing what's hidden from a reader leaves their handout the same" (draft: Draft) {
   for stop in 0..stops.size {
     (one, other) = draft.write(Secret.all.filter(secret => secret.first_stop > stop))
-    expect handout_at(one.whole(), stop) == handout_at(other.whole(), stop)
+    expect handout_at_stop(stop, one.whole()) == handout_at_stop(stop, other.whole())
   }
 }
 
@@ -186,7 +184,7 @@ test "changing what's hidden from a reader leaves their tags the same" (draft: D
   stop = Int(choice) % stops.size
   (one, other) = draft.write(Secret.all.filter(secret => secret.first_stop > stop))
   for since in 0..stops.size {
-    expect handout_at(one.whole(), stop, since) == handout_at(other.whole(), stop, since)
+    expect handout_at_stop(stop, one.whole(), since) == handout_at_stop(stop, other.whole(), since)
   }
 }
 
@@ -200,7 +198,7 @@ fn heads_a_character(lines: [Str], at: Int) -> Bool {
 
 test "a reader who has finished gets every word and every passage" (draft: Draft) {
   (written, _) = draft.write()
-  last = handout_at(written.whole(), stops.size - 1)
+  last = handout_at_stop(stops.size - 1, written.whole())
   lines = written.source.lines()
   for wanted in written.words {
     at = lines.find_where(line => line.contains(wanted)) else continue
@@ -253,7 +251,7 @@ fn expect_only_added(written: Writer, earlier: Str, further: Str) {
 
 test "reading further only adds to what's printed" (draft: Draft) {
   (written, _) = draft.write()
-  handouts = indexes(0, stops.size).map(stop => handout_at(written.whole(), stop))
+  handouts = indexes(0, stops.size).map(stop => handout_at_stop(stop, written.whole()))
   for stop in 1..stops.size {
     expect_only_added(written, handouts[stop - 1], handouts[stop])
   }
@@ -277,12 +275,12 @@ test "tags are all that's added, and a section has one if it has a new word" (
 ) {
   (written, _) = draft.write()
   since = Int(choice) % stops.size
-  last_time = handout_at(written.whole(), since)
+  last_time = handout_at_stop(since, written.whole())
   new_words = written.words.filter(each => not last_time.contains(each))
   for stop in 0..stops.size {
-    tagged = handout_at(written.whole(), stop, since)
+    tagged = handout_at_stop(stop, written.whole(), since)
     expect tagged.replace(" *(new)*\n", "\n").replace(" *(changed)*\n", "\n")
-      == handout_at(written.whole(), stop)
+      == handout_at_stop(stop, written.whole())
 
     [_, contents, _] = divide(tagged)
     entries = contents.lines()
@@ -366,8 +364,8 @@ test "a hidden passage or character above a guide leaves its contents and charac
   ] {
     if has_two_dates("{above}\n{source}") { continue }
     for stop in 0..secret.first_stop {
-      expect divide(handout_at("{above}\n{source}", stop))[1..]
-        == divide(handout_at(source, stop))[1..]
+      expect divide(handout_at_stop(stop, "{above}\n{source}"))[1..]
+        == divide(handout_at_stop(stop, source))[1..]
     }
   }
 }

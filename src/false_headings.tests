@@ -1,9 +1,9 @@
 // Checks that a line which isn't a heading never ends an unclosed mark, and that a heading is
 // refused if it's in a style that would hide nothing.
 import server/scenarios
+import ./helpers { handout_at, refused_line }
 import ./main { expect_mistake_on }
 import ./pieces { Level }
-import ./traces { handout_at, refused_line }
 
 test "a hashtag that begins with a name is refused" with scenarios {
   source = """

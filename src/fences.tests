@@ -1,5 +1,5 @@
 // Checks that a block begins and ends where Markdown says, since that decides what's a heading.
-import ./traces { handout_at, refused_line }
+import ./helpers { handout_at, refused_line }
 
 // What comes before a block's opening fence, and before its other lines.
 table Setting | lead: Str   | indent: Str {

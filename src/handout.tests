@@ -1,11 +1,5 @@
-import ./lookup
+import ./helpers { handout_at }
 import ./mistakes { Mistake }
-import ./samples { sample_book }
-
-fn handout_at(position: Str, source: Str, edition: Str = "paperback") -> Text {
-  novel = sample_book()
-  write(novel, lookup.reader(novel, edition, position), guide.read(novel, source))
-}
 
 test "a passage appears once its point is passed" {
   source = "a\n\n[[spoiler paperback 12]]\nb\n\nc\n[[/spoiler]]\n\nd\n"

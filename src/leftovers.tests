@@ -1,7 +1,7 @@
 // Checks what becomes of the references, labels and punctuation beside a hidden passage.
 import server/scenarios
+import ./journey { Secret, handout_at_stop, stops }
 import ./main { expect_shown }
-import ./model { Secret, handout_at, stops }
 
 const cited = """
   # Guide
@@ -196,7 +196,7 @@ test "a line and its heading come out with the first of its passages, unless it 
   source = "## Twist\n" + stretches.map(stretch => stretch.written).join(" ")
   for stop in 0..stops.size {
     whole = "## Contents - Twist ## Twist {printed_at(stretches, stop)}"
-    expect without_spacing(handout_at(source, stop))
+    expect without_spacing(handout_at_stop(stop, source))
       == if is_out(stretches, stop) { without_spacing(whole) } else { "" }
   }
 }
@@ -210,7 +210,7 @@ test "a description comes out just as a line does, and its character is listed a
   for character in ["[[character a: A]]", "  1. [[character a from ch 1: A]]"] {
     for stop in Secret.first_chapter.first_stop..stops.size {
       rest = if is_out(stretches, stop) { ": {printed_at(stretches, stop)}" } else { "" }
-      expect without_spacing(handout_at("{character} {description}", stop))
+      expect without_spacing(handout_at_stop(stop, "{character} {description}"))
         == without_spacing("## Characters - **A**{rest}")
     }
   }

@@ -1,12 +1,8 @@
+import ./helpers { mistake_in }
 import ./pieces { Part }
 import ./samples { paperback, sample_book }
 
 fn parts(text: Str) -> List<Part> { read(sample_book(), text).pieces.map(piece => piece.part) }
-
-fn mistake_in(text: Str) -> Mistake? {
-  _ = read(sample_book(), text) catch mistake { return mistake }
-  none
-}
 
 test "marks lie between the pieces" {
   markup = read(sample_book(), "\u{feff}a [[Spoiler paperback 12]]b\r\n\r\n  c[[/spoiler]]")

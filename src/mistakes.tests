@@ -3,9 +3,9 @@
 import server/scenarios { CommandResult, run_command }
 import ./chapter_table
 import ./drafts { Draft }
-import ./guide
+import ./helpers { mistake_in }
 import ./main { run_on_guide, with_files }
-import ./samples { sample_book, sample_table }
+import ./samples { sample_table }
 import ./tables { Table, to_csv }
 
 // The mistake is on the last line of `text`.
@@ -168,11 +168,7 @@ test "a mark that has lost any one character is refused, or still hides its secr
 
 // A `|` in the source is a line break.
 fn reported(source: Str) -> (Int, Cause)? {
-  _ = guide.read(sample_book(), source.replace("|", "\n")) catch mistake {
-    return (mistake.line, mistake.cause)
-  }
-
-  none
+  mistake_in(source.replace("|", "\n")).map(mistake => (mistake.line, mistake.cause))
 }
 
 // Each of these is found by a later step than those above it.

@@ -2,25 +2,11 @@
 import ./book { Book }
 import ./guide
 import ./handout
-import ./lookup
+import ./helpers { has_two_dates, indexes, refused_line, word }
+import ./journey { Secret, handout_at_stop, stops }
 import ./roster
 import ./samples { sample_book }
 import ./tables { Cited, Pick, Seats, Stop, Table, chapter_name, roster_of }
-import ./traces { refused_line }
-
-// A reader goes through the large print edition, stopping at these positions.
-pub const stops: List<Text> = [
-  "0", "ch 2", "25", "26", "50", "51", "100", "ch Epilogue", "120", "end",
-]
-
-// `first_stop` is the first of those that's past the point, worked out by hand from the table.
-pub table Secret | point: Str        | chapter: Int | first_stop: Int {
-  first_chapter  | "ch 1"            | 1            | 1
-  own_page       | "large print 25"  | 2            | 3
-  other_page     | "paperback 11"    | 2            | 5
-  time           | "audio 1:00:00"   | 3            | 7
-  last_page      | "large print 120" | 4            | 9
-}
 
 type Level = Int where 2 <= it <= 4
 type Person = ann | bob
@@ -87,7 +73,6 @@ type Item =
 
 type Items = List<Item> where it.size <= 14
 
-pub fn word(at: Int) -> Text { "w{at}x" }
 fn opening(secret: Secret?) -> Text { secret.map(it => "[[spoiler {it.point}]]") else "" }
 fn closing(secret: Secret?) -> Text { secret.map(_ => "[[/spoiler]]") else "" }
 
@@ -173,10 +158,6 @@ fn secrets_over(items: [Item], at: Int) -> List<Secret> {
 
 fn is_safe(items: [Item], at: Int, reading: Reading) -> Bool {
   secrets_over(items, at).all(secret => reading.passed.has(secret))
-}
-
-pub fn indexes(from: Int, to: Int) -> List<Int> {
-  List.filled_by(to - from, offset => from + offset)
 }
 
 fn is_in_body(items: [Item], at: Int, reading: Reading) -> Bool {
@@ -273,13 +254,6 @@ fn expected_handout(items: [Item], reading: Reading, since: Reading? = none) -> 
   (introduction + sections).join("\n\n") + "\n"
 }
 
-pub fn handout_at(source: Str, stop: Int, since: Int? = none) -> Text {
-  novel = sample_book()
-  reader = lookup.reader(novel, "large print", stops[stop])
-  earlier = since.map(other => lookup.reader(novel, "large print", stops[other]))
-  handout.write(novel, reader, guide.read(novel, source), earlier)
-}
-
 // Returns the first of a character's names that's inside a mark from a later chapter than its own.
 fn find_misdated(items: [Item], chapters: [Int]) -> Int? {
   indexes(0, items.size).first_where(
@@ -304,15 +278,6 @@ fn for_sample(drawn: [Item]) -> List<Item> {
   sample_marks().well_dated(drawn, sample_book(), sample_reading(0).chapters)
 }
 
-// For guides that aren't modeled, and in which a mark may have come to cover a name.
-pub fn has_two_dates(source: Str) -> Bool {
-  _ = guide.read(sample_book(), source) catch mistake {
-    return mistake.cause is :markup(:two_dates)
-  }
-
-  false
-}
-
 fn expect_words_kept(items: [Item], from: Str, into: Str) {
   for at in 0..items.size { expect into.count(word(at)) >= from.count(word(at)) }
 }
@@ -320,7 +285,7 @@ fn expect_words_kept(items: [Item], from: Str, into: Str) {
 test "the whole handout matches the model's" (drawn: Items) {
   items = for_sample(drawn)
   for stop in 0..stops.size {
-    expect handout_at(source_of(items), stop) == expected_handout(items, sample_reading(stop))
+    expect handout_at_stop(stop, source_of(items)) == expected_handout(items, sample_reading(stop))
   }
 }
 
@@ -328,7 +293,7 @@ test "the tags match the model's, since any position" (drawn: Items, choice: u8)
   items = for_sample(drawn)
   since = Int(choice) % stops.size
   for stop in 0..stops.size {
-    expect handout_at(source_of(items), stop, since)
+    expect handout_at_stop(stop, source_of(items), since)
       == expected_handout(items, sample_reading(stop), sample_reading(since))
   }
 }
@@ -447,8 +412,8 @@ test "a heading waits for one of the passages under it, whatever they hold" (
 
   for stop in 0..stops.size {
     passed = answers.count(((_, _, secret)) => secret.first_stop <= stop)
-    if passed == 0 { expect handout_at(source, stop) == "" }
-    if passed == answers.size { expect handout_at(source, stop).contains("- Twist\n") }
+    if passed == 0 { expect handout_at_stop(stop, source) == "" }
+    if passed == answers.size { expect handout_at_stop(stop, source).contains("- Twist\n") }
   }
 }
 
@@ -456,7 +421,7 @@ test "reading further takes no word out of the text, the contents or the charact
   drawn: Items,
 ) {
   items = for_sample(drawn)
-  handouts = indexes(0, stops.size).map(stop => handout_at(source_of(items), stop))
+  handouts = indexes(0, stops.size).map(stop => handout_at_stop(stop, source_of(items)))
   for stop in 1..stops.size { expect_words_kept(items, handouts[stop - 1], handouts[stop]) }
 }
 
@@ -469,7 +434,7 @@ test "forgetting a closing mark never shows more" (drawn: Items, choice: u8) {
   if has_two_dates(forgetful) { return }
 
   for stop in 0..stops.size {
-    expect_words_kept(items, handout_at(forgetful, stop), handout_at(source, stop))
+    expect_words_kept(items, handout_at_stop(stop, forgetful), handout_at_stop(stop, source))
   }
 }
 
@@ -518,7 +483,7 @@ test "a line reads as if its hidden passages had never been written" (sentence: 
   written = written_sentence(sentence)
   source = "So {written}\n\n[[character ann: Ann]] {written}"
   for stop in 0..stops.size {
-    expect handout_at(source, stop) == match expected_sentence(sentence, stop) {
+    expect handout_at_stop(stop, source) == match expected_sentence(sentence, stop) {
       some(text) => "So {text}\n\n## Characters\n\n- **Ann**: {text}\n"
       none => "So.\n\n## Characters\n\n- **Ann**\n"
     }
@@ -537,7 +502,7 @@ test "a remark in brackets reads as if its hidden passages had never been writte
     source = "[[character ann: Ann]] So ({written_sentence(sentence).trim_suffix(dropped)}){after}"
     for stop in 0..stops.size {
       text = expected_sentence(sentence, stop) else panic("one word has no mark")
-      expect handout_at(source, stop)
+      expect handout_at_stop(stop, source)
         == "## Characters\n\n- **Ann**: So ({text.trim_suffix(dropped)}){after}\n"
     }
   }

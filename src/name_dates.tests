@@ -1,8 +1,8 @@
 // Checks that a character ends with their latest name, or else that the line at fault is refused.
 import server/scenarios
+import ./helpers { refused_line }
+import ./journey { handout_at_stop, stops }
 import ./main { expect_mistake_on, expect_shown }
-import ./model { handout_at, stops }
-import ./traces { refused_line }
 
 type Name = ann | bob | cy
 
@@ -124,7 +124,7 @@ fn expect_refused_or_latest(namings: [Naming]) {
 }
 
 fn expect_latest_names(source: Str, namings: [Naming]) {
-  last = handout_at(source, stops.size - 1)
+  last = handout_at_stop(stops.size - 1, source)
   latest = namings.filter(naming => not namings.any(other => other.replaces(naming)))
   for id in namings.map(naming => naming.id()) {
     expect latest.any(naming => naming.id() == id and last.contains("**{naming.name} {id}**"))

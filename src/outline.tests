@@ -1,6 +1,6 @@
 import server/scenarios
+import ./helpers { handout_at }
 import ./main { expect_shown }
-import ./traces { handout_at }
 
 const closed_headings = """
   # Guide

@@ -1,9 +1,9 @@
 // Checks which mark a closing mark belongs to.
 import server/scenarios
+import ./helpers { indexes, refused_line, word }
+import ./journey { Secret, handout_at_stop, stops }
 import ./main { expect_mistake_on }
-import ./model { Secret, handout_at, indexes, stops, word }
 import ./pieces { deepest_level }
-import ./traces { refused_line }
 
 test "a passage can't run past its section, even inside a marked one" with scenarios {
   source = """
@@ -84,7 +84,7 @@ fn expect_refused_or_hidden(drawn: [Row]) {
   }
 
   for stop in 0..stops.size {
-    printed = handout_at(source_of(rows), stop)
+    printed = handout_at_stop(stop, source_of(rows))
     for (first, last) in passages {
       if rows[first].secret() is some(secret) and stop < secret.first_stop {
         expect indexes(first, last + 1).all(at => not printed.contains(word(at)))

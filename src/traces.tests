@@ -1,20 +1,6 @@
 // Checks that a handout doesn't show where something is hidden.
-import ./book { Book }
-import ./guide
-import ./handout
-import ./lookup
+import ./helpers { handout_at }
 import ./mistakes { Mistake }
-import ./samples { sample_book }
-
-pub fn handout_at(position: Str, source: Str) -> Text {
-  novel = sample_book()
-  handout.write(novel, lookup.reader(novel, "paperback", position), guide.read(novel, source))
-}
-
-pub fn refused_line(source: Str, novel: Book = sample_book()) -> Int? {
-  _ = guide.read(novel, source) catch mistake { return mistake.line }
-  none
-}
 
 const labeled = """
   # Guide

@@ -2,10 +2,10 @@
 import server/scenarios
 import ./drafts { Draft }
 import ./guide
+import ./helpers { handout_at, refused_line }
 import ./main { expect_mistake_on }
 import ./mistakes { Mistake }
 import ./tables { Cited, Pick, Table }
-import ./traces { handout_at, refused_line }
 
 test "a `from` after the colon isn't taken for part of the name" {
   expect handout_at("1", "[[character a: Edda from ch 3]] The thief.") fails Mistake { line: 1, .. }
