@@ -1,8 +1,8 @@
 // Checks that a line which isn't a heading never ends an unclosed mark, and that a heading is
 // refused if it's in a style that would hide nothing.
 import server/scenarios
+import ./commands { expect_mistake_on }
 import ./helpers { handout_at, refused_line }
-import ./main { expect_mistake_on }
 import ./pieces { Level }
 
 test "a hashtag that begins with a name is refused" with scenarios {

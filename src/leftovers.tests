@@ -1,7 +1,7 @@
 // Checks what becomes of the references, labels and punctuation beside a hidden passage.
 import server/scenarios
+import ./commands { expect_shown }
 import ./journey { Secret, handout_at_stop, stops }
-import ./main { expect_shown }
 
 const cited = """
   # Guide

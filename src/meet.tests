@@ -1,6 +1,6 @@
 // Runs `meet` through the real main.
 import server/scenarios { CommandResult, run_command }
-import ./main { run_with_roster, with_files }
+import ./commands { refusal, run_with_roster, with_files }
 import ./samples { group_table }
 
 const group_guide = """
@@ -208,24 +208,20 @@ test "two characters are only joined by a point that everyone has passed" with s
     .ends_with("## Characters\n\n- **Ann** (earlier: the ghost)\n")
 }
 
-fn mistake(message: Str) -> CommandResult {
-  CommandResult { exit_code: 1, stderr: "sofar: {message}\n" }
-}
-
 test "a mistake in any of the files prints none of the handout" with scenarios {
   expect meet("name,edition,at\nAnn,paperback,45\n,,\nBo,paperback,71\n")
-    == mistake("roster.csv:4: that's past the end of the edition")
+    == refusal(1, "roster.csv:4: that's past the end of the edition")
   expect meet("name,edition,at\n,,\n")
-    == mistake("roster.csv:1: expected a row for each reader below the header")
+    == refusal(1, "roster.csv:1: expected a row for each reader below the header")
   expect meet(two_editions, "Welcome.\n[[name killer]]")
-    == mistake("guide.md:2: no character has this ID")
+    == refusal(1, "guide.md:2: no character has this ID")
   expect meet(two_editions, csv: "chapter,audio\n1,0:00:00")
-    == mistake("book.csv:2: expected rows of chapters, and then a last row labeled end")
+    == refusal(1, "book.csv:2: expected rows of chapters, and then a last row labeled end")
 }
 
 test "a roster that can't be read is a bad argument" with scenarios {
   with_files(group_guide, group_table, () => {
     expect run_command("{each("meet guide.md", "progress")} book.csv x")
-      == CommandResult { exit_code: 2, stderr: "sofar: x: no such file or folder\n" }
+      == refusal(2, "x: no such file or folder")
   })
 }

@@ -1,10 +1,10 @@
 // Puts one mistake in a generated guide or table, and runs the real main on it. The whole result is
 // compared, so nothing from either file can be in the message.
-import server/scenarios { CommandResult, run_command }
+import server/scenarios { run_command }
 import ./chapter_table
+import ./commands { refusal, run_on_guide, with_files }
 import ./drafts { Draft }
 import ./helpers { mistake_in }
-import ./main { run_on_guide, with_files }
 import ./samples { sample_table }
 import ./tables { Table, to_csv }
 
@@ -43,9 +43,7 @@ table Slip        | text: Str                                     | cause: Cause
 
 fn expect_refusal(source: Str, csv: Str, message: Str) {
   with_files(source, csv, () => {
-    for outcome in run_on_guide(["0", "end"]) {
-      expect outcome == CommandResult { exit_code: 1, stderr: "sofar: {message}\n" }
-    }
+    for outcome in run_on_guide(["0", "end"]) { expect outcome == refusal(1, "{message}") }
   })
 }
 

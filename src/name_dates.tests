@@ -1,8 +1,8 @@
 // Checks that a character ends with their latest name, or else that the line at fault is refused.
 import server/scenarios
+import ./commands { expect_mistake_on, expect_shown }
 import ./helpers { refused_line }
 import ./journey { handout_at_stop, stops }
-import ./main { expect_mistake_on, expect_shown }
 
 type Name = ann | bob | cy
 

@@ -1,6 +1,6 @@
 import server/scenarios
+import ./commands { expect_shown }
 import ./helpers { handout_at }
-import ./main { expect_shown }
 
 const closed_headings = """
   # Guide

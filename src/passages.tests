@@ -1,8 +1,8 @@
 // Checks which mark a closing mark belongs to.
 import server/scenarios
+import ./commands { expect_mistake_on }
 import ./helpers { indexes, refused_line, word }
 import ./journey { Secret, handout_at_stop, stops }
-import ./main { expect_mistake_on }
 import ./pieces { deepest_level }
 
 test "a passage can't run past its section, even inside a marked one" with scenarios {

@@ -1,5 +1,5 @@
 import server/scenarios { CommandResult }
-import ./main { run_with_roster }
+import ./commands { refusal, run_with_roster }
 import ./samples { group_table }
 import ./tables { Seats, Table, chapter_name, edition_names, roster_of }
 
@@ -38,15 +38,11 @@ test "a name can't send commands to the terminal, or take two lines" with scenar
 }
 
 test "a mistake stops the list, and its message quotes no cell" with scenarios {
-  expect progress_of("Ann,audio,end\nBo,audio,ch Edda confesses") == CommandResult {
-    exit_code: 1,
-    stderr: "sofar: roster.csv:3: the table has no such chapter\n",
-  }
+  expect progress_of("Ann,audio,end\nBo,audio,ch Edda confesses")
+    == refusal(1, "roster.csv:3: the table has no such chapter")
 
-  expect progress_of("Ann,audio,end", "chapter,audio\n1,0:00:00") == CommandResult {
-    exit_code: 1,
-    stderr: "sofar: book.csv:2: expected rows of chapters, and then a last row labeled end\n",
-  }
+  expect progress_of("Ann,audio,end", "chapter,audio\n1,0:00:00")
+    == refusal(1, "book.csv:2: expected rows of chapters, and then a last row labeled end")
 }
 
 test "in any table, the list matches the model's" (chart: Table, seats: Seats) {

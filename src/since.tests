@@ -1,16 +1,6 @@
 // Runs `show --since` through the real main.
-import server/scenarios { CommandResult, run_command }
-import ./main { with_files }
-import ./samples { group_table }
-
-fn show(source: Str, options: Str) -> CommandResult {
-  var outcome = CommandResult {}
-  with_files(source, group_table, () => {
-    outcome = run_command("show guide.md book.csv {options}")
-  })
-
-  outcome
-}
+import server/scenarios { CommandResult }
+import ./commands { refusal, show }
 
 const weekly_guide = """
   # Guide
@@ -236,9 +226,9 @@ test "--since is refused wherever --at is" with scenarios {
   )
 
   expect show(weekly_guide, "--edition paperback --at 35 --since {position}")
-    == CommandResult { exit_code: 2, stderr: "sofar: --since: {message}\n" }
+    == refusal(2, "--since: {message}")
   expect show(weekly_guide, "--edition paperback --at {position} --since 1")
-    == CommandResult { exit_code: 2, stderr: "sofar: --at: {message}\n" }
+    == refusal(2, "--at: {message}")
 }
 
 test "a later --since doesn't point at a label that's waiting for hidden words" with scenarios {

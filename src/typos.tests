@@ -1,9 +1,9 @@
 // Checks that a slip which a librarian could make, and might not see, never prints a secret.
 import server/scenarios
+import ./commands { expect_mistake_on }
 import ./drafts { Draft }
 import ./guide
 import ./helpers { handout_at, refused_line }
-import ./main { expect_mistake_on }
 import ./mistakes { Mistake }
 import ./tables { Cited, Pick, Table }
 
