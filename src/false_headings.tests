@@ -2,8 +2,14 @@
 // refused if it's in a style that would hide nothing.
 import server/scenarios
 import ./commands { expect_mistake_on }
-import ./helpers { handout_at, refused_line }
+import ./helpers { handout_at, mistake_in, refused_line }
 import ./pieces { Level }
+
+test "a marked line that only looks like a heading is refused" {
+  expect mistake_in(each("\n##A", "\n    ## A", "\n\u{a0}## A", "~~~\n## A") + " [[spoiler ch 3]]")
+    == Mistake { line: 2, cause: :markup(:marked_non_heading) }
+  expect mistake_in(`\#1 is [[spoiler ch 3]]A`) is none
+}
 
 test "a hashtag that begins with a name is refused" with scenarios {
   source = """

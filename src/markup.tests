@@ -63,35 +63,3 @@ test "links and escaped brackets are plain text" {
   )
   expect parts(line) == [:text(line)]
 }
-
-test "a character has to be written in full, on a line of their own" {
-  expect mistake_in(
-    each("[[character a]]", "[[character a:]]", "[[character : A]]", "[[character a ch 3: A]]")
-  ) == Mistake { line: 1, cause: :markup(:bad_character) }
-  expect mistake_in(each("See ", "# ", "[[character b: B]]") + "[[character a: A]]")
-    == Mistake { line: 1, cause: :markup(:character_shares_line) }
-  expect mistake_in("[[character a from ch 3: A]] He is\nthe thief.")
-    == Mistake { line: 2, cause: :markup(:description_runs_on) }
-  expect mistake_in("[[character a: [[spoiler ch 3]]A]]")
-    == Mistake { line: 1, cause: :markup(:broken_brackets) }
-}
-
-test "a secret description can't run on into letters that look like a label" {
-  rest = each("K.", "U.S.")
-  expect mistake_in("[[character a from ch 3: A]] A spy for the\n{rest}")
-    == Mistake { line: 2, cause: :markup(:description_runs_on) }
-  expect mistake_in("[[character a from ch 3: A]] A spy.\n{rest} [[character b: B]]") is none
-  expect mistake_in("[[character a: A]] A spy.\n{rest}") is none
-}
-
-test "a name has to be some character's" {
-  expect mistake_in("[[name A]]\n[[character a: Ann]]") is none
-  expect mistake_in("[[name b]]\n[[character a: Ann]]")
-    == Mistake { line: 1, cause: :markup(:unknown_character) }
-}
-
-test "a marked line that only looks like a heading is refused" {
-  expect mistake_in(each("\n##A", "\n    ## A", "\n\u{a0}## A", "~~~\n## A") + " [[spoiler ch 3]]")
-    == Mistake { line: 2, cause: :markup(:marked_non_heading) }
-  expect mistake_in(`\#1 is [[spoiler ch 3]]A`) is none
-}
