@@ -1,6 +1,6 @@
 // These tests run the real main on a simulated machine.
 import server/scenarios { CommandResult, run_command, start_command, write_file }
-import ./commands { refusal, with_files }
+import ./commands { refusal, show, with_files }
 import ./samples { sample_table, short_table }
 
 const sample_guide = """
@@ -105,4 +105,20 @@ test "an unclosed mark reaches past a subheading, and a heading's own isn't list
         """,
     }
   })
+}
+
+const readme: [u8] = embed "../README.md"
+const first_guide: [u8] = embed "../example/first.md"
+const example_table: [u8] = embed "../example/chapters.csv"
+
+fn is_in_readme(text: Str) -> Bool {
+  block = text.lines().map(line => if line == "" { "\n" } else { "    {line}\n" }).join("")
+  readme.contains(":\n\n{block}\n")
+}
+
+test "the README's first guide and table give the handout that it shows" with scenarios {
+  (source, csv) = (first_guide.utf8_lossy(), example_table.utf8_lossy())
+  options = `--edition "large print" --at 45`
+  expect readme.contains("show example/first.md example/chapters.csv {options}\n")
+  expect [source, csv, show(source, options, csv).stdout].all(text => is_in_readme(text))
 }
