@@ -71,22 +71,23 @@ pub fn Guide.unclosed_marks(self) -> List<Unclosed> {
   })
 }
 
-// Returns the pieces that are safe for this reader, in order.
+// Returns the pieces that this reader keeps, in order. Those are the safe ones, which no spoiler
+// hides, less the leftovers on emptied lines.
 pub fn Guide.trim(self, book: Book, reader: Reader) -> List<Piece> {
   proved require is_reader(book, reader), are_in_book(@spoilers, book)
-  claim result == safe_pieces(self, book, reader, @pieces.size)
+  claim result == kept_pieces(self, book, reader, @pieces.size)
   claim are_lines(result) and do_characters_lead(result, result.size)
 
   hiding = @spoilers.filter(spoiler => not book.has_passed(reader, spoiler.point))
   is_hidden = coverage(hiding, @pieces.size)
   emptied = @emptied_lines(book, reader, is_hidden)
-  var safe = List<Piece>()
+  var kept = List<Piece>()
   for at, piece in @pieces {
-    is_leftover = emptied.has(piece.line) and piece.part.goes_with_line()
-    if not is_hidden[at] and not is_leftover { safe.push(piece) }
+    is_leftover = emptied.has(piece.line) and piece.part.is_dropped_with_line()
+    if not is_hidden[at] and not is_leftover { kept.push(piece) }
   }
 
-  safe
+  kept
 }
 
 // Returns the lines that hidden passages leave with just references, labels and punctuation.
@@ -122,11 +123,13 @@ fn Guide.emptied_lines(self, book: Book, reader: Reader, is_hidden: [Bool]) -> S
     invariant every line: Int {
       wanted.has(line)
         == (of_passages.has(line) or any done in 0..at {
-          @pieces[done].line == line and not is_hidden[done] and @pieces[done].part.stands_alone()
+          @pieces[done].line == line
+            and not is_hidden[done]
+            and @pieces[done].part.brings_out_line()
         })
     }
 
-    if not is_hidden[at] and piece.part.stands_alone() { wanted.add(piece.line) }
+    if not is_hidden[at] and piece.part.brings_out_line() { wanted.add(piece.line) }
   }
 
   waiting.difference(wanted)
@@ -175,7 +178,7 @@ pub proof fn a_reference_goes_with_its_question(
 
   spec pieces = whole.pieces
   spec line = pieces[at].line
-  spec kept = safe_pieces(whole, book, reader, pieces.size)
+  spec kept = kept_pieces(whole, book, reader, pieces.size)
   spec are_all_hidden = every spoiler in whole.spoilers {
     if has_mark_on(spoiler, line) { not is_behind(book, reader, spoiler.point) }
   }
@@ -183,7 +186,7 @@ pub proof fn a_reference_goes_with_its_question(
   spec has_no_other_words = every other, piece in pieces {
     if piece.line == line and is_safe(whole.spoilers, book, reader, other) {
       piece.part is :reference(_) | :filler(_) | :indent(_)
-        or (piece.part is :text(_) and not piece.part.stands_alone())
+        or (piece.part is :text(_) and not piece.part.brings_out_line())
     }
   }
 
@@ -216,7 +219,7 @@ pub proof fn a_description_goes_with_its_passages(
 
   spec pieces = whole.pieces
   spec line = pieces[at].line
-  spec kept = safe_pieces(whole, book, reader, pieces.size)
+  spec kept = kept_pieces(whole, book, reader, pieces.size)
   spec are_all_hidden = every spoiler in whole.spoilers {
     if has_mark_on(spoiler, line) { not is_behind(book, reader, spoiler.point) }
   }
@@ -224,7 +227,7 @@ pub proof fn a_description_goes_with_its_passages(
   spec has_no_other_words = every other, piece in pieces {
     if piece.line == line and is_safe(whole.spoilers, book, reader, other) {
       piece.part is :character(_) | :reference(_) | :filler(_) | :indent(_)
-        or (piece.part is :text(_) and not piece.part.stands_alone())
+        or (piece.part is :text(_) and not piece.part.brings_out_line())
     }
   }
 
@@ -254,7 +257,7 @@ pub proof fn a_description_goes_with_its_passages(
 pub proof fn a_finished_reader_loses_nothing(whole: Guide, book: Book, reader: Reader) {
   require reader.position is :end
   claim every piece in whole.pieces {
-    safe_pieces(whole, book, reader, whole.pieces.size).has(piece)
+    kept_pieces(whole, book, reader, whole.pieces.size).has(piece)
   }
 }
 
@@ -285,8 +288,8 @@ pub proof fn passing_more_takes_nothing_away(
 
   claim gets_no_more(whole, book, earlier, later)
 
-  spec few = safe_pieces(whole, book, earlier, whole.pieces.size)
-  spec more = safe_pieces(whole, book, later, whole.pieces.size)
+  spec few = kept_pieces(whole, book, earlier, whole.pieces.size)
+  spec more = kept_pieces(whole, book, later, whole.pieces.size)
   prove every at in 0..whole.pieces.size {
     if is_safe(whole.spoilers, book, earlier, at) { is_safe(whole.spoilers, book, later, at) }
   }
@@ -298,7 +301,7 @@ pub proof fn passing_more_takes_nothing_away(
       }
     }
   } by {
-    a_safe_piece_keeps_its_place(whole, book, earlier, at, other)
+    a_kept_piece_stays_in_place(whole, book, earlier, at, other)
   }
 
   reading.text_stays_as_a_guide_grows(few, more)
@@ -315,7 +318,7 @@ pub proof fn passing_the_same_trims_alike(whole: Guide, book: Book, one: Reader,
   }
 
   prove every count in 0..whole.pieces.size + 1 {
-    safe_pieces(whole, book, one, count) == safe_pieces(whole, book, other, count)
+    kept_pieces(whole, book, one, count) == kept_pieces(whole, book, other, count)
   }
 }
 
@@ -376,8 +379,8 @@ pub spec fn are_in_book(spoilers: [Spoiler], book: Book) -> Bool {
 // The second reader is given every piece that the first is, and has it in the text if the first
 // does.
 pub spec fn gets_no_more(whole: Guide, book: Book, one: Reader, other: Reader) -> Bool {
-  few = safe_pieces(whole, book, one, whole.pieces.size)
-  more = safe_pieces(whole, book, other, whole.pieces.size)
+  few = kept_pieces(whole, book, one, whole.pieces.size)
+  more = kept_pieces(whole, book, other, whole.pieces.size)
   every piece in few {
     more.has(piece) and if is_in_text(piece, few) { is_in_text(piece, more) }
   }
@@ -391,7 +394,7 @@ spec fn is_safe(spoilers: [Spoiler], book: Book, reader: Reader, at: Int) -> Boo
 }
 
 // The reader has nothing of the passages that open or close on this line, is waiting for one of
-// them, and has nothing else there that could stand alone.
+// them, and has nothing else there that brings it out.
 spec fn is_emptied(whole: Guide, book: Book, reader: Reader, line: Int) -> Bool {
   (any spoiler in whole.spoilers {
     has_mark_on(spoiler, line) and not is_behind(book, reader, spoiler.point)
@@ -403,7 +406,7 @@ spec fn is_emptied(whole: Guide, book: Book, reader: Reader, line: Int) -> Bool 
 
 spec fn brings_out(whole: Guide, at: Int, line: Int) -> Bool {
   piece = whole.pieces.get(at) else return false
-  (piece.line == line and piece.part.stands_alone())
+  (piece.line == line and piece.part.brings_out_line())
     or (not piece.part.is_space() and any spoiler in whole.spoilers {
       has_mark_on(spoiler, line) and spoiler.from <= at < spoiler.to
     })
@@ -426,11 +429,11 @@ spec fn is_next_shown(pieces: [Piece], is_hidden: [Bool], from: Int, next: Int) 
 spec fn is_kept(whole: Guide, book: Book, reader: Reader, at: Int) -> Bool {
   whole.pieces.get(at) is some(piece)
     and is_safe(whole.spoilers, book, reader, at)
-    and not (piece.part.goes_with_line() and is_emptied(whole, book, reader, piece.line))
+    and not (piece.part.is_dropped_with_line() and is_emptied(whole, book, reader, piece.line))
 }
 
 // The kept ones among the guide's first `count` pieces.
-spec fn safe_pieces(whole: Guide, book: Book, reader: Reader, count: Int) -> [Piece] {
+spec fn kept_pieces(whole: Guide, book: Book, reader: Reader, count: Int) -> [Piece] {
   claim every piece in result {
     any at in 0..min(count, whole.pieces.size) {
       piece == whole.pieces[at] and is_kept(whole, book, reader, at)
@@ -444,7 +447,7 @@ spec fn safe_pieces(whole: Guide, book: Book, reader: Reader, count: Int) -> [Pi
   }
 
   if count <= 0 or count > whole.pieces.size { return [] }
-  earlier = safe_pieces(whole, book, reader, count - 1)
+  earlier = kept_pieces(whole, book, reader, count - 1)
   if is_kept(whole, book, reader, count - 1) {
     earlier + [whole.pieces[count - 1]]
   } else {
@@ -452,8 +455,8 @@ spec fn safe_pieces(whole: Guide, book: Book, reader: Reader, count: Int) -> [Pi
   }
 }
 
-// A heading above a safe piece is safe too, unless another one ends its section first.
-proof fn a_safe_piece_keeps_its_place(
+// A heading above a kept piece is kept too, unless another one ends its section first.
+proof fn a_kept_piece_stays_in_place(
   whole: Guide,
   book: Book,
   reader: Reader,
@@ -465,16 +468,16 @@ proof fn a_safe_piece_keeps_its_place(
   decreases whole.pieces.size - other
 
   spec pieces = whole.pieces
-  spec safe = safe_pieces(whole, book, reader, pieces.size)
-  claim leaves_in_place(pieces[other], pieces[at], safe)
+  spec kept = kept_pieces(whole, book, reader, pieces.size)
+  claim leaves_in_place(pieces[other], pieces[at], kept)
 
   prove if other <= at and passages.takes_along(pieces, other, at) {
     is_safe(whole.spoilers, book, reader, other)
   }
 
   prove every next in other + 1..pieces.size {
-    leaves_in_place(pieces[next], pieces[at], safe)
+    leaves_in_place(pieces[next], pieces[at], kept)
   } by {
-    a_safe_piece_keeps_its_place(whole, book, reader, at, next)
+    a_kept_piece_stays_in_place(whole, book, reader, at, next)
   }
 }

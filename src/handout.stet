@@ -15,15 +15,15 @@ import ./reading { is_in_text }
 pub fn write(book: Book, reader: Reader, whole: Guide, since: Reader? = none) -> Text {
   proved require is_reader(book, reader), are_in_book(whole.spoilers, book)
   proved require if since is some(earlier) { is_reader(book, earlier) }
-  claim if whole.trim(book, reader) returns safe {
-    is_complete(result, book, [reader.edition], safe)
+  claim if whole.trim(book, reader) returns kept {
+    is_complete(result, book, [reader.edition], kept)
   }
 
   // The tags go by just what the reader was given at `since`, and there are none without it.
-  claim any lay_out(_, editions, safe, notice, compared) returned text {
+  claim any lay_out(_, editions, kept, notice, compared) returned text {
     text == result
       and editions == [reader.edition]
-      and safe == whole.trim(book, reader)
+      and kept == whole.trim(book, reader)
       and notice.is_empty()
       and match since {
         none => compared is none
@@ -58,9 +58,9 @@ pub fn write_for_meeting(book: Book, readers: [Reader], whole: Guide) -> Text {
   claim if meeting.common_reader(book, readers) returns common
       and meeting.editions(book, readers) returns editions
       and progress.of_everyone(book, common) returns notice
-      and whole.trim(book, common) returns safe
-      and lay_out(book, editions, safe, [notice], last_time: none) returns text {
-    result == text and is_complete(result, book, editions, safe) and shows(result, notice)
+      and whole.trim(book, common) returns kept
+      and lay_out(book, editions, kept, [notice], last_time: none) returns text {
+    result == text and is_complete(result, book, editions, kept) and shows(result, notice)
   }
 
   common = meeting.common_reader(book, readers)
@@ -133,28 +133,28 @@ pub proof fn the_order_of_a_roster_makes_no_difference(
 fn lay_out(
   book: Book,
   editions: [Size],
-  safe: [Piece],
+  kept: [Piece],
   notice: [Text],
   last_time: List<Line>?,
 ) -> Text {
-  proved require are_lines(safe), do_characters_lead(safe, safe.size)
+  proved require are_lines(kept), do_characters_lead(kept, kept.size)
   proved require notice.is_empty() or last_time is none
-  claim is_complete(result, book, editions, safe)
+  claim is_complete(result, book, editions, kept)
   claim every text in notice { shows(result, text) }
 
   // In the lines that become the handout, the contents list just the headings, less the title.
   // Those lines are made without `last_time`, which only puts tags on their entries.
   claim any divide(pieces, wording) returned (body, described) {
-    pieces == safe
-      and identical(wording, Wording { book, editions, cast: cast.gather(safe) })
-      and body == body_of(book, editions, safe)
-      and is_text_of(body, safe)
+    pieces == kept
+      and identical(wording, Wording { book, editions, cast: cast.gather(kept) })
+      and body == body_of(book, editions, kept)
+      and is_text_of(body, kept)
       and any add_lists(of, from, told, people) returned (plain, at) {
         of == body
-          and from == safe
+          and from == kept
           and told == notice
           and people == wording.cast.list(described)
-          and has_lists_at(plain, body, safe, notice, at)
+          and has_lists_at(plain, body, kept, notice, at)
           and any lines.to_text(page) returned text {
             text == result and match last_time {
               none => page == plain
@@ -164,10 +164,10 @@ fn lay_out(
       }
   }
 
-  known = cast.gather(safe)
-  (body, described) = divide(safe, Wording { book, editions, cast: known })
+  known = cast.gather(kept)
+  (body, described) = divide(kept, Wording { book, editions, cast: known })
   entries = known.list(described)
-  (plain, at) = add_lists(body, safe, notice, entries)
+  (plain, at) = add_lists(body, kept, notice, entries)
   spec untagged = plain
   page = match last_time {
     none => plain
@@ -176,16 +176,16 @@ fn lay_out(
 
   printed = lines.to_text(page)
   prove every line in untagged { line.kind is :blank or shows(printed, line.text) }
-  proof names_reach_the_page(printed, safe, described, entries)
-  proof words_reach_the_page(printed, safe, body, Wording { book, editions, cast: known })
+  proof names_reach_the_page(printed, kept, described, entries)
+  proof words_reach_the_page(printed, kept, body, Wording { book, editions, cast: known })
   printed
 }
 
 // Returns all of a handout's lines, and the index at which the notice and the lists were put in.
-fn add_lists(body: [Line], safe: [Piece], notice: [Text], people: [Text]) -> (List<Line>, Size) {
-  claim result.1 <= body.size and has_lists_at(result.0, body, safe, notice, result.1)
+fn add_lists(body: [Line], kept: [Piece], notice: [Text], people: [Text]) -> (List<Line>, Size) {
+  claim result.1 <= body.size and has_lists_at(result.0, body, kept, notice, result.1)
 
-  (at, level) = first_section(body, safe) else (body.size, 2)
+  (at, level) = first_section(body, kept) else (body.size, 2)
   characters = section("Characters", level, people)
   contents = section("Contents", level, outline.contents(body[at..]))
   front = section("This meeting", level, notice) + contents + characters
@@ -193,26 +193,26 @@ fn add_lists(body: [Line], safe: [Piece], notice: [Text], people: [Text]) -> (Li
 }
 
 // Returns the lines that a handout has from the guide, without its lists.
-fn body_of(book: Book, editions: [Size], safe: [Piece]) -> List<Line> {
-  proved require are_lines(safe), do_characters_lead(safe, safe.size)
+fn body_of(book: Book, editions: [Size], kept: [Piece]) -> List<Line> {
+  proved require are_lines(kept), do_characters_lead(kept, kept.size)
 
-  known = cast.gather(safe)
-  divide(safe, Wording { book, editions, cast: known }).0
+  known = cast.gather(kept)
+  divide(kept, Wording { book, editions, cast: known }).0
 }
 
 // Returns the lines of the text, and each character with their description.
-fn divide(safe: [Piece], wording: Wording) -> (List<Line>, List<(Character, Text)>) {
-  proved require are_lines(safe), do_characters_lead(safe, safe.size)
-  claim every line in result.0 { lines.has_its_words(line, safe, wording) }
-  claim is_text_of(result.0, safe)
-  claim every piece in safe {
+fn divide(kept: [Piece], wording: Wording) -> (List<Line>, List<(Character, Text)>) {
+  proved require are_lines(kept), do_characters_lead(kept, kept.size)
+  claim every line in result.0 { lines.has_its_words(line, kept, wording) }
+  claim is_text_of(result.0, kept)
+  claim every piece in kept {
     if piece.part is :character(character) {
       any each in result.1 { each.0 == character }
     }
   }
 
   var text_lines = List<Line>(), described = List<(Character, Text)>()
-  joined = lines.join(safe, wording)
+  joined = lines.join(kept, wording)
   for at, line in joined {
     invariant every done in 0..at {
       if joined[done].kind is :character(met) {
@@ -235,19 +235,20 @@ fn divide(safe: [Piece], wording: Wording) -> (List<Line>, List<(Character, Text
     }
   }
 
-  proof lines_agree_with_pieces(safe, joined, text_lines)
+  proof lines_agree_with_pieces(kept, joined, text_lines)
   (outline.drop_emptied_sections(text_lines), described)
 }
 
-// Skips the title. That goes by what this reader has above it, since hidden text mustn't count.
-fn first_section(body: [Line], safe: [Piece]) -> (Size, Level)? {
-  claim has_just_title_above(body, safe, if result is some((at, _)) { at } else { body.size })
+// Skips the title. That goes by what this reader has above it, and not by the heading's role, since
+// hidden text mustn't count.
+fn first_section(body: [Line], kept: [Piece]) -> (Size, Level)? {
+  claim has_just_title_above(body, kept, if result is some((at, _)) { at } else { body.size })
 
   for at, line in body {
     :heading(heading) = line.kind else continue
     is_title = heading.level == 1
       and body[..at].all(above => above.kind is :blank)
-      and not safe.any(piece => piece.line < line.number and piece.part is :character(_))
+      and not kept.any(piece => piece.line < line.number and piece.part is :character(_))
     if not is_title { return (at, heading.level) }
   }
 
@@ -266,13 +267,13 @@ fn section(title: Str, level: Level, entries: [Text]) -> List<Line> {
 
 // Whether a handout has all the words that belong in its text, as this reader should get them, and
 // every name that a character has had so far.
-pub spec fn is_complete(text: [u8], book: Book, editions: [Size], safe: [Piece]) -> Bool {
-  (every piece in safe {
+pub spec fn is_complete(text: [u8], book: Book, editions: [Size], kept: [Piece]) -> Bool {
+  (every piece in kept {
     if piece.part is :character(character) { shows(text, character.name) }
   })
-    and if safe.size <= 1 << 48 and cast.gather(safe) returns known {
-      every piece in safe {
-        if is_in_text(piece, safe) {
+    and if kept.size <= 1 << 48 and cast.gather(kept) returns known {
+      every piece in kept {
+        if is_in_text(piece, kept) {
           lines.shows_part(text, piece.part, Wording { book, editions, cast: known })
         }
       }
@@ -280,10 +281,10 @@ pub spec fn is_complete(text: [u8], book: Book, editions: [Size], safe: [Piece])
 }
 
 // The body has a line for just the words and headings that belong in the text.
-spec fn is_text_of(body: [Line], safe: [Piece]) -> Bool {
-  every piece in safe {
+spec fn is_text_of(body: [Line], kept: [Piece]) -> Bool {
+  every piece in kept {
     if piece.part.is_content() {
-      is_in_text(piece, safe)
+      is_in_text(piece, kept)
         == any line in body { line.number == piece.line and line.kind is not :blank }
     }
   }
@@ -291,32 +292,32 @@ spec fn is_text_of(body: [Line], safe: [Piece]) -> Bool {
 
 // The page is the body with any notice and the lists put in at this line, and only the title isn't
 // listed.
-spec fn has_lists_at(page: [Line], body: [Line], safe: [Piece], notice: [Text], at: Int) -> Bool {
+spec fn has_lists_at(page: [Line], body: [Line], kept: [Piece], notice: [Text], at: Int) -> Bool {
   opaque
   lists_at = at + if notice.size == 0 { 0 } else { notice.size + 1 }
   end = at + page.size - body.size
   0 <= at <= lists_at <= end <= page.size
     and page[..at] == body[..at]
     and page[end..] == body[at..]
-    and has_just_title_above(body, safe, at)
+    and has_just_title_above(body, kept, at)
     and is_list(page[at..lists_at], "This meeting")
     and (every offset, text in notice { page[at + 1 + offset].text == text })
     and are_lists(page[lists_at..end], body[at..].filter(line => line.kind is :heading(_)))
 }
 
-spec fn has_just_title_above(body: [Line], safe: [Piece], first: Int) -> Bool {
+spec fn has_just_title_above(body: [Line], kept: [Piece], first: Int) -> Bool {
   every at, line in body {
-    if line.kind is :heading(_) { (at < first) == is_title_at(body, safe, at) }
+    if line.kind is :heading(_) { (at < first) == is_title_at(body, kept, at) }
   }
 }
 
 // A level 1 heading is the title if the reader gets no line and no character from above it.
-spec fn is_title_at(body: [Line], safe: [Piece], at: Int) -> Bool {
+spec fn is_title_at(body: [Line], kept: [Piece], at: Int) -> Bool {
   body.get(at) is some(line)
     and line.kind is :heading(heading)
     and heading.level == 1
     and (every above in 0..at { body[above].kind is :blank })
-    and every piece in safe {
+    and every piece in kept {
       if piece.part is :character(_) { line.number <= piece.line }
     }
 }
@@ -338,11 +339,11 @@ spec fn is_list(list: [Line], title: Text) -> Bool {
 
 proof fn names_reach_the_page(
   text: [u8],
-  safe: [Piece],
+  kept: [Piece],
   described: [(Character, Text)],
   entries: [Text],
 ) {
-  require every piece in safe {
+  require every piece in kept {
     if piece.part is :character(character) {
       any each in described { each.0 == character }
     }
@@ -353,48 +354,48 @@ proof fn names_reach_the_page(
   }
 
   require every entry in entries { shows(text, entry) }
-  claim every piece in safe {
+  claim every piece in kept {
     if piece.part is :character(character) { shows(text, character.name) }
   }
 }
 
-proof fn words_reach_the_page(text: [u8], safe: [Piece], body: [Line], wording: Wording) {
+proof fn words_reach_the_page(text: [u8], kept: [Piece], body: [Line], wording: Wording) {
   require every line in body {
-    lines.has_its_words(line, safe, wording) and (line.kind is :blank or shows(text, line.text))
+    lines.has_its_words(line, kept, wording) and (line.kind is :blank or shows(text, line.text))
   }
 
-  require is_text_of(body, safe)
-  claim every piece in safe {
-    if is_in_text(piece, safe) { lines.shows_part(text, piece.part, wording) }
+  require is_text_of(body, kept)
+  claim every piece in kept {
+    if is_in_text(piece, kept) { lines.shows_part(text, piece.part, wording) }
   }
 }
 
-proof fn lines_agree_with_pieces(safe: [Piece], joined: [Line], text_lines: [Line]) {
-  require lines.are_in_order(joined), lines.are_lines_of(joined, safe)
+proof fn lines_agree_with_pieces(kept: [Piece], joined: [Line], text_lines: [Line]) {
+  require lines.are_in_order(joined), lines.are_lines_of(joined, kept)
   require every line in text_lines { joined.has(line) }
   require every line in joined { line.kind is :character(_) or text_lines.has(line) }
   claim every line in joined {
-    every piece in safe {
+    every piece in kept {
       if piece.line == line.number {
-        is_in_text(piece, safe) == outline.is_wanted(line, text_lines)
+        is_in_text(piece, kept) == outline.is_wanted(line, text_lines)
       }
     }
   }
 
   prove every line in joined {
-    outline.is_reading(line) == any piece in safe {
-      piece.line == line.number and reading.is_reading(piece, safe)
+    outline.is_reading(line) == any piece in kept {
+      piece.line == line.number and reading.is_reading(piece, kept)
     }
   }
 
   prove every line in joined {
-    every heading in safe {
+    every heading in kept {
       every below in joined {
-        every piece in safe {
+        every piece in kept {
           if heading.line == line.number
               and heading.part is :heading(_)
               and piece.line == below.number {
-            reading.is_under(piece, heading, safe) == outline.is_under(below, line, text_lines)
+            reading.is_under(piece, heading, kept) == outline.is_under(below, line, text_lines)
           }
         }
       }

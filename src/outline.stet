@@ -47,7 +47,7 @@ fn find_content(all_lines: [Line]) -> List<Bool> {
 
     prove is_path(path, all_lines, at + 1)
     is_content = match line.kind {
-      :heading(heading) => heading.role is not :label
+      :heading(heading) => heading.role is not :introduces
       :prose => true
       :blank | :character(_) | :ornament => false
     }
@@ -115,7 +115,7 @@ pub spec fn is_under(below: Line, heading: Line, all_lines: [Line]) -> Bool {
 }
 
 pub spec fn is_reading(line: Line) -> Bool {
-  line.kind is :prose or (line.kind is :heading(heading) and heading.role is not :label)
+  line.kind is :prose or (line.kind is :heading(heading) and heading.role is not :introduces)
 }
 
 spec fn ends_section(line: Line, of: Line) -> Bool {

@@ -7,12 +7,14 @@ import ./typos
 pub const deepest_level = 6
 pub type Level = Int where 1 <= it <= deepest_level
 
-pub data Heading { level: Level, role: Role = :label }
+pub data Heading { level: Level, role: Role = :introduces }
 
+// Says when a heading that isn't hidden is printed. It goes by the guide as it was written, whereas
+// which heading is the title goes by what one reader gets (see `handout.first_section`).
 pub type Role =
-  | title  // a level 1 heading on the guide's first line
-  | label  // only printed if there's something under it
-  | alone  // written with nothing under it, as a question may be
+  | opens_guide  // level 1 and on the guide's first line, so always printed
+  | introduces   // written with something under it, and only printed with some of that
+  | has_no_body  // written with nothing under it, as a question may be, so always printed
 
 // One name of a character, and the point from which it's known.
 pub data Character {
@@ -30,9 +32,26 @@ pub type Part =
   | reference(Reference)
   | character(Character)  // the rest of its line describes the character
   | name(id: Text, is_capitalized: Bool)
-  | filler(Text)    // a bullet, a label or punctuation, printed only if its line has words
-  | ornament(Text)  // part of a line that never has words, such as a rule
+  // A bullet, a label, punctuation, spaces, or a block's opening fence with any "text" after it.
+  // It's only printed if its line has content or an ornament.
+  | filler(Text)
+  // Filler on a line that was written with no content, such as a rule or a fence. It's printed, but
+  // keeps no heading.
+  | ornament(Text)
 
+// Three questions are asked of a part. Layout asks the first, and trimming asks the other two about
+// a line whose passages are all hidden.
+//
+//                                     is_content   brings_out_line   is_dropped_with_line
+//   a heading or a name               yes          yes               no
+//   text with words                   yes          yes               yes
+//   text of labels and punctuation    yes          no                yes
+//   a reference                       yes          no                yes
+//   a character                       yes          no                no
+//   filler, other than spaces         no           no                yes
+//   anything else                     no           no                no
+
+// Whether this gives a reader something to read.
 pub fn Part.is_content(self) -> Bool {
   // The claims about what's printed call this, and would be silent on any words that it left out.
   claim if self is :text(_) | :reference(_) | :name(_, _) { result }
@@ -43,9 +62,9 @@ pub fn Part.is_content(self) -> Bool {
   }
 }
 
-// Whether this is more than a reference, labels and punctuation. A character's mark isn't part of
-// their description, so it doesn't count.
-pub fn Part.stands_alone(self) -> Bool {
+// Whether this is worth printing even if the passages on its line are hidden. A character's mark
+// isn't part of their description, so it doesn't bring that out.
+pub fn Part.brings_out_line(self) -> Bool {
   match self {
     :heading(_) | :name(_, _) => true
     :text(text) => not labels.is_just_labels_and_punctuation(text)
@@ -53,8 +72,8 @@ pub fn Part.stands_alone(self) -> Bool {
   }
 }
 
-// Whether this is taken out of a line on which nothing that stands alone is left.
-pub fn Part.goes_with_line(self) -> Bool {
+// Whether this is taken out of a line that nothing brings out.
+pub fn Part.is_dropped_with_line(self) -> Bool {
   self is :text(_) | :reference(_) | :filler(_) and not @is_space()
 }
 

@@ -1,28 +1,28 @@
 // Says which pieces of a trimmed guide belong in the handout's text, and proves that they still do
-// when more of the guide is safe.
+// when more of the guide is kept.
 import ./pieces { Piece }
 
 // A piece is printed if its line is something to read, or is a heading with such a line under it.
-pub spec fn is_in_text(piece: Piece, safe: [Piece]) -> Bool {
-  any below in safe {
-    is_reading(below, safe)
-      and (below.line == piece.line or any heading in safe {
-        heading.line == piece.line and is_under(below, heading, safe)
+pub spec fn is_in_text(piece: Piece, kept: [Piece]) -> Bool {
+  any below in kept {
+    is_reading(below, kept)
+      and (below.line == piece.line or any heading in kept {
+        heading.line == piece.line and is_under(below, heading, kept)
       })
   }
 }
 
-// Words are something to read, unless they're in a title or a description. So is a heading that
-// isn't just a label for what follows.
-pub spec fn is_reading(piece: Piece, safe: [Piece]) -> Bool {
-  if piece.part is :heading(heading) { return heading.role is not :label }
-  piece.part.is_content() and every other in safe {
+// Words are something to read, unless they're in a heading or a description. So is a heading that
+// doesn't just introduce what follows.
+pub spec fn is_reading(piece: Piece, kept: [Piece]) -> Bool {
+  if piece.part is :heading(heading) { return heading.role is not :introduces }
+  piece.part.is_content() and every other in kept {
     if other.line == piece.line { other.part is not :heading(_) | :character(_) }
   }
 }
 
-pub spec fn is_under(below: Piece, heading: Piece, safe: [Piece]) -> Bool {
-  heading.part is :heading(_) and heading.line <= below.line and every other in safe {
+pub spec fn is_under(below: Piece, heading: Piece, kept: [Piece]) -> Bool {
+  heading.part is :heading(_) and heading.line <= below.line and every other in kept {
     if heading.line < other.line <= below.line { not ranks_with(other, heading) }
   }
 }

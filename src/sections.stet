@@ -38,9 +38,9 @@ pub fn assign_roles(edit pieces: List<Piece>) {
 }
 
 fn role_of(pieces: [Piece], at: Size, level: Level) -> Role {
-  if level == 1 and pieces[..at].all(piece => piece.part is :blank) { return :title }
+  if level == 1 and pieces[..at].all(piece => piece.part is :blank) { return :opens_guide }
 
-  if has_body(pieces, at, level) { :label } else { :alone }
+  if has_body(pieces, at, level) { :introduces } else { :has_no_body }
 }
 
 fn has_body(pieces: [Piece], at: Size, level: Level) -> Bool {
