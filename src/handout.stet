@@ -24,7 +24,7 @@ pub fn write(book: Book, reader: Reader, whole: Guide, since: Reader? = none) ->
     text == result
       and editions == [reader.edition]
       and kept == whole.trim(book, reader)
-      and notice.is_empty()
+      and notice is none
       and match since {
         none => compared is none
         some(earlier) => if is_no_further(book, earlier, reader)
@@ -49,7 +49,7 @@ pub fn write(book: Book, reader: Reader, whole: Guide, since: Reader? = none) ->
     last_time = body_of(book, [reader.edition], whole.trim(book, common))
   }
 
-  lay_out(book, [reader.edition], whole.trim(book, reader), notice: [], last_time)
+  lay_out(book, [reader.edition], whole.trim(book, reader), notice: none, last_time)
 }
 
 // It's given no names, so that the handout can't tell who's behind.
@@ -59,19 +59,13 @@ pub fn write_for_meeting(book: Book, readers: [Reader], whole: Guide) -> Text {
       and meeting.editions(book, readers) returns editions
       and progress.of_everyone(book, common) returns notice
       and whole.trim(book, common) returns kept
-      and lay_out(book, editions, kept, [notice], last_time: none) returns text {
+      and lay_out(book, editions, kept, notice, last_time: none) returns text {
     result == text and is_complete(result, book, editions, kept) and shows(result, notice)
   }
 
   common = meeting.common_reader(book, readers)
   notice = progress.of_everyone(book, common)
-  lay_out(
-    book,
-    meeting.editions(book, readers),
-    whole.trim(book, common),
-    [notice],
-    last_time: none,
-  )
+  lay_out(book, meeting.editions(book, readers), whole.trim(book, common), notice, last_time: none)
 }
 
 pub proof fn hidden_pieces_make_no_difference(
@@ -134,13 +128,12 @@ fn lay_out(
   book: Book,
   editions: [Size],
   kept: [Piece],
-  notice: [Text],
+  notice: Text?,
   last_time: List<Line>?,
 ) -> Text {
   proved require are_lines(kept), do_characters_lead(kept, kept.size)
-  proved require notice.is_empty() or last_time is none
   claim is_complete(result, book, editions, kept)
-  claim every text in notice { shows(result, text) }
+  claim if notice is some(text) { shows(result, text) }
 
   // In the lines that become the handout, the contents list just the headings, less the title.
   // Those lines are made without `last_time`, which only puts tags on their entries.
@@ -149,7 +142,7 @@ fn lay_out(
       and identical(wording, Wording { book, editions, cast: cast.gather(kept) })
       and body == body_of(book, editions, kept)
       and is_text_of(body, kept)
-      and any add_lists(of, from, told, people) returned (plain, at) {
+      and any add_lists(of, from, told, people) returned Page { lines: plain, front_at: at, .. } {
         of == body
           and from == kept
           and told == notice
@@ -158,46 +151,53 @@ fn lay_out(
           and any lines.to_text(page) returned text {
             text == result and match last_time {
               none => page == plain
-              some(earlier) => changes.is_tagged(page, plain, at + 1, body[at..], earlier)
+              some(earlier) =>
+                changes.is_tagged(page, plain, lists_at(notice, at) + 1, body[at..], earlier)
             }
           }
       }
   }
 
-  known = cast.gather(kept)
-  (body, described) = divide(kept, Wording { book, editions, cast: known })
-  entries = known.list(described)
-  (plain, at) = add_lists(body, kept, notice, entries)
+  wording = Wording(book, editions, kept)
+  (body, described) = divide(kept, wording)
+  entries = wording.cast.list(described)
+  Page { lines: plain, front_at, first_entry } = add_lists(body, kept, notice, entries)
   spec untagged = plain
   page = match last_time {
     none => plain
-    some(earlier) => changes.add_tags(plain, first_entry: at + 1, body[at..], earlier)
+    some(earlier) => changes.add_tags(plain, first_entry, body[front_at..], earlier)
   }
 
   printed = lines.to_text(page)
   prove every line in untagged { line.kind is :blank or shows(printed, line.text) }
   proof names_reach_the_page(printed, kept, described, entries)
-  proof words_reach_the_page(printed, kept, body, Wording { book, editions, cast: known })
+  proof words_reach_the_page(printed, kept, body, wording)
   printed
 }
 
-// Returns all of a handout's lines, and the index at which the notice and the lists were put in.
-fn add_lists(body: [Line], kept: [Piece], notice: [Text], people: [Text]) -> (List<Line>, Size) {
-  claim result.1 <= body.size and has_lists_at(result.0, body, kept, notice, result.1)
+// All of a handout's lines. The notice and the lists were put in at the index `front_at`, and any
+// entries in the contents begin at `first_entry`.
+data Page { lines: List<Line>, front_at: Size, first_entry: Size }
+
+fn add_lists(body: [Line], kept: [Piece], notice: Text?, people: [Text]) -> Page {
+  claim result.front_at <= body.size
+    and has_lists_at(result.lines, body, kept, notice, result.front_at)
+  claim result.first_entry == lists_at(notice, result.front_at) + 1
 
   (at, level) = first_section(body, kept) else (body.size, 2)
-  characters = section("Characters", level, people)
+  this_meeting = if notice is some(text) { section("This meeting", level, [text]) } else { [] }
   contents = section("Contents", level, outline.contents(body[at..]))
-  front = section("This meeting", level, notice) + contents + characters
-  (body[..at] + front + body[at..], at)
+  characters = section("Characters", level, people)
+  first_entry = at + this_meeting.size + 1  // It's just below the heading "Contents".
+  front = this_meeting + contents + characters
+  Page { lines: body[..at] + front + body[at..], front_at: at, first_entry }
 }
 
 // Returns the lines that a handout has from the guide, without its lists.
 fn body_of(book: Book, editions: [Size], kept: [Piece]) -> List<Line> {
   proved require are_lines(kept), do_characters_lead(kept, kept.size)
 
-  known = cast.gather(kept)
-  divide(kept, Wording { book, editions, cast: known }).0
+  divide(kept, Wording(book, editions, kept)).0
 }
 
 // Returns the lines of the text, and each character with their description.
@@ -267,6 +267,9 @@ fn section(title: Str, level: Level, entries: [Text]) -> List<Line> {
 
 // Whether a handout has all the words that belong in its text, as this reader should get them, and
 // every name that a character has had so far.
+//
+// The limit on `kept.size` leaves out no guide, since no list in a running program can be longer.
+// A proof's lists can be, so without it this couldn't pass `kept` to `cast.gather`, which is code.
 pub spec fn is_complete(text: [u8], book: Book, editions: [Size], kept: [Piece]) -> Bool {
   (every piece in kept {
     if piece.part is :character(character) { shows(text, character.name) }
@@ -292,17 +295,22 @@ spec fn is_text_of(body: [Line], kept: [Piece]) -> Bool {
 
 // The page is the body with any notice and the lists put in at this line, and only the title isn't
 // listed.
-spec fn has_lists_at(page: [Line], body: [Line], kept: [Piece], notice: [Text], at: Int) -> Bool {
+spec fn has_lists_at(page: [Line], body: [Line], kept: [Piece], notice: Text?, at: Int) -> Bool {
   opaque
-  lists_at = at + if notice.size == 0 { 0 } else { notice.size + 1 }
+  start = lists_at(notice, at)
   end = at + page.size - body.size
-  0 <= at <= lists_at <= end <= page.size
+  0 <= at <= start <= end <= page.size
     and page[..at] == body[..at]
     and page[end..] == body[at..]
     and has_just_title_above(body, kept, at)
-    and is_list(page[at..lists_at], "This meeting")
-    and (every offset, text in notice { page[at + 1 + offset].text == text })
-    and are_lists(page[lists_at..end], body[at..].filter(line => line.kind is :heading(_)))
+    and is_list(page[at..start], "This meeting")
+    and (if notice is some(text) { page[at + 1].text == text })
+    and are_lists(page[start..end], body[at..].filter(line => line.kind is :heading(_)))
+}
+
+// The lists come after any notice, which takes a heading and one line.
+spec fn lists_at(notice: Text?, front_at: Int) -> Int {
+  if notice is none { front_at } else { front_at + 2 }
 }
 
 spec fn has_just_title_above(body: [Line], kept: [Piece], first: Int) -> Bool {

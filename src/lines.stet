@@ -13,7 +13,12 @@ pub type Kind = blank | heading(Heading) | character(Character) | ornament | pro
 pub data Line { kind: Kind, text: Text = "", number: Int = 0 }
 
 // What the marks in a line stand for, for one reader or a meeting.
-pub data Wording { book: read Book, editions: [Size], cast: read Cast }
+pub data Wording { book: read Book, editions: [Size], cast: Cast }
+
+// Takes the pieces of a trimmed guide, since those decide what each character is called.
+pub fn Wording.new(book: Book, editions: [Size], kept: [Piece]) -> Wording {
+  Wording { book, editions, cast: cast.gather(kept) }
+}
 
 // Returns what a reference or a name stands for, and none for any other part.
 fn Wording.of_mark(self, part: Part) -> Text? {
