@@ -153,94 +153,46 @@ fn find_next_shown(pieces: [Piece], is_hidden: [Bool]) -> List<Size> {
   found
 }
 
-pub proof fn a_safe_piece_stays_safe(
-  spoilers: [Spoiler],
-  book: Book,
-  earlier: Reader,
-  later: Reader,
-  at: Int,
-) {
-  require is_reader(book, earlier), is_reader(book, later), is_no_further(book, earlier, later)
-  require are_in_book(spoilers, book)
-  claim if is_safe(spoilers, book, earlier, at) { is_safe(spoilers, book, later, at) }
-}
-
-pub proof fn a_reference_goes_with_its_question(
-  whole: Guide,
-  book: Book,
-  reader: Reader,
-  question: Spoiler,
-  at: Size,
-) {
-  require is_reader(book, reader), are_in_book(whole.spoilers, book), whole.spoilers.has(question)
-  require at < whole.pieces.size, whole.pieces[at].part is :reference(_)
-  require has_mark_on(question, whole.pieces[at].line)
-
-  spec pieces = whole.pieces
-  spec line = pieces[at].line
-  spec kept = kept_pieces(whole, book, reader, pieces.size)
-  spec are_all_hidden = every spoiler in whole.spoilers {
-    if has_mark_on(spoiler, line) { not is_behind(book, reader, spoiler.point) }
-  }
-
-  spec has_no_other_words = every other, piece in pieces {
-    if piece.line == line and is_safe(whole.spoilers, book, reader, other) {
-      piece.part is :reference(_) | :filler(_) | :indent(_)
-        or (piece.part is :text(_) and not piece.part.brings_out_line())
-    }
-  }
-
-  // Nothing is left on the line that could keep a heading.
-  claim if are_all_hidden and has_no_other_words {
-    every piece in kept { piece.line != line or not reading.is_reading(piece, kept) }
-  }
-
-  // Any word of the question brings it out, unless it's inside a mark that isn't passed.
-  claim every word, piece in pieces {
-    if question.from <= word < question.to
-        and piece.part is :text(_)
-        and is_safe(whole.spoilers, book, reader, word)
-        and is_safe(whole.spoilers, book, reader, at) {
-      kept.has(pieces[at])
-    }
-  }
-}
-
-pub proof fn a_description_goes_with_its_passages(
+// The line may be a question with its references, or a character with their description.
+pub proof fn a_line_goes_with_its_passages(
   whole: Guide,
   book: Book,
   reader: Reader,
   passage: Spoiler,
-  at: Size,
+  line: Int,
 ) {
   require is_reader(book, reader), are_in_book(whole.spoilers, book), whole.spoilers.has(passage)
-  require at < whole.pieces.size, whole.pieces[at].part is :character(_)
-  require has_mark_on(passage, whole.pieces[at].line)
+  require has_mark_on(passage, line)
 
   spec pieces = whole.pieces
-  spec line = pieces[at].line
   spec kept = kept_pieces(whole, book, reader, pieces.size)
   spec are_all_hidden = every spoiler in whole.spoilers {
     if has_mark_on(spoiler, line) { not is_behind(book, reader, spoiler.point) }
   }
 
-  spec has_no_other_words = every other, piece in pieces {
-    if piece.line == line and is_safe(whole.spoilers, book, reader, other) {
+  spec has_no_other_words = every at, piece in pieces {
+    if piece.line == line and is_safe(whole.spoilers, book, reader, at) {
       piece.part is :character(_) | :reference(_) | :filler(_) | :indent(_)
         or (piece.part is :text(_) and not piece.part.brings_out_line())
     }
   }
 
-  // Nothing is left of the description, and the character stays.
+  // Nothing is left of the question or the description, and nothing that could keep a heading.
   claim if are_all_hidden and has_no_other_words {
     every piece in kept {
-      piece.line != line or piece.part is :character(_) | :indent(_) or piece.part.is_space()
+      if piece.line == line {
+        (piece.part is :character(_) | :indent(_) or piece.part.is_space())
+          and not reading.is_reading(piece, kept)
+      }
     }
   }
 
-  claim if is_safe(whole.spoilers, book, reader, at) { kept.has(pieces[at]) }
+  // A character stays, whatever becomes of their description.
+  claim every at, piece in pieces {
+    if piece.part is :character(_) and is_safe(whole.spoilers, book, reader, at) { kept.has(piece) }
+  }
 
-  // Any word of a passage brings out all of the line that no other mark hides.
+  // Any word of the passage brings out all of the line that no other mark hides.
   claim every word, piece in pieces {
     every other in 0..pieces.size {
       if passage.from <= word < passage.to
