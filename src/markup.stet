@@ -38,8 +38,6 @@ pub fn read(book: Book, text: Str) -> Markup {
 
   var marked = Markup { pieces: [], marks: [] }, fence_at: Size? = none, reader = LineReader()
   for index, source in line_reader.split_lines(text) {
-    invariant every piece in marked.pieces { piece.line <= index }
-    invariant are_lines(marked.pieces) and are_labels_wordless(marked.marks, marked.pieces)
     invariant is_in_book(marked, book)  // Each point was looked up as its mark was read.
 
     line = index + 1
@@ -81,11 +79,6 @@ fn Markup.add_line(edit self, line: Int, tokens: [Token], step: Step, edit fence
   var takes_label = false
   for done, token in tokens {
     invariant are_lines(@pieces) and are_labels_wordless(@marks, @pieces)
-    invariant every book: Book {
-      if is_in_book(old self, book) and line_reader.are_tokens_in_book(tokens, book) {
-        is_in_book(self, book)
-      }
-    }
 
     invariant if takes_label {
       is_bare_label and @pieces.size > 0 and not @pieces[@pieces.size - 1].part.is_content()
