@@ -251,7 +251,7 @@ None of these is reported as a mistake, so each says how to avoid it.
 - A character's mark that lacks a `]` runs on to the next mark on its line, and can print an ID. Look
   for brackets in the character list at `--at end`.
 - Under a marked heading, a forgotten opening mark isn't noticed, since its closing mark closes the
-  heading's. Close the heading's mark on its own line, as in `## Wreck [[spoiler ch 1]][[/spoiler]]`.
+  heading's. Close that one in the heading, as in `## Wreck [[spoiler ch 1]][[/spoiler]]`.
 - `1. Why? [[spoiler ch 3]]` prints the question, since a mark hides what follows it unless it's on a
   heading. Put the mark before the words.
 - Marks in other brackets are plain text, as in `((spoiler ch 4))`, `<spoiler ch 4>`, `{{character …}}`
@@ -318,7 +318,10 @@ A mark on the heading itself is the surest way to hide it. If you've only marked
   between two hidden passages do. Keep fences out of passages, and put such spaces inside the inner marks.
 
 ## What's proved, and what's tested
-Each paragraph gives what's proved, and then where the proof stops.
+In short, it's proved that a reader's handout is made only from text whose marks they've passed, and
+that reading further takes none of its passages away. Finding the marks and the headings in what a
+librarian wrote is only tested, and many of the limits above come from there. Each paragraph below
+gives what's proved, and then where the proof stops.
 
 The proofs hold for every table, guide, position and roster, once those have been read into chapters,
 text, marks and readers. They're about runs that finish, and don't rule out a crash. Where they say
@@ -329,74 +332,75 @@ lines and adds the contents and the characters, and *printing* writes those line
 
 **What you've passed.** A marked point counts as passed exactly when the reader has finished the book,
 is on a later page of the same edition, or has begun a chapter that comes wholly after the point.
-*Only tested:* reading the table, a point and a position.
+*Only tests check* how the table, a point and a position are read.
 
 **What a mark covers.** A closing mark closes the latest mark that hasn't been closed, so a passage
 that's marked at both ends is covered from end to end, whatever marks are around it. A closed mark
 covers just that text, with the section of any heading and the description of any character in it. An
 unclosed one covers just the rest of its section and of any heading just below it. A mark on a heading
-covers that heading's section. A `from` covers the rest of its line. *Only tested:* finding the marks,
-headings and fences, moving a mark around a label or a pair, and that a guide with no mistakes is
-accepted.
+covers that heading's section. A `from` covers the rest of its line. *Only tests check* how the marks,
+headings and fences are found, how a mark moves around a label or a pair, and that a guide with no
+mistakes is accepted.
 
 **What's hidden.** Trimming keeps text exactly when you've passed every mark that covers it, and keeps
 it in order. The exception is a line that hidden passages leave with only references, labels and
 punctuation, which is dropped and keeps no heading. Such a description is dropped too, and its
 character is kept. The references come out with any word of a passage beside them, unless another mark
 hides them. A reader who has finished loses nothing to trimming. A heading that introduces something
-is kept exactly when there's something left to read under it.
-*Only tested:* telling words from labels and punctuation, and which headings introduce something.
+is kept exactly when there's something left to read under it. *Only tests check* how words are told
+from labels and punctuation, and which headings introduce something.
 
 **No trace.** If trimming leaves two guides with the same text, on the same line numbers, you get the
 same handout from both. That's proved without `--since`, and with a `--since` that's further on than
-`--at`. *Only tested:* that the handout doesn't show how many lines are hidden, and that hidden words
-don't change how the rest of the guide is read. They do for a passage that's only a label, such as
-`K.`, which may wait for the hidden words near it.
+`--at`. *Only tests check* that the handout doesn't show how many lines are hidden, and that hidden
+words don't change how the rest of the guide is read. They do for a passage that's only a label, such
+as `K.`, which may wait for the hidden words near it.
 
 **The contents.** Layout gives the contents one entry for each heading that you get from the guide, in
 order, apart from the title. They have no others. Before any tag, an entry ends with its heading's
-text, which may lose only `#` and spaces from its end. *Only tested:* which `#` close a heading, how
-entries are indented, and that printing adds nothing to the contents.
+text, which may lose only `#` and spaces from its end. *Only tests check* which `#` close a heading,
+how entries are indented, and that printing adds nothing to the contents.
 
 **Since last time.** All that `--since` changes in the layout is to tag entries in the contents. If
 it's no further on than `--at`, an entry is new exactly when you weren't given its heading last time.
 If you were, it's changed exactly when the heading or its own lines differ, not counting blank ones.
 So if an entry has no tag, each of those lines was in its section last time, word for word. The title,
 the opening text and the character list have no entries, so they can change with no tag.
-*Only tested:* that a new passage or name makes its line read differently, that a later `--since`
+*Only tests check* that a new passage or name makes its line read differently, that a later `--since`
 gives no tags at all, and that tags don't alter how the other lines are printed.
 
 **Reading further.** The handout has the words of every kept line of text and every kept heading, and
 every name that the reader has learned. It still has them at any later position in the same edition,
-with `[[name ID]]` as the reader then knows it. *Only tested:* their order, that repeated words are
-printed each time, telling words from labels, the labels, punctuation and dividers around the words,
-and that characters' descriptions reach the handout and stay in it.
+with `[[name ID]]` as the reader then knows it. *Only tests check* that the words are in order, that
+repeated ones are printed each time, how words are told from labels, which labels, punctuation and
+dividers are printed around them, and that characters' descriptions reach the handout and stay in it.
 
 **References.** A page, a time or a range in the text is printed as translated from the edition that
 the mark names to the reader's. Each end is in the same chapter as the original, and a chapter's start
 goes to that chapter's start. A page that two chapters share counts as the later one. It begins with
 "about" unless it was in the reader's own edition or is the very top of a chapter. A chapter is
-printed with its start in the reader's edition. *Only tested:* how far into the chapter an estimate
-falls, how a page or a time is spelled, references in a character's description, and that a meeting
-with several editions gets the reference for each, with that edition's name.
+printed with its start in the reader's edition. *Only tests check* how far into the chapter an
+estimate falls, how a page or a time is spelled, that references are translated in a character's
+description, and that a meeting with several editions gets the reference for each, with that edition's
+name.
 
 **Characters.** The step that joins characters after each chapter changes nobody's name, so it joins
-only those who share one, and it never separates two who are already one person. *Only tested:* who
-is joined and when, and which name each goes by.
+only those who share one, and it never separates two who are already one person. *Only tests check*
+who is joined and when, and which name each goes by.
 
 **Meetings.** A point counts as passed exactly when every reader has passed it, and the guide is then
 trimmed and laid out as above. Trimming keeps no text, heading or name that it would hide from any one
-reader, and keeps all that it did when readers leave, read further or first give a position. The
-order of the readers makes no difference to the handout, and the code that writes it is given no
-names. "This meeting" has the right line, comes just before the contents, and isn't listed in them.
-The editions chosen for its references are just the roster's, once each and in the table's order.
-*Only tested:* reading the roster, that an empty `at` passes nothing, the level of "This meeting", who
-is one person, labels and descriptions, and all of `progress`.
+reader, and keeps all that it did when readers leave, read further or first give a position. The order
+of the readers makes no difference to the handout, and the code that writes it is given no names.
+"This meeting" has the right line, comes just before the contents, and isn't listed in them. The
+editions chosen for its references are just the roster's, once each and in the table's order.
+*Only tests check* how the roster is read, that an empty `at` passes nothing, what level "This
+meeting" has, who is one person, what becomes of labels and descriptions, and all of `progress`.
 
 **Mistakes.** Nothing is printed unless all of the command's files were read without a mistake being
 found. `show` then prints just the handout for the files, edition and positions that you gave, and
-`meet` just the one for its three files. *Only tested:* that each kind of mistake is found, and that
-its message has just the file's name, the line and the kind.
+`meet` just the one for its three files. *Only tests check* that each kind of mistake is found, which
+of several is reported, and that its message has just the file's name, the line and the kind.
 
 The tests compare whole handouts with a model, on generated guides and tables, for readers of each
 edition, with `--since` and for meetings. On rougher generated guides, they change the hidden passages
@@ -405,7 +409,8 @@ sections with new words, and they compare a meeting's handout with each of its r
 references around generated passages, in text and in descriptions, and write a character's names in
 every order and inside marks. They also put each kind of mistake into generated guides and tables,
 invisible characters at every place in some sample guides, and marks at every place in some lines that
-only look like headings.
+only look like headings. One test runs the first example above.
 
-Checked on every run: each edition's chapters are in order, every mark names a point in the book, and a
-line that ends an unclosed mark would be a heading without the guide's marks too.
+On every run, the program checks that each edition's chapters are in order, that every mark names a
+point in the book, and that a line that ends an unclosed mark would be a heading without the guide's
+marks too.
